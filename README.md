@@ -1,0 +1,3 @@
+# slots
+
+A library, called from Rust, that negotiates takeoff and landing slots with a slot coordinator.
