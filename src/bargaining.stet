@@ -1,0 +1,80 @@
+// Decides how to answer an offer.
+
+import ./flight { Flight, Policy }
+
+// How far the bargaining over one request has come.
+pub data Bargaining {
+  // The time that the agent asked for last.
+  asked: Moment,
+  counter_offers: u32 = 0,
+  // The offer inside the window that's nearest to the preferred time so far.
+  best: Moment? = none,
+}
+
+// Whether a flight can accept a time, in the spec's words. The code doesn't use this.
+pub spec fn can_accept(flight: Flight, time: Moment) -> Bool {
+  flight.earliest <= time and time <= flight.latest
+}
+
+pub spec fn Bargaining.fits(self, flight: Flight) -> Bool {
+  can_accept(flight, @asked) and (if @best is some(time) { can_accept(flight, time) })
+}
+
+pub type Verdict = accept(Moment) | counter(Bargaining) | walk_away
+
+// Bargains for as long as the offers improve and the policy allows, and then takes the best one.
+pub fn weigh(flight: Flight, policy: Policy, so_far: Bargaining, offer: Moment) -> Verdict {
+  proved require so_far.fits(flight)
+
+  // **Inside the window.**
+  claim if result is :counter(next) { next.fits(flight) }
+  claim if result is :accept(time) {
+    can_accept(flight, time) and (time == offer or so_far.best == time)
+  }
+
+  // Bargaining has an end.
+  claim if result is :counter(next) {
+    so_far.counter_offers < next.counter_offers <= policy.max_counter_offers
+  }
+
+  // An offer that the flight could use is never forgotten, or walked away from.
+  spec has_usable_offer = can_accept(flight, offer) or so_far.best is not none
+  claim if result is :counter(next) { (next.best is not none) == has_usable_offer }
+  claim (result is :walk_away)
+    == (not has_usable_offer and so_far.counter_offers >= policy.max_counter_offers)
+
+  is_best = flight.is_in_window(offer) and is_nearer(flight, offer, so_far.best)
+  best: Moment? = if is_best { offer } else { so_far.best }
+  may_counter = so_far.counter_offers < policy.max_counter_offers
+
+  var asked = window_edge(flight, so_far.asked, offer)
+  if best is some(time) {
+    is_good_enough =
+      time == so_far.asked or flight.distance_from_preferred(time) <= policy.tolerance
+    if is_good_enough or not is_best or not may_counter { return :accept(time) }
+    asked = halfway(flight.preferred, time)
+  }
+
+  if not may_counter { return :walk_away }
+  :counter(Bargaining { asked, counter_offers: so_far.counter_offers + 1, best })
+}
+
+fn is_nearer(flight: Flight, offer: Moment, best: Moment?) -> Bool {
+  time = best else return true
+  flight.distance_from_preferred(offer) < flight.distance_from_preferred(time)
+}
+
+// Returns the end of the window that's nearest to an offer outside it. If the agent has just asked
+// for that end, the coordinator has nothing there, so it's the other end.
+fn window_edge(flight: Flight, asked: Moment, offer: Moment) -> Moment {
+  (near, far) = if offer > flight.latest {
+    (flight.latest, flight.earliest)
+  } else {
+    (flight.earliest, flight.latest)
+  }
+
+  if asked == near { far } else { near }
+}
+
+// Splits the difference in whole minutes, rounding toward `from`.
+fn halfway(from: Moment, to: Moment) -> Moment { from + 1m * ((to - from) / 2m) }
