@@ -1,0 +1,163 @@
+// One flight's negotiation. It uses no port: the time comes in as an argument, and messages go out
+// through an Outbox.
+
+import ./bargaining { Bargaining, weigh }
+import ./flight { Flight, Policy, Slot }
+import ./outbox { Outbox }
+import ./protocol { Message, MessageKind, Reply }
+
+// Why a flight ended without a slot.
+pub type Reason =
+  // No offer was inside the window, and the counter-offers ran out.
+  | no_acceptable_offer
+  // The coordinator had nothing to offer, or declined a confirm when no retry was left.
+  | declined
+
+// Where a flight's negotiation stands.
+pub type State =
+  // Its request has yet to be made.
+  | queued
+  // The agent has made a request or a counter-offer.
+  | awaiting_offer
+  // The agent has accepted this slot, but the flight doesn't hold it yet.
+  | awaiting_confirmation(Slot)
+  // The flight holds this slot.
+  | confirmed(Slot)
+  | gave_up(Reason)
+
+// One entry in a flight's history.
+pub type Event =
+  // The agent made this request, counter-offer, confirm or release.
+  | sent(Message)
+  | offered(Slot)
+  | declined
+  // The coordinator's confirmation was accepted, and the flight holds this slot.
+  | confirmed(Slot)
+  // A reply was late or repeated, or didn't fit the round that was open.
+  | ignored(Reply)
+  | gave_up(Reason)
+
+// A message that's waiting for its answer.
+data Round { number: Int, deadline: MonotonicTime }
+
+type Phase =
+  | queued
+  | bargaining(Round, Bargaining)
+  | confirming(Round, Slot)
+  | confirmed(Slot)
+  | gave_up(Reason)
+
+pub type Negotiation {
+  pub readonly flight: Flight,
+  pub readonly history: List<Event> = [],
+  policy: Policy,
+  phase: Phase = :queued,
+  retries: u32 = 0,
+}
+
+pub fn Negotiation.new(flight: Flight, policy: Policy) -> Negotiation {
+  Negotiation { flight, policy }
+}
+
+pub fn Negotiation.state(self) -> State {
+  match @phase {
+    :queued => :queued
+    :bargaining(_, _) => :awaiting_offer
+    :confirming(_, slot) => :awaiting_confirmation(slot)
+    :confirmed(slot) => :confirmed(slot)
+    :gave_up(reason) => :gave_up(reason)
+  }
+}
+
+// Does what's due by now without a word from the coordinator.
+pub fn Negotiation.tick(edit self, now: MonotonicTime, edit outbox: Outbox) {
+  if @phase is :queued { @request(now, edit outbox) }
+}
+
+pub fn Negotiation.hear(edit self, reply: Reply, now: MonotonicTime, edit outbox: Outbox) {
+  answers_open_round = @open_round()?.number == reply.in_reply_to
+  match (@phase, reply.answer) {
+    (:bargaining(_, so_far), :offer(slot))
+        if answers_open_round and slot == @flight.slot_at(slot.time) => {
+      @history.push(:offered(slot))
+      match weigh(@flight, @policy, so_far, slot.time) {
+        :accept(time) => @confirm(time, now, edit outbox)
+        :counter(next) => @propose(:counter_offer, next, now, edit outbox)
+        :walk_away => @give_up(:no_acceptable_offer)
+      }
+    }
+    (:bargaining(_, so_far), :decline) if answers_open_round => {
+      @history.push(:declined)
+      if so_far.best is some(time) { @confirm(time, now, edit outbox) } else { @give_up(:declined) }
+    }
+    (:confirming(_, accepted), :confirmation(slot)) if answers_open_round and slot == accepted => {
+      @history.push(:confirmed(slot))
+      @phase = :confirmed(slot)
+    }
+    (:confirming(_, _), :decline) if answers_open_round => {
+      @history.push(:declined)
+      @retry_or_give_up(:declined, now, edit outbox)
+    }
+    else => @history.push(:ignored(reply))
+  }
+}
+
+fn Negotiation.open_round(self) -> Round? {
+  match @phase {
+    :bargaining(round, _) | :confirming(round, _) => round
+    :queued | :confirmed(_) | :gave_up(_) => none
+  }
+}
+
+fn Negotiation.request(edit self, now: MonotonicTime, edit outbox: Outbox) {
+  @propose(:request, Bargaining { asked: @flight.preferred }, now, edit outbox)
+}
+
+fn Negotiation.propose(
+  edit self,
+  kind: MessageKind,
+  bargaining: Bargaining,
+  now: MonotonicTime,
+  edit outbox: Outbox,
+) {
+  message = outbox.post(@flight.id, kind, @flight.slot_at(bargaining.asked))
+  @history.push(:sent(message))
+  @phase = :bargaining(@round_for(message, now), bargaining)
+}
+
+fn Negotiation.confirm(edit self, time: Moment, now: MonotonicTime, edit outbox: Outbox) {
+  message = outbox.post(@flight.id, :confirm, @flight.slot_at(time))
+  @history.push(:sent(message))
+  @phase = :confirming(@round_for(message, now), message.slot)
+}
+
+fn Negotiation.round_for(self, message: Message, now: MonotonicTime) -> Round {
+  Round { number: message.number, deadline: now + @policy.round_time }
+}
+
+// Ends the open round, which got the flight nothing.
+fn Negotiation.retry_or_give_up(
+  edit self,
+  reason: Reason,
+  now: MonotonicTime,
+  edit outbox: Outbox,
+) {
+  // The coordinator may have booked the slot all the same, so it's given back before any other is
+  // asked for.
+  if @phase is :confirming(_, slot) {
+    @history.push(:sent(outbox.post(@flight.id, :release, slot)))
+    @phase = :queued
+  }
+
+  if @retries < @policy.max_retries {
+    @retries += 1
+    @request(now, edit outbox)
+  } else {
+    @give_up(reason)
+  }
+}
+
+fn Negotiation.give_up(edit self, reason: Reason) {
+  @history.push(:gave_up(reason))
+  @phase = :gave_up(reason)
+}
