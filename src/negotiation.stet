@@ -12,6 +12,8 @@ pub type Reason =
   | no_acceptable_offer
   // The coordinator had nothing to offer, or declined a confirm when no retry was left.
   | declined
+  // A round lapsed when no retry was left.
+  | no_answer
 
 // Where a flight's negotiation stands.
 pub type State =
@@ -33,6 +35,11 @@ pub type Event =
   | declined
   // The coordinator's confirmation was accepted, and the flight holds this slot.
   | confirmed(Slot)
+  // A confirmation was for a slot that the agent had never accepted, or had given back. A release
+  // follows it.
+  | refused(Slot)
+  // A round's deadline passed without an answer, and any offers lapsed with it.
+  | lapsed
   // A reply was late or repeated, or didn't fit the round that was open.
   | ignored(Reply)
   | gave_up(Reason)
@@ -69,12 +76,15 @@ pub fn Negotiation.state(self) -> State {
   }
 }
 
-// Does what's due by now without a word from the coordinator.
+// Makes the request of a queued flight, or ends a round whose deadline has come.
 pub fn Negotiation.tick(edit self, now: MonotonicTime, edit outbox: Outbox) {
-  if @phase is :queued { @request(now, edit outbox) }
+  if @phase is :queued { @request(now, edit outbox) } else { @lapse_if_due(now, edit outbox) }
 }
 
 pub fn Negotiation.hear(edit self, reply: Reply, now: MonotonicTime, edit outbox: Outbox) {
+  // A late reply is late whether or not a tick has noticed the deadline.
+  @lapse_if_due(now, edit outbox)
+
   answers_open_round = @open_round()?.number == reply.in_reply_to
   match (@phase, reply.answer) {
     (:bargaining(_, so_far), :offer(slot))
@@ -98,7 +108,21 @@ pub fn Negotiation.hear(edit self, reply: Reply, now: MonotonicTime, edit outbox
       @history.push(:declined)
       @retry_or_give_up(:declined, now, edit outbox)
     }
+    // A release would cancel the flight's own booking, so a confirmation of the slot that it holds
+    // or is waiting for is never refused.
+    (_, :confirmation(slot)) if @accepted_slot() != slot => {
+      @history.push(:refused(slot))
+      @history.push(:sent(outbox.post(@flight.id, :release, slot)))
+    }
     else => @history.push(:ignored(reply))
+  }
+}
+
+// The slot that the coordinator has been asked to book, and that hasn't been given back.
+fn Negotiation.accepted_slot(self) -> Slot? {
+  match @phase {
+    :confirming(_, slot) | :confirmed(slot) => slot
+    :queued | :bargaining(_, _) | :gave_up(_) => none
   }
 }
 
@@ -133,6 +157,13 @@ fn Negotiation.confirm(edit self, time: Moment, now: MonotonicTime, edit outbox:
 
 fn Negotiation.round_for(self, message: Message, now: MonotonicTime) -> Round {
   Round { number: message.number, deadline: now + @policy.round_time }
+}
+
+fn Negotiation.lapse_if_due(edit self, now: MonotonicTime, edit outbox: Outbox) {
+  if @open_round() is some(round) and now >= round.deadline {
+    @history.push(:lapsed)
+    @retry_or_give_up(:no_answer, now, edit outbox)
+  }
 }
 
 // Ends the open round, which got the flight nothing.

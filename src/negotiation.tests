@@ -102,3 +102,103 @@ test "an offer for another airport or movement is ignored" {
   )
   expect bench.state() == :awaiting_offer and bench.sent() == "request 0"
 }
+
+test "silence is retried as often as the policy says" {
+  retries = each(0, 1, 3)
+  var bench = Bench(sample_policy(max_retries: u32(retries)))
+  for _ in 0..=retries {
+    bench.wait(10s - 1us)
+    expect bench.state() == :awaiting_offer
+    bench.wait(1us)
+  }
+
+  expect bench.state() == :gave_up(:no_answer)
+  expect bench.outbox.unsent.size == retries + 1
+}
+
+test "each round has its own deadline" {
+  var bench = Bench(sample_policy(max_retries: 0))
+  bench.wait(9s)
+  bench.hear(1, :offer(slot(20)))
+  bench.wait(9s)
+  bench.hear(2, :offer(slot(10)))
+  bench.wait(10s - 1us)
+  bench.hear(3, :confirmation(slot(10)))
+  expect bench.state() == :confirmed(slot(10))
+  bench.wait(24h)
+  expect bench.state() == :confirmed(slot(10))
+}
+
+test "an offer that has lapsed is no fallback" {
+  var bench = Bench()
+  bench.hear(1, :offer(slot(20)))
+  bench.wait(10s)
+  bench.hear(3, :decline)
+  expect bench.state() == :gave_up(:declined)
+  expect bench.sent() == "request 0, counter_offer 10, request 0"
+}
+
+test "a confirmation at the deadline is refused, even before a tick" {
+  var bench = Bench(sample_policy(max_retries: 0))
+  bench.hear(1, :offer(slot(0)))
+  bench.now += 10s
+  bench.hear(2, :confirmation(slot(0)))
+  expect bench.state() == :gave_up(:no_answer)
+  expect bench.negotiation.history[3..] == [
+    :lapsed,
+    sent(3, :release, 0),
+    :gave_up(:no_answer),
+    :refused(slot(0)),
+    sent(4, :release, 0),
+  ]
+}
+
+test "a late confirmation that crosses a new request is refused, whenever it comes" {
+  late_step = each(0..3)
+  var bench = Bench()
+  bench.hear(1, :offer(slot(0)))
+  bench.wait(10s)
+  expect bench.sent() == "request 0, confirm 0, release 0, request 0"
+
+  if late_step == 0 { bench.hear(2, :confirmation(slot(0))) }
+  bench.hear(4, :offer(slot(5)))
+  confirm = bench.outbox.unsent.size
+  if late_step == 1 { bench.hear(2, :confirmation(slot(0))) }
+  bench.hear(confirm, :confirmation(slot(5)))
+  if late_step == 2 { bench.hear(2, :confirmation(slot(0))) }
+
+  expect bench.state() == :confirmed(slot(5))
+  expect bench.negotiation.history.has(:refused(slot(0)))
+  expect bench.negotiation.history.count(event => event is :confirmed(_)) == 1
+}
+
+test "a late confirmation of a slot that's been accepted again neither holds nor releases it" {
+  var bench = Bench()
+  bench.hear(1, :offer(slot(0)))
+  bench.wait(10s)
+  bench.hear(4, :offer(slot(0)))
+  bench.hear(2, :confirmation(slot(0)))
+  expect bench.state() == :awaiting_confirmation(slot(0))
+
+  for number in [5, 5, 2] { bench.hear(number, :confirmation(slot(0))) }
+  expect bench.state() == :confirmed(slot(0))
+  expect bench.sent() == "request 0, confirm 0, release 0, request 0, confirm 0"
+}
+
+test "a confirmation of a slot that was only asked for is refused" {
+  var bench = Bench()
+  bench.hear(1, :confirmation(slot(0)))
+  expect bench.state() == :awaiting_offer and bench.sent() == "request 0, release 0"
+}
+
+test "a confirmation of another slot is refused, and the round stays open" {
+  other = each(slot(1), Slot { ..slot(0), airport: "LGW" }, Slot { ..slot(0), movement: :landing })
+  var bench = Bench()
+  bench.hear(1, :offer(slot(0)))
+  bench.hear(2, :confirmation(other))
+  expect bench.state() == :awaiting_confirmation(slot(0))
+  expect bench.outbox.unsent[2] == Message { number: 3, flight: "BA1", kind: :release, slot: other }
+
+  bench.hear(2, :confirmation(slot(0)))
+  expect bench.state() == :confirmed(slot(0))
+}
