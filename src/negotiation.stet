@@ -44,6 +44,18 @@ pub type Event =
   | ignored(Reply)
   | gave_up(Reason)
 
+// Why a flight can't be requested.
+pub type RequestError = already_negotiating | already_confirmed(Slot)
+
+RequestError is Shown {
+  fn text(self) -> Text {
+    match self {
+      :already_negotiating => "the flight is already being negotiated"
+      :already_confirmed(slot) => "the flight already holds a slot at {slot.time}"
+    }
+  }
+}
+
 // A message that's waiting for its answer.
 data Round { number: Int, deadline: MonotonicTime }
 
@@ -65,6 +77,21 @@ pub type Negotiation {
 pub fn Negotiation.new(flight: Flight, policy: Policy) -> Negotiation {
   Negotiation { flight, policy }
 }
+
+// Starts again after giving up, perhaps with another window. The history goes on.
+pub fn Negotiation.reopen(edit self, flight: Flight) fails RequestError {
+  match @phase {
+    :queued | :bargaining(_, _) | :confirming(_, _) => fail :already_negotiating
+    :confirmed(slot) => fail :already_confirmed(slot)
+    :gave_up(_) => {
+      @flight = flight
+      @retries = 0
+      @phase = :queued
+    }
+  }
+}
+
+pub fn Negotiation.is_settled(self) -> Bool { @phase is :confirmed(_) | :gave_up(_) }
 
 pub fn Negotiation.state(self) -> State {
   match @phase {

@@ -1,0 +1,81 @@
+import sim
+import tasks
+import ./protocol { Answer }
+import ./samples { at, sample_flight, sample_policy, slot }
+
+// Returns an agent that has made a request for each flight, numbered from 1.
+fn agent_with(ids: [Str]) -> Agent {
+  sim.set_max_delay(0ms)
+  var agent = Agent(sample_policy(max_retries: 0))
+  for id in ids { agent.request(sample_flight(id)) }
+  _ = agent.tick()
+  agent
+}
+
+fn Agent.answer(edit self, flight: Str, in_reply_to: Int, answer: Answer) {
+  @hear(Reply { flight, in_reply_to, answer })
+}
+
+test "a queued flight has no deadline until its request is made" {
+  var agent = agent_with([])
+  agent.request(sample_flight())
+  _ = tasks.sleep(1h)
+  expect agent.state("BA1") == :queued and agent.unsent().is_empty()
+  expect agent.tick() == Backlog { flights: 1, messages: 1 }
+  expect agent.state("BA1") == :awaiting_offer
+}
+
+test "flights are negotiated apart" {
+  var agent = agent_with(["BA1", "AF2"])
+  agent.answer("BA1", 2, :offer(slot(0)))
+  expect agent.state("BA1") == :awaiting_offer and agent.state("AF2") == :awaiting_offer
+
+  _ = tasks.sleep(5s)
+  agent.answer("AF2", 2, :offer(slot(0)))
+  _ = tasks.sleep(5s)
+  expect agent.tick() == Backlog { flights: 1, messages: 3 }
+  agent.answer("AF2", 3, :confirmation(slot(0)))
+  expect agent.flight_ids() == ["BA1", "AF2"]
+  expect agent.state("BA1") == :gave_up(:no_answer) and agent.state("AF2") == :confirmed(slot(0))
+}
+
+test "a flight that's under way or confirmed can't be requested again" {
+  var agent = agent_with(["BA1"])
+  expect agent.request(sample_flight()) fails :already_negotiating
+  agent.answer("BA1", 1, :offer(slot(0)))
+  expect agent.request(sample_flight()) fails :already_negotiating
+  agent.answer("BA1", 2, :confirmation(slot(0)))
+  expect agent.request(sample_flight()) fails RequestError.already_confirmed(slot(0))
+  expect agent.state("BA1") == :confirmed(slot(0))
+}
+
+test "a flight that gave up can ask for another window, and its old confirmation is refused" {
+  var agent = agent_with(["BA1"])
+  agent.answer("BA1", 1, :offer(slot(0)))
+  _ = tasks.sleep(10s)
+  _ = agent.tick()
+  agent.request(Flight { ..sample_flight(), preferred: at(60), earliest: at(60), latest: at(90) })
+  _ = agent.tick()
+  agent.answer("BA1", 4, :offer(slot(60)))
+  agent.answer("BA1", 2, :confirmation(slot(0)))
+  agent.answer("BA1", 5, :confirmation(slot(60)))
+  expect agent.state("BA1") == :confirmed(slot(60))
+  expect agent.history("BA1") is some(history)
+    and history.has(:offered(slot(0)))
+    and history.has(:refused(slot(0)))
+}
+
+test "a confirmation for an unknown flight is released, and not recorded" {
+  var agent = agent_with([])
+  agent.answer("ZZ9", 1, :offer(slot(0)))
+  agent.answer("ZZ9", 1, :confirmation(slot(0)))
+  expect agent.unsent() == [Message { number: 1, flight: "ZZ9", kind: :release, slot: slot(0) }]
+  expect agent.state("ZZ9") is none and agent.history("ZZ9") is none
+}
+
+test "a message stays unsent until it's marked" {
+  var agent = agent_with(["BA1", "AF2", "LH3"])
+  agent.mark_sent(2)
+  agent.mark_sent(1)
+  expect agent.unsent().map(message => message.number) == [3]
+}
