@@ -1,1 +1,111 @@
 // Negotiates airport slots for many flights at once, with a coordinator that the caller connects.
+
+import tasks
+import ./src/agent { Backlog }
+import ./src/protocol { Message, Reply }
+
+// The link to the slot coordinator. One `send` and one `receive` may be under way together, and
+// either may be dropped before it finishes.
+pub port Coordinator {
+  // Sends messages in order. Unless this answers `sent`, they're all passed to it again later.
+  send(messages: [Message]) within forever -> sent | broken
+
+  // Waits for the next reply. After `broken`, it's called again later.
+  receive() within forever -> reply(Reply) | broken
+}
+
+// How `negotiate` reaches the Agent: pass each call on to the Agent's method of the same name.
+//
+// A call keeps its handles while it waits, so if `negotiate` took the Agent itself, nobody could
+// ask it anything until the end, and an error from the link would close it.
+pub port Desk {
+  tick() -> Backlog
+  hear(reply: Reply)
+  unsent() -> List<Message>
+  mark_sent(last_sent: Int)
+}
+
+// Why `negotiate` stopped with work left. Call it again to go on.
+pub type Unfinished =
+  // Every flight was settled, but this many messages weren't sent. They may include releases, so
+  // the coordinator may be keeping slots that no flight holds.
+  | unsent(Size)
+  | canceled
+
+Unfinished is Shown {
+  fn text(self) -> Text {
+    match self {
+      :unsent(count) => "{count.with_noun("message", "messages")} didn't reach the coordinator"
+      :canceled => "the negotiation was canceled"
+    }
+  }
+}
+
+pub type SendTimeout = Duration where it > 0s
+
+// How soon a new flight or a passed deadline is noticed. The caller adds flights from outside this
+// call, so it has to look for them.
+const tick_interval = 10ms
+
+// How long to leave a broken link alone.
+const retry_pause = 50ms
+
+// Runs the negotiations until every flight is confirmed or has given up, including those that are
+// requested meanwhile. A broken link counts as silence.
+//
+// `send_timeout` limits each `send`. It's also how long to keep trying the last messages once every
+// flight is settled.
+export fn negotiate(send_timeout: SendTimeout) waits fails Unfinished {
+  may_have_posted = tasks.Notify.new()
+  _ = tasks.race(
+    () => keep_time(send_timeout, may_have_posted),
+    () => keep_sending(send_timeout, may_have_posted),
+    () => keep_listening(may_have_posted),
+  )
+  if tasks.is_canceled() { fail :canceled }
+
+  unsent = Desk.unsent()
+  if not unsent.is_empty() { fail :unsent(unsent.size) }
+}
+
+// Returns when every flight is settled, and the last messages have been sent or had their time.
+fn keep_time(send_timeout: Duration, may_have_posted: tasks.Notify) {
+  var stop_at: MonotonicTime? = none
+  loop {
+    backlog = Desk.tick()
+    now = Clock.monotonic()
+    stop_at = if backlog.flights > 0 { none } else { stop_at else now + send_timeout }
+    if stop_at is some(limit) and (backlog.messages == 0 or now >= limit) { return }
+
+    may_have_posted.wake_all()
+    if tasks.sleep(tick_interval) is not :woke { return }
+  }
+}
+
+// Only one send is under way at a time, so a release can't be overtaken by the confirm after it.
+fn keep_sending(send_timeout: Duration, may_have_posted: tasks.Notify) {
+  while tasks.yield_now() {
+    messages = Desk.unsent()
+    last = messages.last() else {
+      _ = may_have_posted.wait()
+      continue
+    }
+
+    match tasks.limit_waits(send_timeout, () => Coordinator.send(messages)) {
+      :sent => Desk.mark_sent(last.number)
+      :broken | :timed_out | :canceled | :malformed => _ = tasks.sleep(retry_pause)
+    }
+  }
+}
+
+fn keep_listening(may_have_posted: tasks.Notify) {
+  while tasks.yield_now() {
+    match Coordinator.receive() {
+      :reply(reply) => {
+        Desk.hear(reply)
+        may_have_posted.wake_all()
+      }
+      :broken | :timed_out | :canceled | :malformed => _ = tasks.sleep(retry_pause)
+    }
+  }
+}

@@ -1,0 +1,98 @@
+import ./scripted { Airport, Booking, Link, SharedAgent, Tower }
+import ./src/agent { Agent }
+import ./src/flight { Policy }
+import ./src/samples { sample_flight, sample_policy, slot }
+
+const round_time = 200ms
+
+fn desk_with(ids: [Str], max_retries: u32 = 1) -> SharedAgent {
+  var agent = Agent(Policy { ..sample_policy(2, max_retries), round_time })
+  for id in ids {
+    agent.request(sample_flight(id)) catch e { panic("{e}") }
+  }
+
+  SharedAgent { agent }
+}
+
+with Tower = Airport { free_minutes: [0, 5, 20, 45] }, Coordinator = Link {}
+
+test "with nothing to do, the call returns" with Desk = desk_with([]) {
+  expect negotiate(1s) succeeds
+}
+
+test "flights that want one slot each get their own, while any is left"
+    with Desk = desk_with(["A", "B", "C", "D"], 5) {
+  negotiate(1s)
+  expect Desk.agent.state("A") == :confirmed(slot(0))
+  expect Desk.agent.state("B") == :confirmed(slot(5))
+  expect Desk.agent.state("C") == :confirmed(slot(20))
+  expect Desk.agent.state("D") == :gave_up(:no_acceptable_offer)
+  expect Tower.bookings.size == 3
+}
+
+test "a late confirmation is refused, and the retry gets a slot" with Desk = desk_with(["A"]) {
+  // The first slot is withdrawn while its confirmation is held up.
+  Tower.script = [:prompt, :after(300ms), :after(150ms)]
+  _ = tasks.all(
+    () => negotiate(1s),
+    () => {
+      _ = tasks.sleep(100ms)
+      Tower.free_minutes = [5]
+    },
+  )
+  expect Desk.agent.state("A") == :confirmed(slot(5))
+  expect Desk.agent.history("A") is some(history) and history.has(:refused(slot(0)))
+  expect Tower.bookings == [Booking { flight: "A", slot: slot(5) }]
+}
+
+test "a lost confirmation leaves nothing booked" with Desk = desk_with(["A"], 0) {
+  Tower.script = [:prompt, :lost]
+  negotiate(1s)
+  expect Desk.agent.state("A") == :gave_up(:no_answer) and Tower.bookings.is_empty()
+}
+
+test "when the link breaks off, the release waits for the next call" with Desk = desk_with(["A"]) {
+  Tower.script = [:prompt, :after(150ms)]
+  _ = tasks.all(
+    () => expect negotiate(1s) fails :unsent(2),
+    () => {
+      _ = tasks.sleep(100ms)
+      Tower.is_broken = true
+    },
+  )
+  expect Desk.agent.state("A") == :gave_up(:no_answer) and Tower.bookings.size == 1
+
+  Tower.is_broken = false
+  negotiate(1s)
+  expect Desk.agent.state("A") == :gave_up(:no_answer) and Tower.bookings.is_empty()
+}
+
+test "a send or a receive that fails is tried again" with Desk = desk_with(["A"], 0) {
+  Coordinator.send.answer_next(each(:broken, :timed_out, :malformed))
+  Coordinator.receive.answer_next(each(:broken, :timed_out, :malformed))
+  negotiate(1s)
+  expect Desk.agent.state("A") == :confirmed(slot(0))
+}
+
+test "the caller can ask and add flights while a round waits" with Desk = desk_with(["A"]) {
+  Tower.script = [:prompt, :after(150ms)]
+  _ = tasks.all(
+    () => negotiate(1s),
+    () => {
+      _ = tasks.sleep(100ms)
+      expect Desk.agent.state("A") == :awaiting_confirmation(slot(0))
+      Desk.agent.request(sample_flight("B")) catch e { panic("{e}") }
+    },
+  )
+  expect Desk.agent.state("B") == :confirmed(slot(5))
+}
+
+test "a canceled call can be resumed, but its deadlines go on" with Desk = desk_with(["A"], 0) {
+  Tower.script = [:prompt, :after(150ms)]
+  expect tasks.limit_waits(100ms, () => negotiate(1s)) fails :canceled
+  pause = each(0s, round_time)
+  _ = tasks.sleep(pause)
+  negotiate(1s)
+  expect Desk.agent.state("A")
+    == if pause == 0s { :confirmed(slot(0)) } else { :gave_up(:no_answer) }
+}
