@@ -1,5 +1,6 @@
 // A coordinator that tests can script, and a desk that shares one agent between tasks.
 
+import sim
 import tasks
 import ./slots { Coordinator, Desk }
 import ./src/agent { Agent, Backlog }
@@ -103,10 +104,16 @@ pub data Link {}
 
 pub Link is Coordinator {
   fn send(self, messages: [Message]) -> Coordinator.send {
+    if sim.should_fail("send") {
+      _ = Tower.take_in(messages[..messages.size / 2])
+      return :broken
+    }
+
     if Tower.take_in(messages) { :sent } else { :broken }
   }
 
   fn receive(self) -> Coordinator.receive {
+    if sim.should_fail("receive") { return :broken }
     loop {
       if Tower.next_reply() is some(reply) { return :reply(reply) }
       if tasks.sleep(5ms) is not :woke { return :canceled }
