@@ -1,0 +1,93 @@
+//! Negotiates three takeoffs with an airport that has two usable slots, and prints what happened.
+
+use flight_ops::{reply_to, ScriptedCoordinator, SharedAgent};
+use std::error::Error;
+use std::time::{Duration, SystemTime, UNIX_EPOCH};
+use stet_slots::stet::{block_on, Micros};
+use stet_slots::{negotiate, Agent, Answer, Event, Flight, Message, MessageKind, Movement};
+use stet_slots::{Policy, Reply, Slot};
+
+const SECOND: i64 = 1_000_000;
+
+fn main() -> Result<(), Box<dyn Error>> {
+    let agent = SharedAgent::new(Agent::new(&Policy {
+        round_time: Micros(SECOND / 2),
+        tolerance: Micros(5 * 60 * SECOND),
+        max_counter_offers: 2,
+        max_retries: 3,
+    })?);
+    for id in ["BA117", "AF1081", "LH903"] {
+        agent.lock().request(&Flight {
+            id: id.into(),
+            airport: "LHR".into(),
+            movement: Movement::Takeoff,
+            preferred: at(10, 0),
+            earliest: at(9, 45),
+            latest: at(10, 30),
+        })?;
+    }
+
+    let coordinator = ScriptedCoordinator::new(airport(vec![at(10, 0), at(10, 20), at(11, 0)]));
+    block_on(negotiate(Micros(SECOND), &coordinator, &mut &agent))?;
+
+    let agent = agent.lock();
+    for id in agent.flight_ids()? {
+        println!("{id}");
+        for event in agent.history(&id)?.expect("a listed flight has a history") {
+            println!("  {}", describe(&event));
+        }
+    }
+    Ok(())
+}
+
+/// Offers the nearest free time, and books it when it's confirmed.
+fn airport(times: Vec<SystemTime>) -> impl FnMut(&Message) -> Vec<(Duration, Reply)> {
+    let mut bookings: Vec<(String, SystemTime)> = Vec::new();
+    move |message| {
+        let booking = (message.flight.clone(), message.slot.time);
+        let mut free = times.iter().filter(|time| bookings.iter().all(|(_, at)| at != *time));
+        let answer = match message.kind {
+            MessageKind::Request | MessageKind::CounterOffer => free
+                .min_by_key(|time| minutes(**time).abs_diff(minutes(booking.1)))
+                .map_or(Answer::Decline, |&time| {
+                    Answer::Offer(Slot { time, ..message.slot.clone() })
+                }),
+            MessageKind::Confirm if free.any(|time| *time == booking.1) => {
+                bookings.push(booking);
+                Answer::Confirmation(message.slot.clone())
+            }
+            MessageKind::Confirm => Answer::Decline,
+            MessageKind::Release => {
+                bookings.retain(|booked| *booked != booking);
+                return vec![];
+            }
+        };
+        vec![(Duration::ZERO, reply_to(message, answer))]
+    }
+}
+
+fn describe(event: &Event) -> String {
+    match event {
+        Event::Sent(message) => format!("-> {:?} {}", message.kind, clock(&message.slot)),
+        Event::Offered(slot) => format!("<- offered {}", clock(slot)),
+        Event::Declined => "<- declined".into(),
+        Event::Confirmed(slot) => format!("<- confirmed {}", clock(slot)),
+        Event::Refused(slot) => format!("refused a confirmation for {}", clock(slot)),
+        Event::Lapsed => "the round lapsed".into(),
+        Event::Ignored(reply) => format!("ignored a reply to message {}", reply.in_reply_to),
+        Event::GaveUp(reason) => format!("gave up: {reason:?}"),
+    }
+}
+
+/// A time on 1 March 2027, in UTC.
+fn at(hour: u64, minute: u64) -> SystemTime {
+    UNIX_EPOCH + Duration::from_secs(1_803_859_200 + (hour * 60 + minute) * 60)
+}
+
+fn minutes(time: SystemTime) -> u64 {
+    time.duration_since(UNIX_EPOCH).expect("the demo's times are after 1970").as_secs() / 60
+}
+
+fn clock(slot: &Slot) -> String {
+    format!("{:02}:{:02}", minutes(slot.time) / 60 % 24, minutes(slot.time) % 60)
+}

@@ -1,0 +1,82 @@
+use std::collections::VecDeque;
+use std::future::poll_fn;
+use std::sync::{Arc, Mutex};
+use std::task::{Poll, Waker};
+use std::thread;
+use std::time::Duration;
+use stet_slots::stet::BoxError;
+use stet_slots::{Answer, Coordinator, CoordinatorReceive, CoordinatorSend, Message, Reply};
+
+pub fn reply_to(message: &Message, answer: Answer) -> Reply {
+    Reply { flight: message.flight.clone(), in_reply_to: message.number, answer }
+}
+
+/// A coordinator whose script maps each message to its replies, each with a delay.
+pub struct ScriptedCoordinator<Script> {
+    script: Mutex<Script>,
+    wire: Arc<Mutex<Wire>>,
+}
+
+#[derive(Default)]
+struct Wire {
+    is_broken: bool,
+    replies: VecDeque<Reply>,
+    receiver: Option<Waker>,
+}
+
+fn deliver(wire: &Mutex<Wire>, reply: Reply) {
+    let mut wire = wire.lock().unwrap();
+    wire.replies.push_back(reply);
+    if let Some(receiver) = wire.receiver.take() {
+        receiver.wake();
+    }
+}
+
+impl<Script: FnMut(&Message) -> Vec<(Duration, Reply)>> ScriptedCoordinator<Script> {
+    pub fn new(script: Script) -> Self {
+        Self { script: Mutex::new(script), wire: Arc::default() }
+    }
+
+    /// Breaks the link in both directions, or mends it.
+    pub fn set_broken(&self, is_broken: bool) {
+        self.wire.lock().unwrap().is_broken = is_broken;
+    }
+}
+
+impl<Script: FnMut(&Message) -> Vec<(Duration, Reply)>> Coordinator
+    for ScriptedCoordinator<Script>
+{
+    async fn send(&self, messages: Vec<Message>) -> Result<CoordinatorSend, BoxError> {
+        if self.wire.lock().unwrap().is_broken {
+            return Ok(CoordinatorSend::Broken);
+        }
+        for (delay, reply) in messages.iter().flat_map(&mut *self.script.lock().unwrap()) {
+            if delay.is_zero() {
+                deliver(&self.wire, reply);
+            } else {
+                let wire = Arc::clone(&self.wire);
+                thread::spawn(move || {
+                    thread::sleep(delay);
+                    deliver(&wire, reply);
+                });
+            }
+        }
+        Ok(CoordinatorSend::Sent)
+    }
+
+    // A reply leaves the queue only as it's returned, so dropping this future loses nothing.
+    async fn receive(&self) -> Result<CoordinatorReceive, BoxError> {
+        poll_fn(|context| {
+            let mut wire = self.wire.lock().unwrap();
+            if wire.is_broken {
+                Poll::Ready(Ok(CoordinatorReceive::Broken))
+            } else if let Some(reply) = wire.replies.pop_front() {
+                Poll::Ready(Ok(CoordinatorReceive::Reply(reply)))
+            } else {
+                wire.receiver = Some(context.waker().clone());
+                Poll::Pending
+            }
+        })
+        .await
+    }
+}
