@@ -1,0 +1,205 @@
+//! Tests the built crate, in real time. Rounds that should be answered have a long deadline, so a
+//! slow machine doesn't change the outcome.
+
+use flight_ops::{reply_to, ScriptedCoordinator, SharedAgent};
+use std::future::{pending, poll_fn, Future};
+use std::pin::pin;
+use std::sync::mpsc;
+use std::task::Poll;
+use std::thread;
+use std::time::{Duration, UNIX_EPOCH};
+use stet_slots::stet::{block_on, BoxError, Error, ErrorKind, Micros};
+use stet_slots::*;
+
+const SHORT: Micros = Micros(100_000);
+const LONG: Micros = Micros(60_000_000);
+
+fn slot(minute: u64) -> Slot {
+    let time = UNIX_EPOCH + Duration::from_secs(1_803_895_200 + minute * 60);
+    Slot { airport: "LHR".into(), movement: Movement::Landing, time }
+}
+
+fn flight(id: &str) -> Flight {
+    let (earliest, preferred, latest) = (slot(0).time, slot(10).time, slot(30).time);
+    let (id, airport) = (id.into(), "LHR".into());
+    Flight { id, airport, movement: Movement::Landing, preferred, earliest, latest }
+}
+
+fn policy(round_time: Micros, max_retries: u32) -> Policy {
+    Policy { round_time, tolerance: Micros(300_000_000), max_counter_offers: 2, max_retries }
+}
+
+fn agent_with(ids: &[&str], policy: Policy) -> SharedAgent {
+    let mut agent = Agent::new(&policy).unwrap();
+    ids.iter().for_each(|id| agent.request(&flight(id)).unwrap());
+    SharedAgent::new(agent)
+}
+
+fn state(agent: &SharedAgent, id: &str) -> State {
+    agent.lock().state(id).unwrap().unwrap()
+}
+
+fn history(agent: &SharedAgent, id: &str) -> Vec<Event> {
+    agent.lock().history(id).unwrap().unwrap()
+}
+
+fn at_once(message: &Message, answer: Answer) -> Vec<(Duration, Reply)> {
+    vec![(Duration::ZERO, reply_to(message, answer))]
+}
+
+fn agree(message: &Message) -> Vec<(Duration, Reply)> {
+    match message.kind {
+        MessageKind::Confirm => at_once(message, Answer::Confirmation(message.slot.clone())),
+        MessageKind::Release => vec![],
+        _ => at_once(message, Answer::Offer(message.slot.clone())),
+    }
+}
+
+#[test]
+fn another_thread_can_ask_and_add_flights_while_a_round_waits() {
+    let agent = agent_with(&["A"], policy(LONG, 0));
+    let (confirm_seen, wait_for_confirm) = mpsc::channel();
+    // A's confirmation is kept back until B's, and comes after it.
+    let mut kept_back = vec![];
+    let coordinator = ScriptedCoordinator::new(move |message: &Message| match message.kind {
+        MessageKind::Confirm if message.flight == "A" => {
+            kept_back = agree(message);
+            confirm_seen.send(()).unwrap();
+            vec![]
+        }
+        MessageKind::Confirm => [agree(message), kept_back.clone()].concat(),
+        _ => agree(message),
+    });
+
+    let mut desk = &agent;
+    let call = negotiate(LONG, &coordinator, &mut desk);
+    thread::scope(|scope| {
+        scope.spawn(|| block_on(call).unwrap());
+        wait_for_confirm.recv().unwrap();
+        assert_eq!(state(&agent, "A"), State::AwaitingConfirmation(slot(10)));
+        assert_eq!(history(&agent, "A")[1], Event::Offered(slot(10)));
+        agent.lock().request(&flight("B")).unwrap();
+    });
+    assert_eq!(state(&agent, "A"), State::Confirmed(slot(10)));
+    assert_eq!(state(&agent, "B"), State::Confirmed(slot(10)));
+}
+
+#[test]
+fn a_late_confirmation_that_crosses_a_new_request_is_refused() {
+    let agent = agent_with(&["A"], policy(Micros(2_000_000), 1));
+    let mut late = vec![];
+    let coordinator = ScriptedCoordinator::new(|message: &Message| match message.kind {
+        MessageKind::Confirm if late.is_empty() => {
+            late = agree(message);
+            vec![]
+        }
+        MessageKind::Request if !late.is_empty() => {
+            [late.clone(), at_once(message, Answer::Offer(slot(15)))].concat()
+        }
+        _ => agree(message),
+    });
+    block_on(negotiate(LONG, &coordinator, &mut &agent)).unwrap();
+    assert_eq!(state(&agent, "A"), State::Confirmed(slot(15)));
+    assert!(history(&agent, "A").contains(&Event::Refused(slot(10))));
+}
+
+#[test]
+fn a_coordinator_that_is_too_slow_confirms_nothing() {
+    let agent = agent_with(&["A"], policy(SHORT, 2));
+    let coordinator = ScriptedCoordinator::new(|message: &Message| {
+        agree(message).into_iter().map(|(_, reply)| (Duration::from_millis(150), reply)).collect()
+    });
+    block_on(negotiate(LONG, &coordinator, &mut &agent)).unwrap();
+    assert_eq!(state(&agent, "A"), State::GaveUp(Reason::NoAnswer));
+    assert_eq!(history(&agent, "A").iter().filter(|event| **event == Event::Lapsed).count(), 3);
+}
+
+#[test]
+fn what_a_broken_link_did_not_take_is_sent_by_the_next_call() {
+    let agent = agent_with(&["A"], policy(SHORT, 1));
+    let coordinator = ScriptedCoordinator::new(agree);
+    coordinator.set_broken(true);
+    let result = block_on(negotiate(SHORT, &coordinator, &mut &agent));
+    assert!(matches!(result, Err(Error::Failed(Unfinished::Unsent(2)))));
+    assert_eq!(result.unwrap_err().to_string(), "2 messages didn't reach the coordinator");
+
+    coordinator.set_broken(false);
+    block_on(negotiate(LONG, &coordinator, &mut &agent)).unwrap();
+    assert_eq!(state(&agent, "A"), State::GaveUp(Reason::NoAnswer));
+    assert_eq!(agent.lock().unsent().unwrap(), []);
+}
+
+/// A link whose sends never finish.
+enum BadLink {
+    Silent,
+    Failing,
+    Babbling,
+}
+
+impl Coordinator for BadLink {
+    async fn send(&self, _: Vec<Message>) -> Result<CoordinatorSend, BoxError> {
+        pending().await
+    }
+
+    async fn receive(&self) -> Result<CoordinatorReceive, BoxError> {
+        match self {
+            BadLink::Silent => pending().await,
+            BadLink::Failing => Err("connection reset".into()),
+            BadLink::Babbling => Ok(CoordinatorReceive::Reply(Reply {
+                flight: "A".into(),
+                in_reply_to: 1,
+                answer: Answer::Confirmation(slot(10)),
+            })),
+        }
+    }
+}
+
+#[test]
+fn deadlines_pass_even_if_the_link_hangs_or_never_stops_talking() {
+    for link in [BadLink::Silent, BadLink::Babbling] {
+        let agent = agent_with(&["A"], policy(SHORT, 0));
+        let result = block_on(negotiate(SHORT, &link, &mut &agent));
+        assert!(matches!(result, Err(Error::Failed(Unfinished::Unsent(_)))));
+        assert_eq!(state(&agent, "A"), State::GaveUp(Reason::NoAnswer));
+    }
+}
+
+#[test]
+fn the_agent_outlives_an_error_from_the_link_and_a_dropped_call() {
+    let agent = agent_with(&["A"], policy(LONG, 0));
+    let result = block_on(negotiate(LONG, &BadLink::Failing, &mut &agent));
+    assert!(matches!(result, Err(Error::Call(error)) if error.cause.is_some()));
+
+    block_on(async {
+        let mut desk = &agent;
+        let mut call = pin!(negotiate(LONG, &BadLink::Silent, &mut desk));
+        poll_fn(|context| Poll::Ready(assert!(call.as_mut().poll(context).is_pending()))).await;
+    });
+
+    block_on(negotiate(LONG, &ScriptedCoordinator::new(agree), &mut &agent)).unwrap();
+    assert_eq!(state(&agent, "A"), State::Confirmed(slot(10)));
+}
+
+#[test]
+fn bad_arguments_are_refused() {
+    assert_eq!(Agent::new(&policy(Micros(0), 0)).unwrap_err().kind, ErrorKind::InvalidArgument);
+
+    let agent = agent_with(&["A"], policy(LONG, 0));
+    let outside = agent.lock().request(&Flight { preferred: slot(31).time, ..flight("B") });
+    assert!(matches!(outside, Err(Error::Call(error)) if error.kind == ErrorKind::InvalidArgument));
+    let again = agent.lock().request(&flight("A")).unwrap_err();
+    assert_eq!(again.to_string(), "the flight is already being negotiated");
+    assert_eq!(agent.lock().flight_ids().unwrap(), ["A"]);
+}
+
+#[test]
+fn fifty_thousand_flights_are_negotiated_at_once() {
+    let ids: Vec<String> = (0..50_000).map(|n| format!("F{n}")).collect();
+    let agent = agent_with(&ids.iter().map(String::as_str).collect::<Vec<_>>(), policy(LONG, 0));
+    let coordinator = ScriptedCoordinator::new(|message: &Message| match message.kind {
+        MessageKind::Request => at_once(message, Answer::Offer(slot(45))),
+        _ => agree(message),
+    });
+    block_on(negotiate(LONG, &coordinator, &mut &agent)).unwrap();
+    assert!(ids.iter().all(|id| state(&agent, id) == State::Confirmed(slot(30))));
+}
