@@ -1,7 +1,7 @@
 // One flight's negotiation. It uses no port: the time comes in as an argument, and messages go out
 // through an Outbox.
 
-import ./bargaining { Bargaining, weigh }
+import ./bargaining { Bargaining, can_accept, weigh }
 import ./flight { Flight, Policy, Slot }
 import ./outbox { Outbox }
 import ./protocol { Message, MessageKind, Reply }
@@ -73,6 +73,45 @@ pub type Negotiation {
   phase: Phase = :queued,
   retries: u32 = 0,
 }
+  // **One slot.** A history has at most one confirmation, and that's the slot that the flight
+  // holds.
+  claim @history.count(event => event is :confirmed(_))
+    == if @phase is :confirmed(_) { 1 } else { 0 }
+  claim every event in @history {
+    if event is :confirmed(slot) { @phase == :confirmed(slot) }
+  }
+
+  // **Inside the window.**
+  claim match @phase {
+    :bargaining(_, so_far) => so_far.fits(@flight)
+    :confirming(_, slot) | :confirmed(slot) => suits(@flight, slot)
+    :queued | :gave_up(_) => true
+  }
+
+pub spec fn suits(flight: Flight, slot: Slot) -> Bool {
+  slot.airport == flight.airport
+    and slot.movement == flight.movement
+    and can_accept(flight, slot.time)
+}
+
+// Whether a reply confirms the slot that the agent is waiting for, before that round's deadline.
+pub spec fn Negotiation.is_confirmed_by(self, reply: Reply, now: MonotonicTime) -> Bool {
+  @phase is :confirming(round, slot)
+    and now < round.deadline
+    and reply.in_reply_to == round.number
+    and reply.answer == :confirmation(slot)
+}
+
+pub spec fn Negotiation.held(self) -> Slot? {
+  if @state() is :confirmed(slot) { slot } else { none }
+}
+
+// Whether any round that's open now, and wasn't before, has the policy's time to run.
+spec fn Negotiation.has_fair_deadline(self, before: Negotiation, now: MonotonicTime) -> Bool {
+  if @open_round() is some(round) {
+    before.open_round() == round or round.deadline == now + before.policy.round_time
+  }
+}
 
 pub fn Negotiation.new(flight: Flight, policy: Policy) -> Negotiation {
   Negotiation { flight, policy }
@@ -105,10 +144,43 @@ pub fn Negotiation.state(self) -> State {
 
 // Makes the request of a queued flight, or ends a round whose deadline has come.
 pub fn Negotiation.tick(edit self, now: MonotonicTime, edit outbox: Outbox) {
+  // **Deadlines.** Time alone never confirms a slot, or takes one away.
+  claim @held() == (old self).held()
+  claim @has_fair_deadline(old self, now)
+
+  // A round stays open until its deadline, and then the policy decides.
+  claim if (old self).open_round() is some(round) {
+    if now < round.deadline {
+      identical(self, old self)
+    } else if old @retries < @policy.max_retries {
+      @state() == :awaiting_offer and @retries == old @retries + 1
+    } else {
+      @state() == :gave_up(:no_answer)
+    }
+  }
+
   if @phase is :queued { @request(now, edit outbox) } else { @lapse_if_due(now, edit outbox) }
 }
 
 pub fn Negotiation.hear(edit self, reply: Reply, now: MonotonicTime, edit outbox: Outbox) {
+  // **Only what was accepted, and in time.** Nothing else gives a flight a slot, or changes it.
+  claim if (old self).is_confirmed_by(reply, now) {
+    @held() == (old self).accepted_slot()
+  } else {
+    @held() == (old self).held()
+  }
+
+  claim @has_fair_deadline(old self, now)
+
+  // A confirmation of any slot but the accepted one is refused, and the coordinator is told.
+  claim if reply.answer is :confirmation(slot) and (old self).accepted_slot() != slot {
+    @history.has(:refused(slot))
+      and outbox.unsent.last() is some(message)
+      and message.flight == @flight.id
+      and message.kind == :release
+      and message.slot == slot
+  }
+
   // A late reply is late whether or not a tick has noticed the deadline.
   @lapse_if_due(now, edit outbox)
 
@@ -161,6 +233,8 @@ fn Negotiation.open_round(self) -> Round? {
 }
 
 fn Negotiation.request(edit self, now: MonotonicTime, edit outbox: Outbox) {
+  proved require @accepted_slot() is none
+
   @propose(:request, Bargaining { asked: @flight.preferred }, now, edit outbox)
 }
 
@@ -171,12 +245,16 @@ fn Negotiation.propose(
   now: MonotonicTime,
   edit outbox: Outbox,
 ) {
+  proved require @accepted_slot() is none and bargaining.fits(@flight)
+
   message = outbox.post(@flight.id, kind, @flight.slot_at(bargaining.asked))
   @history.push(:sent(message))
   @phase = :bargaining(@round_for(message, now), bargaining)
 }
 
 fn Negotiation.confirm(edit self, time: Moment, now: MonotonicTime, edit outbox: Outbox) {
+  proved require @accepted_slot() is none and can_accept(@flight, time)
+
   message = outbox.post(@flight.id, :confirm, @flight.slot_at(time))
   @history.push(:sent(message))
   @phase = :confirming(@round_for(message, now), message.slot)
@@ -200,6 +278,8 @@ fn Negotiation.retry_or_give_up(
   now: MonotonicTime,
   edit outbox: Outbox,
 ) {
+  proved require @open_round() is not none
+
   // The coordinator may have booked the slot all the same, so it's given back before any other is
   // asked for.
   if @phase is :confirming(_, slot) {
@@ -216,6 +296,8 @@ fn Negotiation.retry_or_give_up(
 }
 
 fn Negotiation.give_up(edit self, reason: Reason) {
+  proved require @accepted_slot() is none
+
   @history.push(:gave_up(reason))
   @phase = :gave_up(reason)
 }
