@@ -2,12 +2,42 @@
 // coordinator thinks.
 
 import ./flight { Flight, Policy }
-import ./negotiation { Event, Negotiation, RequestError, State }
+import ./negotiation { Event, Negotiation, RequestError, State, suits }
 import ./outbox { Outbox }
 import ./protocol { Message, Reply }
 
 // Keeps each flight's state and history. `negotiate` connects it to a coordinator.
 pub type Agent { policy: Policy, flights: Map<Text, Negotiation>, outbox: Outbox }
+  // **No double booking.** The messages leave each flight booked in its accepted slot alone.
+  claim every id, negotiation in @flights {
+    negotiation.flight.id == id and negotiation.agrees_with(@outbox)
+  }
+  claim every id: Text { @flights.has(id) or @outbox.booked(id).is_empty() }
+
+  // **One slot.** A flight that holds a slot keeps it, whatever is called next.
+  claim every method {
+    every id: Text {
+      if (old self).state(id) is some(:confirmed(slot)) { @state(id) == State.confirmed(slot) }
+    }
+  }
+
+  // Only a reply can confirm a slot.
+  claim every method except [hear] {
+    every id: Text {
+      if @state(id) is some(:confirmed(_)) { (old self).state(id) == @state(id) }
+    }
+  }
+
+  // **Inside the window.**
+  claim every method {
+    every message in @outbox.unsent { (old @outbox.unsent).has(message) or @may_send(message) }
+  }
+
+spec fn Agent.may_send(self, message: Message) -> Bool {
+  message.kind == :release
+    or (@flights.get(message.flight) is some(negotiation)
+      and suits(negotiation.flight, message.slot))
+}
 
 // The work that an agent has left.
 pub data Backlog {
@@ -22,6 +52,9 @@ export fn Agent.new(policy: Policy) -> Agent { Agent { policy, flights: Map(), o
 // Queues a flight. Its first round begins when `negotiate` picks it up. An id can be used again
 // only if its flight has given up.
 export fn Agent.request(edit self, flight: Flight) fails RequestError {
+  claim succeeds == ((old self).state(flight.id) is none | some(:gave_up(_)))
+  claim if succeeds { @state(flight.id) == State.queued } else { identical(self, old self) }
+
   if edit @flights.get(flight.id) is some(negotiation) {
     negotiation.reopen(flight)
   } else {
@@ -51,6 +84,32 @@ export fn Agent.tick(edit self) -> Backlog {
 
 // Acts on a reply from the coordinator, which counts as arriving now.
 export fn Agent.hear(edit self, reply: Reply) {
+  // **Only what was accepted.**
+  claim every id: Text {
+    if @state(id) is some(:confirmed(slot)) and (old self).state(id) != @state(id) {
+      reply.flight == id
+        and reply.answer == :confirmation(slot)
+        and (old self).state(id) == State.awaiting_confirmation(slot)
+    }
+  }
+
+  // **In time.** The flight gets its slot exactly when the reply answers its open round in time.
+  claim if (old @flights).get(reply.flight) is some(before) and before.held() is none {
+    last Clock.monotonic returned now
+      and (@state(reply.flight) is some(:confirmed(_))) == before.is_confirmed_by(reply, now)
+  }
+
+  // A confirmation of any other slot is released, even for a flight that was never requested.
+  claim if reply.answer is :confirmation(slot) {
+    spec state = (old self).state(reply.flight)
+    state == State.awaiting_confirmation(slot)
+      or state == State.confirmed(slot)
+      or (@outbox.unsent.last() is some(message)
+        and message.flight == reply.flight
+        and message.kind == :release
+        and message.slot == slot)
+  }
+
   if edit @flights.get(reply.flight) is some(negotiation) {
     negotiation.hear(reply, Clock.monotonic(), edit @outbox)
   } else if reply.answer is :confirmation(slot) {

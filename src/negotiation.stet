@@ -106,6 +106,25 @@ pub spec fn Negotiation.held(self) -> Slot? {
   if @state() is :confirmed(slot) { slot } else { none }
 }
 
+// Whether the messages so far leave the flight booked in its accepted slot, and no other.
+pub spec fn Negotiation.agrees_with(self, outbox: Outbox) -> Bool {
+  outbox.booked(@flight.id) == if @accepted_slot() is some(slot) { [slot] } else { [] }
+}
+
+// Whether the messages that were added are all for this flight, and all inside its window unless
+// they're releases.
+pub spec fn speaks_only_for(flight: Flight, before: Outbox, after: Outbox) -> Bool {
+  before.unsent.size <= after.unsent.size
+    and after.unsent[..before.unsent.size] == before.unsent
+    and (every i in before.unsent.size..after.unsent.size {
+      message = after.unsent[i]
+      message.flight == flight.id and (message.kind == :release or suits(flight, message.slot))
+    })
+    and (every other: Text {
+      other == flight.id or after.booked(other) == before.booked(other)
+    })
+}
+
 // Whether any round that's open now, and wasn't before, has the policy's time to run.
 spec fn Negotiation.has_fair_deadline(self, before: Negotiation, now: MonotonicTime) -> Bool {
   if @open_round() is some(round) {
@@ -144,6 +163,9 @@ pub fn Negotiation.state(self) -> State {
 
 // Makes the request of a queued flight, or ends a round whose deadline has come.
 pub fn Negotiation.tick(edit self, now: MonotonicTime, edit outbox: Outbox) {
+  proved require @agrees_with(outbox)
+  claim @agrees_with(outbox) and speaks_only_for(@flight, old outbox, outbox)
+
   // **Deadlines.** Time alone never confirms a slot, or takes one away.
   claim @held() == (old self).held()
   claim @has_fair_deadline(old self, now)
@@ -163,6 +185,9 @@ pub fn Negotiation.tick(edit self, now: MonotonicTime, edit outbox: Outbox) {
 }
 
 pub fn Negotiation.hear(edit self, reply: Reply, now: MonotonicTime, edit outbox: Outbox) {
+  proved require @agrees_with(outbox)
+  claim @agrees_with(outbox) and speaks_only_for(@flight, old outbox, outbox)
+
   // **Only what was accepted, and in time.** Nothing else gives a flight a slot, or changes it.
   claim if (old self).is_confirmed_by(reply, now) {
     @held() == (old self).accepted_slot()
@@ -219,6 +244,11 @@ pub fn Negotiation.hear(edit self, reply: Reply, now: MonotonicTime, edit outbox
 
 // The slot that the coordinator has been asked to book, and that hasn't been given back.
 fn Negotiation.accepted_slot(self) -> Slot? {
+  claim match @state() {
+    :awaiting_confirmation(slot) | :confirmed(slot) => result == slot
+    :queued | :awaiting_offer | :gave_up(_) => result is none
+  }
+
   match @phase {
     :confirming(_, slot) | :confirmed(slot) => slot
     :queued | :bargaining(_, _) | :gave_up(_) => none
@@ -226,6 +256,8 @@ fn Negotiation.accepted_slot(self) -> Slot? {
 }
 
 fn Negotiation.open_round(self) -> Round? {
+  claim (result is not none) == (@state() is :awaiting_offer | :awaiting_confirmation(_))
+
   match @phase {
     :bargaining(round, _) | :confirming(round, _) => round
     :queued | :confirmed(_) | :gave_up(_) => none
@@ -245,6 +277,7 @@ fn Negotiation.propose(
   now: MonotonicTime,
   edit outbox: Outbox,
 ) {
+  proved require kind is :request | :counter_offer
   proved require @accepted_slot() is none and bargaining.fits(@flight)
 
   message = outbox.post(@flight.id, kind, @flight.slot_at(bargaining.asked))
@@ -253,7 +286,7 @@ fn Negotiation.propose(
 }
 
 fn Negotiation.confirm(edit self, time: Moment, now: MonotonicTime, edit outbox: Outbox) {
-  proved require @accepted_slot() is none and can_accept(@flight, time)
+  proved require @accepted_slot() is none and @agrees_with(outbox) and can_accept(@flight, time)
 
   message = outbox.post(@flight.id, :confirm, @flight.slot_at(time))
   @history.push(:sent(message))

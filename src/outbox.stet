@@ -3,14 +3,51 @@
 import ./flight { Slot }
 import ./protocol { Message, MessageKind }
 
-pub type Outbox { pub readonly unsent: List<Message> = [], last_number: Int = 0 }
+pub type Outbox {
+  pub readonly unsent: List<Message> = [],
+  last_number: Int = 0,
+  // Every message so far, sent or not.
+  pub readonly posted: ProofOnly<List<Message>> = proof_only([]),
+}
+  // **No double booking.** This holds after each message, and not just after each call of the
+  // agent.
+  claim every flight: Text { @booked(flight).size <= 1 }
+
+// The slots that a flight has with a coordinator that books every confirm and frees every release.
+spec fn bookings(messages: [Message], flight: Text) -> [Slot] {
+  last = messages.last() else return []
+  before = bookings(messages[..messages.size - 1], flight)
+  if last.flight != flight { return before }
+  match last.kind {
+    :confirm => before + [last.slot]
+    :release => before.filter(slot => slot != last.slot)
+    :request | :counter_offer => before
+  }
+}
+
+pub spec fn Outbox.booked(self, flight: Text) -> [Slot] { bookings(@posted, flight) }
 
 pub fn Outbox.new() -> Outbox { Outbox {} }
 
 pub fn Outbox.post(edit self, flight: Str, kind: MessageKind, slot: Slot) -> Message {
+  proved require if kind is :confirm { @booked(flight).is_empty() }
+
+  claim result.flight == flight and result.kind == kind and result.slot == slot
+  claim @unsent == old @unsent + [result] and @posted == old @posted + [result]
+  claim @booked(flight) == match kind {
+    :confirm => [slot]
+    :release => (old self).booked(flight).filter(each => each != slot)
+    :request | :counter_offer => (old self).booked(flight)
+  }
+
+  claim every other: Text {
+    other == flight or @booked(other) == (old self).booked(other)
+  }
+
   @last_number += 1
   message = Message { number: @last_number, flight, kind, slot }
   @unsent.push(message)
+  @posted = proof_only(@posted + [message])
   message
 }
 
