@@ -7,7 +7,8 @@ import ./src/protocol { Message, Reply }
 // The link to the slot coordinator. One `send` and one `receive` may be under way together, and
 // either may be dropped before it finishes.
 pub port Coordinator {
-  // Sends messages in order. Unless this answers `sent`, they're all passed to it again later.
+  // Sends messages in order. Unless this answers `sent`, those that still matter are passed to it
+  // again later.
   send(messages: [Message]) within forever -> sent | broken
 
   // Waits for the next reply. After `broken`, it's called again later.
@@ -27,8 +28,8 @@ pub port Desk {
 
 // Why `negotiate` stopped with work left. Call it again to go on.
 pub type Unfinished =
-  // Every flight was settled, but this many messages weren't sent. They may include releases, so
-  // the coordinator may be keeping slots that no flight holds.
+  // Every flight was settled, but this many messages weren't sent. They're releases, so the
+  // coordinator may be keeping slots that no flight holds.
   | unsent(Size)
   | canceled
 

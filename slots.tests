@@ -54,7 +54,7 @@ test "a lost confirmation leaves nothing booked" with Desk = desk_with(["A"], 0)
 test "when the link breaks off, the release waits for the next call" with Desk = desk_with(["A"]) {
   Tower.script = [:prompt, :after(150ms)]
   _ = tasks.all(
-    () => expect negotiate(1s) fails :unsent(2),
+    () => expect negotiate(1s) fails :unsent(1),
     () => {
       _ = tasks.sleep(100ms)
       Tower.is_broken = true

@@ -78,7 +78,7 @@ export fn Agent.tick(edit self) -> Backlog {
 
   Backlog {
     flights: @flights.count((_, negotiation) => not negotiation.is_settled()),
-    messages: @outbox.unsent.size,
+    messages: @outbox.unsent.count(message => @is_worth_sending(message)),
   }
 }
 
@@ -118,7 +118,16 @@ export fn Agent.hear(edit self, reply: Reply) {
 }
 
 // Returns the messages that the link has yet to take, in order.
-export fn Agent.unsent(self) -> List<Message> { @outbox.unsent }
+export fn Agent.unsent(self) -> List<Message> {
+  @outbox.unsent.filter(message => @is_worth_sending(message))
+}
+
+// After an outage, a message whose round is over would accept a lapsed offer, or propose a time
+// from a window that has since been replaced. A release is always owed.
+fn Agent.is_worth_sending(self, message: Message) -> Bool {
+  if message.kind is :release { return true }
+  @flights.get(message.flight) is some(negotiation) and negotiation.awaits_answer_to(message.number)
+}
 
 // Records that the link has taken the messages up to and including this number.
 export fn Agent.mark_sent(edit self, last_sent: Int) { @outbox.mark_sent(last_sent) }

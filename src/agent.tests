@@ -33,7 +33,7 @@ test "flights are negotiated apart" {
   _ = tasks.sleep(5s)
   agent.answer("AF2", 2, :offer(slot(0)))
   _ = tasks.sleep(5s)
-  expect agent.tick() == Backlog { flights: 1, messages: 3 }
+  expect agent.tick() == Backlog { flights: 1, messages: 1 }
   agent.answer("AF2", 3, :confirmation(slot(0)))
   expect agent.flight_ids() == ["BA1", "AF2"]
   expect agent.state("BA1") == :gave_up(:no_answer) and agent.state("AF2") == :confirmed(slot(0))
@@ -78,4 +78,18 @@ test "a message stays unsent until it's marked" {
   agent.mark_sent(2)
   agent.mark_sent(1)
   expect agent.unsent().map(message => message.number) == [3]
+}
+
+test "after an outage, only releases and the open round are sent" {
+  var agent = agent_with(["BA1"])
+  agent.answer("BA1", 1, :offer(slot(20)))
+  agent.answer("BA1", 2, :offer(slot(10)))
+  _ = tasks.sleep(10s)
+  _ = agent.tick()
+  agent.request(Flight { ..sample_flight(), preferred: at(60), earliest: at(60), latest: at(90) })
+  expect agent.tick() == Backlog { flights: 1, messages: 2 }
+  expect agent.unsent() == [
+    Message { number: 4, flight: "BA1", kind: :release, slot: slot(10) },
+    Message { number: 5, flight: "BA1", kind: :request, slot: slot(60) },
+  ]
 }

@@ -151,6 +151,8 @@ pub fn Negotiation.reopen(edit self, flight: Flight) fails RequestError {
 
 pub fn Negotiation.is_settled(self) -> Bool { @phase is :confirmed(_) | :gave_up(_) }
 
+pub fn Negotiation.awaits_answer_to(self, number: Int) -> Bool { @open_round()?.number == number }
+
 pub fn Negotiation.state(self) -> State {
   match @phase {
     :queued => :queued
@@ -209,7 +211,7 @@ pub fn Negotiation.hear(edit self, reply: Reply, now: MonotonicTime, edit outbox
   // A late reply is late whether or not a tick has noticed the deadline.
   @lapse_if_due(now, edit outbox)
 
-  answers_open_round = @open_round()?.number == reply.in_reply_to
+  answers_open_round = @awaits_answer_to(reply.in_reply_to)
   match (@phase, reply.answer) {
     (:bargaining(_, so_far), :offer(slot))
         if answers_open_round and slot == @flight.slot_at(slot.time) => {

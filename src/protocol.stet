@@ -16,7 +16,8 @@ pub type MessageKind =
 
 // What the agent says to the coordinator.
 pub data Message {
-  // An agent numbers its messages from 1, in the order that it means them to take effect.
+  // An agent numbers its messages from 1, in the order that it means them to take effect. One whose
+  // round ends before the link takes it is skipped.
   number: Int,
   flight: Text,
   kind: MessageKind,

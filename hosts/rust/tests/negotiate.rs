@@ -117,11 +117,13 @@ fn a_coordinator_that_is_too_slow_confirms_nothing() {
 #[test]
 fn what_a_broken_link_did_not_take_is_sent_by_the_next_call() {
     let agent = agent_with(&["A"], policy(SHORT, 1));
+    let stray = Reply { flight: "A".into(), in_reply_to: 7, answer: Answer::Confirmation(slot(5)) };
+    agent.lock().hear(&stray).unwrap();
     let coordinator = ScriptedCoordinator::new(agree);
     coordinator.set_broken(true);
     let result = block_on(negotiate(SHORT, &coordinator, &mut &agent));
-    assert!(matches!(result, Err(Error::Failed(Unfinished::Unsent(2)))));
-    assert_eq!(result.unwrap_err().to_string(), "2 messages didn't reach the coordinator");
+    assert!(matches!(result, Err(Error::Failed(Unfinished::Unsent(1)))));
+    assert_eq!(result.unwrap_err().to_string(), "1 message didn't reach the coordinator");
 
     coordinator.set_broken(false);
     block_on(negotiate(LONG, &coordinator, &mut &agent)).unwrap();
@@ -159,7 +161,12 @@ fn deadlines_pass_even_if_the_link_hangs_or_never_stops_talking() {
     for link in [BadLink::Silent, BadLink::Babbling] {
         let agent = agent_with(&["A"], policy(SHORT, 0));
         let result = block_on(negotiate(SHORT, &link, &mut &agent));
-        assert!(matches!(result, Err(Error::Failed(Unfinished::Unsent(_)))));
+        match link {
+            BadLink::Babbling => {
+                assert!(matches!(result, Err(Error::Failed(Unfinished::Unsent(_)))))
+            }
+            _ => result.unwrap(),
+        }
         assert_eq!(state(&agent, "A"), State::GaveUp(Reason::NoAnswer));
     }
 }
