@@ -202,3 +202,29 @@ test "a confirmation of another slot is refused, and the round stays open" {
   bench.hear(2, :confirmation(slot(0)))
   expect bench.state() == :confirmed(slot(0))
 }
+
+// One move of a coordinator that keeps to no rules. It answers the newest round or the one before.
+type Minute = Int where -20 <= it <= 35
+type Move = offer(Minute) | confirm_latest | confirm(Minute) | decline | stall
+
+test "whatever the coordinator does, the rounds run out" (moves: [(Move, Bool)]) {
+  var bench = Bench(sample_policy(max_counter_offers: 2, max_retries: 2))
+  for (move, is_stale) in moves {
+    rounds = bench.outbox.unsent.filter(message => message.kind != :release)
+    round = rounds[if is_stale and rounds.size > 1 { rounds.size - 2 } else { rounds.size - 1 }]
+    match move {
+      :offer(minute) => bench.hear(round.number, :offer(slot(minute)))
+      :confirm_latest => bench.hear(round.number, :confirmation(round.slot))
+      :confirm(minute) => bench.hear(round.number, :confirmation(slot(minute)))
+      :decline => bench.hear(round.number, :decline)
+      :stall => bench.wait(6s)
+    }
+  }
+
+  for _ in 0..3 { bench.wait(10s) }
+  expect bench.negotiation.is_settled()
+
+  // Each of the three tries has at most a request, two counter-offers and a confirm.
+  expect bench.outbox.unsent.count(message => message.kind == :request) <= 3
+  expect bench.outbox.unsent.count(message => message.kind != :release) <= 3 * 4
+}
