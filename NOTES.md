@@ -12,3 +12,29 @@
 4. A round whose deadline passes without an answer never leaves a slot marked as confirmed.
 5. The agent gives back each slot that it accepted and didn't get, before it accepts another. It never gives back the slot that a flight holds.
 6. Every negotiation ends, with a slot or a reason, whatever the coordinator does.
+
+## Other rules
+**Bargaining**
+- A window includes both of its ends. The coordinator is told the preferred time, and not the window.
+- An offer inside the window is accepted at once if it's within the tolerance, or is the time that the agent asked for.
+- Any other offer inside the window is countered halfway to the preferred time, in whole minutes from that time. When an offer is no better than an earlier one, or the counter-offers run out, or one is declined, the agent accepts the best offer since its last request.
+- Until an offer is inside the window, the agent counters with the window's nearer end, or its other end if it has just asked for that one. If the counter-offers run out first, the flight gives up, with no retry.
+- A decline that leaves no offer to fall back on ends the negotiation. A declined confirm uses one of the policy's retries, as silence does.
+- An offer for another airport or movement is ignored, and so is any offer or decline that doesn't answer the open round. An offer doesn't answer a confirm.
+
+**Time**
+- A round's time runs from when its message is made, even if the link is down. A reply that's heard exactly at the deadline is late.
+- A retry starts at once, and forgets the earlier offers.
+- A passed deadline or a new flight is noticed within about 10 ms while `negotiate` runs. When it isn't running, deadlines still pass, but a state doesn't show that until the next call. A flight that's requested just as a call ends stays queued for the next.
+- Times are cut to whole microseconds.
+
+**Messages**
+- A confirm that lapses or is declined is followed by a release, without waiting for a late confirmation.
+- A repeated confirmation of the slot that a flight holds is ignored. So is an old round's confirmation of a slot that the agent has since accepted again.
+- A confirmation for an unknown flight is released, and its other replies are dropped.
+- A message whose round ends before the link takes it is never sent. A release is kept until it is sent.
+- Replies are read only while `negotiate` runs, and it doesn't wait for more once every flight is settled.
+
+**Flights**
+- A flight that gave up can be requested again, with any window or airport. It gets all its retries back, and its history goes on.
+- An agent keeps every flight and its whole history, including ignored replies, until it's dropped.

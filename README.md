@@ -1,3 +1,85 @@
 # slots
 
-A library, called from Rust, that negotiates takeoff and landing slots with a slot coordinator.
+A library, called from Rust, that negotiates takeoff and landing slots with a slot coordinator, for many flights at once. It sends requests, weighs offers, makes counter-offers inside each flight's window, and confirms what it accepts. Each round has a deadline, and a flight never holds two slots.
+
+## Try it
+This builds the crate `stet_slots`, and runs a demo in which three flights want the same slot. It needs cargo and cc.
+```sh
+stet release slots.stet --lib rust -o dist/rust
+cargo run --manifest-path hosts/rust/Cargo.toml
+```
+In your own program, depend on `stet_slots` by its path, dist/rust, and copy [SharedAgent](hosts/rust/src/shared_agent.rs), which is the `Agent` behind a mutex. Implement the trait `Coordinator` on your connection, as [ScriptedCoordinator](hosts/rust/src/scripted.rs) does for tests.
+```rust
+use flight_ops::{reply_to, ScriptedCoordinator, SharedAgent};
+use std::time::{Duration, UNIX_EPOCH};
+use stet_slots::stet::{block_on, Micros};
+use stet_slots::*;
+
+fn main() -> Result<(), Box<dyn std::error::Error>> {
+    let agent = SharedAgent::new(Agent::new(&Policy {
+        round_time: Micros(30_000_000),  // The coordinator has 30 s for each answer.
+        tolerance: Micros(300_000_000),  // An offer within 5 minutes is taken at once.
+        max_counter_offers: 2,
+        max_retries: 1,                  // With 0, the first silence ends it.
+    })?);
+
+    let preferred = UNIX_EPOCH + Duration::from_secs(1_803_895_200);
+    agent.lock().request(&Flight {
+        id: "BA117".into(),
+        airport: "LHR".into(),
+        movement: Movement::Takeoff,
+        preferred,
+        earliest: preferred - Duration::from_secs(15 * 60),
+        latest: preferred + Duration::from_secs(30 * 60),
+    })?;
+
+    // This coordinator agrees to everything, after 20 ms.
+    let coordinator = ScriptedCoordinator::new(|message: &Message| {
+        let answer = match message.kind {
+            MessageKind::Request | MessageKind::CounterOffer => Answer::Offer(message.slot.clone()),
+            MessageKind::Confirm => Answer::Confirmation(message.slot.clone()),
+            MessageKind::Release => return vec![],
+        };
+        vec![(Duration::from_millis(20), reply_to(message, answer))]
+    });
+
+    // The call is async, and runs on any executor. Each send may take up to 5 s.
+    block_on(negotiate(Micros(5_000_000), &coordinator, &mut &agent))?;
+
+    assert!(matches!(agent.lock().state("BA117")?, Some(State::Confirmed(_))));
+    println!("{:#?}", agent.lock().history("BA117")?);
+    Ok(())
+}
+```
+`negotiate` returns when every flight is confirmed or has given up. It doesn't keep the lock while it waits, so any thread or task can call `state`, `history`, `flight_ids` and `request` at any time. If it fails or you drop it, the agent keeps everything, and the next call goes on from there. It fails with `Unfinished::Unsent` if it couldn't give slots back, so call it again once the link works.
+
+## The messages
+Each `Message` has a number, a flight and a slot, and each `Reply` quotes the number that it answers.
+
+| The agent sends | The coordinator answers |
+|-|-|
+| `Request`, with the preferred slot | `Offer` or `Decline` |
+| `CounterOffer` | `Offer` or `Decline`. To agree, it offers that slot back |
+| `Confirm`, to accept an offer | `Confirmation`, once it has booked the slot, or `Decline` |
+| `Release`, to give a slot back or refuse a confirmation | Nothing. It frees that flight's booking of the slot, if there is one |
+
+Replies may be late, repeated, out of order or lost, and the agent still holds at most one slot for a flight. For the coordinator's own records to match the agent's, two things are up to you:
+- `send` answers `Sent` only if the messages will arrive, in order. After `Broken` or a timeout, the agent sends them again.
+- The coordinator skips any message whose number isn't above the highest that it has had from this agent.
+
+`send` and `receive` may be dropped partway, so neither should lose data if it is. Report a lost connection as `Broken`, which counts as silence. An `Err` ends the call.
+
+## What's proved
+For any replies, in any order and at any times:
+- A flight holds at most one slot, its history has at most that one confirmation, and no later call changes that slot.
+- Every request, counter-offer and confirm is inside the window that its flight has when it's made, and a slot that's held is inside its flight's window.
+- A flight gets a slot exactly when a confirmation names the slot that the agent accepted, answers that round, and is heard before its deadline. Time passing never confirms a slot.
+- A confirmation of any slot but the one that the flight holds or is waiting for is answered with a release.
+- Taken in the order that they're made, the agent's confirms and releases never leave a flight booked in two slots. After each call they leave it booked in just the slot that it holds or is waiting for.
+
+## What's only tested
+- All of `negotiate`: delivering those messages, noticing deadlines, and coming to an end. Simulations lose, delay, repeat and reorder traffic, break the link, cancel the call and run two calls at once. They check at every step that neither side has two slots for a flight.
+- Which time a counter-offer proposes, how many rounds a flight can take, and the rest of the history.
+- The Rust side, by test/hosts.sh, which includes 50,000 flights at once.
+
+A flight's window and the policy's ranges are checked on each call from Rust. NOTES.md has the open questions and the finer rules.

@@ -5,3 +5,8 @@ mod shared_agent;
 
 pub use scripted::{reply_to, ScriptedCoordinator};
 pub use shared_agent::SharedAgent;
+
+/// Runs the README's example as a test.
+#[cfg(doctest)]
+#[doc = include_str!("../../../README.md")]
+struct Readme;
