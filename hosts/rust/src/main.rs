@@ -2,6 +2,7 @@
 
 use flight_ops::{reply_to, ScriptedCoordinator, SharedAgent};
 use std::error::Error;
+use std::io::{stdout, Write};
 use std::time::{Duration, SystemTime, UNIX_EPOCH};
 use stet_slots::stet::{block_on, Micros};
 use stet_slots::{negotiate, Agent, Answer, Event, Flight, Message, MessageKind, Movement};
@@ -32,9 +33,9 @@ fn main() -> Result<(), Box<dyn Error>> {
 
     let agent = agent.lock();
     for id in agent.flight_ids()? {
-        println!("{id}");
+        writeln!(stdout(), "{id}")?;
         for event in agent.history(&id)?.expect("a listed flight has a history") {
-            println!("  {}", describe(&event));
+            writeln!(stdout(), "  {}", describe(&event))?;
         }
     }
     Ok(())
