@@ -119,6 +119,11 @@ export fn Agent.hear(edit self, reply: Reply) {
 
 // Returns the messages that the link has yet to take, in order.
 export fn Agent.unsent(self) -> List<Message> {
+  claim every message in result { @outbox.unsent.has(message) }
+  claim every message in @outbox.unsent {
+    if message.kind is :release { result.has(message) }
+  }
+
   @outbox.unsent.filter(message => @is_worth_sending(message))
 }
 

@@ -281,6 +281,7 @@ fn Negotiation.propose(
 ) {
   proved require kind is :request | :counter_offer
   proved require @accepted_slot() is none and bargaining.fits(@flight)
+  claim outbox.unsent.last() is some(sent) and @awaits_answer_to(sent.number)
 
   message = outbox.post(@flight.id, kind, @flight.slot_at(bargaining.asked))
   @history.push(:sent(message))
@@ -289,6 +290,7 @@ fn Negotiation.propose(
 
 fn Negotiation.confirm(edit self, time: Moment, now: MonotonicTime, edit outbox: Outbox) {
   proved require @accepted_slot() is none and @agrees_with(outbox) and can_accept(@flight, time)
+  claim outbox.unsent.last() is some(sent) and @awaits_answer_to(sent.number)
 
   message = outbox.post(@flight.id, :confirm, @flight.slot_at(time))
   @history.push(:sent(message))
