@@ -102,6 +102,11 @@ pub spec fn Negotiation.is_confirmed_by(self, reply: Reply, now: MonotonicTime) 
     and reply.answer == :confirmation(slot)
 }
 
+// Whether a round still has time to run, and a reply isn't to its message.
+spec fn Negotiation.is_waiting_for_another(self, reply: Reply, now: MonotonicTime) -> Bool {
+  @open_round() is some(round) and now < round.deadline and reply.in_reply_to != round.number
+}
+
 pub spec fn Negotiation.held(self) -> Slot? {
   if @state() is :confirmed(slot) { slot } else { none }
 }
@@ -198,6 +203,11 @@ pub fn Negotiation.hear(edit self, reply: Reply, now: MonotonicTime, edit outbox
   }
 
   claim @has_fair_deadline(old self, now)
+
+  // **Stray replies.** A reply to any other message doesn't end the open round, or prolong it.
+  claim if (old self).is_waiting_for_another(reply, now) {
+    @phase == old @phase and @retries == old @retries
+  }
 
   // A confirmation of any slot but the accepted one is refused, and the coordinator is told.
   claim if reply.answer is :confirmation(slot) and (old self).accepted_slot() != slot {

@@ -94,6 +94,25 @@ test "a reply to another round is recorded, and changes nothing" {
   expect bench.negotiation.history.last() == :ignored(reply)
 }
 
+test "an old decline, or any offer, doesn't end the wait for a confirmation" {
+  var bench = Bench()
+  bench.hear(1, :offer(slot(20)))
+  bench.hear(2, :offer(slot(10)))
+  (in_reply_to, answer) = each(
+    (1, Answer.decline),
+    (2, Answer.decline),
+    (4, Answer.decline),
+    (2, Answer.offer(slot(0))),
+    (3, Answer.offer(slot(0))),
+  )
+  bench.hear(in_reply_to, answer)
+  expect bench.negotiation.history.last() == :ignored(Reply { flight: "BA1", in_reply_to, answer })
+  expect bench.sent() == "request 0, counter_offer 10, confirm 10"
+
+  bench.hear(3, :confirmation(slot(10)))
+  expect bench.state() == :confirmed(slot(10))
+}
+
 test "an offer for another airport or movement is ignored" {
   var bench = Bench()
   bench.hear(
