@@ -143,6 +143,11 @@ pub fn Negotiation.new(flight: Flight, policy: Policy) -> Negotiation {
 
 // Starts again after giving up, perhaps with another window. The history goes on.
 pub fn Negotiation.reopen(edit self, flight: Flight) fails RequestError {
+  // Apart from its history, the flight is as good as new, so it has all its retries again.
+  claim if succeeds {
+    identical(self, Negotiation { ..Negotiation(flight, old @policy), history: old @history })
+  }
+
   match @phase {
     :queued | :bargaining(_, _) | :confirming(_, _) => fail :already_negotiating
     :confirmed(slot) => fail :already_confirmed(slot)

@@ -135,6 +135,21 @@ test "silence is retried as often as the policy says" {
   expect bench.outbox.unsent.size == retries + 1
 }
 
+test "a flight that's requested again gets all its retries back" {
+  var bench = Bench(sample_policy(max_retries: 2))
+  for _ in 0..3 { bench.wait(10s) }
+  expect bench.state() == :gave_up(:no_answer)
+
+  bench.negotiation.reopen(sample_flight())
+  bench.wait(0s)
+  for _ in 0..3 {
+    expect bench.state() == :awaiting_offer
+    bench.wait(10s)
+  }
+
+  expect bench.state() == :gave_up(:no_answer) and bench.outbox.unsent.size == 2 * 3
+}
+
 test "each round has its own deadline" {
   var bench = Bench(sample_policy(max_retries: 0))
   bench.wait(9s)
