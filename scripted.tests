@@ -5,7 +5,7 @@ import tasks
 import ./slots { Coordinator, Desk }
 import ./src/agent { Agent, Backlog }
 import ./src/flight { Slot }
-import ./src/protocol { Answer, Message, Reply }
+import ./src/protocol { Answer, Message, MessageKind, Reply }
 import ./src/samples { slot }
 
 pub shared type SharedAgent { pub agent: Agent }
@@ -30,6 +30,8 @@ pub shared type Airport {
   // One cue for each reply, in order. Any further replies are prompt.
   pub script: List<Cue> = [],
   pub is_broken: Bool = false,
+  // The first send with a message of this kind never finishes, and delivers nothing.
+  pub hangs_once_on: MessageKind? = none,
   pub bookings: List<Booking> = [],
   pub last_number: Int = 0,
   pub deliveries: List<Delivery> = [],
@@ -38,6 +40,7 @@ pub shared type Airport {
 pub port Tower {
   // Returns false if the link is broken.
   take_in(messages: [Message]) -> Bool
+  should_hang(messages: [Message]) -> Bool
   next_reply() -> Reply?
 }
 
@@ -52,6 +55,12 @@ pub Airport is Tower {
       }
     }
 
+    true
+  }
+
+  fn should_hang(edit self, messages: [Message]) -> Bool {
+    if not messages.any(message => message.kind == @hangs_once_on) { return false }
+    @hangs_once_on = none
     true
   }
 
@@ -107,6 +116,11 @@ pub Link is Coordinator {
     if sim.should_fail("send") {
       _ = Tower.take_in(messages[..messages.size / 2])
       return :broken
+    }
+
+    if Tower.should_hang(messages) {
+      _ = tasks.sleep(forever)
+      return :canceled
     }
 
     if Tower.take_in(messages) { :sent } else { :broken }

@@ -1,0 +1,102 @@
+// Checks when `negotiate` acts, and when it returns. The simulator adds no delays of its own here.
+
+import sim
+import tasks
+import ./scripted { Airport, Link, SharedAgent, Tower }
+import ./slots { Coordinator, Desk, negotiate }
+import ./src/agent { Agent }
+import ./src/flight { Policy }
+import ./src/protocol { MessageKind, Reply }
+import ./src/samples { sample_flight, sample_policy, slot }
+
+const round_time = 200ms
+
+// NOTES.md promises about 10 ms, and a sleep may last a millisecond longer than it's asked to.
+const notice_time = 11ms
+
+with Desk = SharedAgent { agent: Agent(Policy { ..sample_policy(2, 0), round_time }) }
+with Tower = Airport { free_minutes: [0, 5] }, Coordinator = Link {}
+
+fn request(id: Str) {
+  Desk.agent.request(sample_flight(id)) catch e { panic("{e}") }
+}
+
+// Requests flight A, and returns the time.
+fn begin() -> MonotonicTime {
+  sim.set_max_delay(0ms)
+  request("A")
+  Clock.monotonic()
+}
+
+fn sleep_until(time: MonotonicTime) { _ = tasks.sleep(time - Clock.monotonic()) }
+
+test "a new flight and its deadline are each noticed within about 10 ms" {
+  start = begin()
+  arrival = start + 50ms + 1ms * each(0..25)
+  Tower.script = [:lost, :lost]
+  _ = tasks.all(
+    () => negotiate(1s),
+    () => {
+      sleep_until(arrival)
+      request("B")
+      _ = tasks.sleep(notice_time)
+      expect Desk.agent.state("B") == :awaiting_offer and Tower.last_number == 2
+      sleep_until(start + round_time + notice_time)
+      expect Desk.agent.state("A") == :gave_up(:no_answer)
+      sleep_until(arrival + round_time + notice_time * 2)
+      expect Desk.agent.state("B") == :gave_up(:no_answer)
+    },
+  )
+}
+
+test "a send that hangs is given up after the timeout, and tried again" {
+  _ = begin()
+  Tower.hangs_once_on = each(MessageKind.request, MessageKind.confirm)
+  negotiate(100ms)
+  expect Tower.hangs_once_on is none and Desk.agent.state("A") == :confirmed(slot(0))
+}
+
+test "a send that hangs past its round doesn't hold up the release" {
+  _ = begin()
+  Tower.hangs_once_on = :confirm
+  negotiate(round_time + 100ms)
+  expect Tower.hangs_once_on is none and Desk.agent.state("A") == :gave_up(:no_answer)
+  expect Tower.last_number == 3 and Tower.bookings.is_empty()
+}
+
+test "a flight that's requested while the last release is being tried is settled too" {
+  start = begin()
+  is_mended = each(false, true)
+  Tower.script = [:prompt, :lost, :after(100ms)]
+  _ = tasks.all(
+    () => if is_mended { negotiate(1s) } else { expect negotiate(1s) fails :unsent(1) },
+    () => {
+      sleep_until(start + 100ms)
+      Tower.is_broken = true
+      sleep_until(start + round_time + 950ms)
+      expect Desk.agent.state("A") == :gave_up(:no_answer)
+      request("B")
+      _ = tasks.sleep(notice_time)
+      Tower.is_broken = not is_mended
+    },
+  )
+  expect Desk.agent.state("B") == if is_mended { :confirmed(slot(0)) } else { :gave_up(:no_answer) }
+}
+
+test "the call returns as soon as its work is done" {
+  start = begin()
+  negotiate(1h)
+  expect Desk.agent.state("A") == :confirmed(slot(0))
+
+  // The scripted link looks for each of the two replies every 5 ms.
+  expect Clock.monotonic() - start <= 6ms * 2 + notice_time * 2
+}
+
+test "the last release is tried for the send timeout, with pauses, and no longer" {
+  start = begin()
+  Desk.hear(Reply { flight: "A", in_reply_to: 7, answer: :confirmation(slot(5)) })
+  Tower.is_broken = true
+  expect negotiate(1s) fails :unsent(1)
+  expect round_time + 1s <= Clock.monotonic() - start <= round_time + 1s + notice_time * 2
+  expect 10 <= Coordinator.send.calls.size <= 100
+}
