@@ -6,7 +6,7 @@ import ./scripted { Airport, Link, SharedAgent, Tower }
 import ./slots { Coordinator, Desk, negotiate }
 import ./src/agent { Agent }
 import ./src/flight { Policy }
-import ./src/protocol { MessageKind, Reply }
+import ./src/protocol { Message, MessageKind, Reply }
 import ./src/samples { sample_flight, sample_policy, slot }
 
 const round_time = 200ms
@@ -99,4 +99,17 @@ test "the last release is tried for the send timeout, with pauses, and no longer
   expect negotiate(1s) fails :unsent(1)
   expect round_time + 1s <= Clock.monotonic() - start <= round_time + 1s + notice_time * 2
   expect 10 <= Coordinator.send.calls.size <= 100
+}
+
+test "a confirm whose deadline passed between two calls is never sent" {
+  _ = begin()
+  Tower.hangs_once_on = :confirm
+  expect tasks.limit_waits(100ms, () => negotiate(1s)) fails :canceled
+  expect Desk.agent.state("A") == :awaiting_confirmation(slot(0))
+  _ = tasks.sleep(1h)
+
+  earlier_sends = Coordinator.send.calls.size
+  simulate(only: [], () => negotiate(1s))
+  expect Coordinator.send.calls[earlier_sends..].map(call => call.args.messages)
+    == [[Message { number: 3, flight: "A", kind: :release, slot: slot(0) }]]
 }

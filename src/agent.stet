@@ -39,6 +39,12 @@ spec fn Agent.may_send(self, message: Message) -> Bool {
       and suits(negotiation.flight, message.slot))
 }
 
+spec fn Agent.is_in_play(self, message: Message, now: MonotonicTime) -> Bool {
+  @flights.get(message.flight) is some(negotiation)
+    and negotiation.deadline_of(message) is some(deadline)
+    and now < deadline
+}
+
 // The work that an agent has left.
 pub data Backlog {
   // Flights that have neither been confirmed nor given up.
@@ -78,7 +84,7 @@ export fn Agent.tick(edit self) -> Backlog {
 
   Backlog {
     flights: @flights.count((_, negotiation) => not negotiation.is_settled()),
-    messages: @outbox.unsent.count(message => @is_worth_sending(message)),
+    messages: @outbox.unsent.count(message => @is_worth_sending(message, now)),
   }
 }
 
@@ -124,14 +130,22 @@ export fn Agent.unsent(self) -> List<Message> {
     if message.kind is :release { result.has(message) }
   }
 
-  @outbox.unsent.filter(message => @is_worth_sending(message))
+  // Any other message is given out exactly while its round is open and has time to run.
+  claim last Clock.monotonic returned now
+    and (every message in @outbox.unsent {
+      message.kind == :release or result.has(message) == @is_in_play(message, now)
+    })
+
+  // This may be called before a tick has noticed a deadline, so it reads the clock itself.
+  now = Clock.monotonic()
+  @outbox.unsent.filter(message => @is_worth_sending(message, now))
 }
 
 // After an outage, a message whose round is over would accept a lapsed offer, or propose a time
 // from a window that has since been replaced. A release is always owed.
-fn Agent.is_worth_sending(self, message: Message) -> Bool {
+fn Agent.is_worth_sending(self, message: Message, now: MonotonicTime) -> Bool {
   if message.kind is :release { return true }
-  @flights.get(message.flight) is some(negotiation) and negotiation.awaits_answer_to(message.number)
+  @flights.get(message.flight) is some(negotiation) and negotiation.is_open_for(message.number, now)
 }
 
 // Records that the link has taken the messages up to and including this number.

@@ -93,3 +93,11 @@ test "after an outage, only releases and the open round are sent" {
     Message { number: 5, flight: "BA1", kind: :request, slot: slot(60) },
   ]
 }
+
+test "a message is withheld from its deadline on, even before a tick" {
+  agent = agent_with(["BA1"])
+  _ = tasks.sleep(9s)
+  expect agent.unsent().size == 1
+  _ = tasks.sleep(1s)
+  expect agent.unsent().is_empty()
+}

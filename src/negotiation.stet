@@ -107,6 +107,15 @@ spec fn Negotiation.is_waiting_for_another(self, reply: Reply, now: MonotonicTim
   @open_round() is some(round) and now < round.deadline and reply.in_reply_to != round.number
 }
 
+// The deadline of the round that a message opened, or none if that round has been closed.
+pub spec fn Negotiation.deadline_of(self, message: Message) -> MonotonicTime? {
+  match @phase {
+    :bargaining(round, _) | :confirming(round, _) if round.number == message.number =>
+      round.deadline
+    else => none
+  }
+}
+
 pub spec fn Negotiation.held(self) -> Slot? {
   if @state() is :confirmed(slot) { slot } else { none }
 }
@@ -161,7 +170,10 @@ pub fn Negotiation.reopen(edit self, flight: Flight) fails RequestError {
 
 pub fn Negotiation.is_settled(self) -> Bool { @phase is :confirmed(_) | :gave_up(_) }
 
-pub fn Negotiation.awaits_answer_to(self, number: Int) -> Bool { @open_round()?.number == number }
+// Whether an answer to this message would be in time.
+pub fn Negotiation.is_open_for(self, number: Int, now: MonotonicTime) -> Bool {
+  @open_round() is some(round) and round.number == number and now < round.deadline
+}
 
 pub fn Negotiation.state(self) -> State {
   match @phase {
@@ -280,6 +292,8 @@ fn Negotiation.open_round(self) -> Round? {
     :queued | :confirmed(_) | :gave_up(_) => none
   }
 }
+
+fn Negotiation.awaits_answer_to(self, number: Int) -> Bool { @open_round()?.number == number }
 
 fn Negotiation.request(edit self, now: MonotonicTime, edit outbox: Outbox) {
   proved require @accepted_slot() is none

@@ -131,6 +131,24 @@ fn what_a_broken_link_did_not_take_is_sent_by_the_next_call() {
     assert_eq!(agent.lock().unsent().unwrap(), []);
 }
 
+#[test]
+fn a_confirm_whose_deadline_passed_between_two_calls_is_never_sent() {
+    let agent = agent_with(&["A"], policy(Micros(1_000_000), 0));
+    let offer = Reply { flight: "A".into(), in_reply_to: 1, answer: Answer::Offer(slot(10)) };
+    agent.lock().tick().unwrap();
+    agent.lock().hear(&offer).unwrap();
+    assert_eq!(state(&agent, "A"), State::AwaitingConfirmation(slot(10)));
+    thread::sleep(Duration::from_millis(1_100));
+
+    let mut kinds = vec![];
+    let coordinator = ScriptedCoordinator::new(|message: &Message| {
+        kinds.push(message.kind.clone());
+        vec![]
+    });
+    block_on(negotiate(LONG, &coordinator, &mut &agent)).unwrap();
+    assert_eq!(kinds, [MessageKind::Release]);
+}
+
 /// A link whose sends never finish.
 enum BadLink {
     Silent,
