@@ -33,6 +33,9 @@ pub type Agent { policy: Policy, flights: Map<Text, Negotiation>, outbox: Outbox
     every message in @outbox.unsent { (old @outbox.unsent).has(message) or @may_send(message) }
   }
 
+  // **Nothing is lost.** A message keeps its place in the outbox until it's marked as sent.
+  claim every method except [mark_sent] { (old @outbox.unsent).is_prefix_of(@outbox.unsent) }
+
 spec fn Agent.may_send(self, message: Message) -> Bool {
   message.kind == :release
     or (@flights.get(message.flight) is some(negotiation)
@@ -130,7 +133,11 @@ export fn Agent.unsent(self) -> List<Message> {
     if message.kind is :release { result.has(message) }
   }
 
-  // Any other message is given out exactly while its round is open and has time to run.
+  // **In order.**
+  claim every i in 1..result.size { result[i - 1].number < result[i].number }
+
+  // A message that isn't a release is given out exactly while its round is open and has time to
+  // run.
   claim last Clock.monotonic returned now
     and (every message in @outbox.unsent {
       message.kind == :release or result.has(message) == @is_in_play(message, now)
@@ -149,4 +156,8 @@ fn Agent.is_worth_sending(self, message: Message, now: MonotonicTime) -> Bool {
 }
 
 // Records that the link has taken the messages up to and including this number.
-export fn Agent.mark_sent(edit self, last_sent: Int) { @outbox.mark_sent(last_sent) }
+export fn Agent.mark_sent(edit self, last_sent: Int) {
+  claim @outbox.unsent == (old @outbox.unsent).filter(message => message.number > last_sent)
+
+  @outbox.mark_sent(last_sent)
+}

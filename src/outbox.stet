@@ -13,6 +13,11 @@ pub type Outbox {
   // agent.
   claim every flight: Text { @booked(flight).size <= 1 }
 
+  // **In order.** Messages are numbered from 1, and the unsent ones are the latest, with no gaps.
+  claim @last_number == @posted.size
+  claim every i, message in @posted { message.number == i + 1 }
+  claim @unsent.size <= @posted.size and @unsent == @posted[@posted.size - @unsent.size..]
+
 // The slots that a flight has with a coordinator that books every confirm and frees every release.
 spec fn bookings(messages: [Message], flight: Text) -> [Slot] {
   last = messages.last() else return []
@@ -53,5 +58,21 @@ pub fn Outbox.post(edit self, flight: Str, kind: MessageKind, slot: Slot) -> Mes
 
 // Forgets the messages up to and including this number.
 pub fn Outbox.mark_sent(edit self, last_sent: Int) {
+  claim @posted == old @posted
+  claim @unsent == (old @unsent).filter(message => message.number > last_sent)
+
+  proof later_messages_are_a_suffix(@unsent, @last_number - @unsent.size, last_sent)
   @unsent.retain(message => message.number > last_sent)
+}
+
+proof fn later_messages_are_a_suffix(messages: [Message], number_before: Int, last_sent: Int) {
+  require every i, message in messages { message.number == number_before + i + 1 }
+
+  spec sent = min(max(last_sent - number_before, 0), messages.size)
+  claim messages.filter(message => message.number > last_sent) == messages[sent..]
+
+  filter_none(messages[..sent], message => message.number > last_sent)
+  filter_all(messages[sent..], message => message.number > last_sent)
+  filter_join(messages[..sent], messages[sent..], message => message.number > last_sent)
+  prove messages[..sent] + messages[sent..] == messages
 }
