@@ -3,7 +3,7 @@
 
 import ./flight { Flight, Policy }
 import ./negotiation { Event, Negotiation, RequestError, State, suits }
-import ./outbox { Outbox }
+import ./outbox { Outbox, is_delivery_of }
 import ./protocol { Message, Reply }
 
 // Keeps each flight's state and history. `negotiate` connects it to a coordinator.
@@ -133,8 +133,8 @@ export fn Agent.unsent(self) -> List<Message> {
     if message.kind is :release { result.has(message) }
   }
 
-  // **In order.**
-  claim every i in 1..result.size { result[i - 1].number < result[i].number }
+  // **In order.** This is what `skipping_never_double_books` asks of the messages.
+  claim is_delivery_of(result, @outbox.unsent)
 
   // A message that isn't a release is given out exactly while its round is open and has time to
   // run.

@@ -1,5 +1,7 @@
 // Numbers the agent's messages, and keeps each one until the link has taken it.
 
+part proofs/outbox
+
 import ./flight { Slot }
 import ./protocol { Message, MessageKind }
 
@@ -12,6 +14,9 @@ pub type Outbox {
   // **No double booking.** This holds after each message, and not just after each call of the
   // agent.
   claim every flight: Text { @booked(flight).size <= 1 }
+  claim every count in 0..=@posted.size {
+    every flight: Text { bookings(@posted[..count], flight).size <= 1 }
+  }
 
   // **In order.** Messages are numbered from 1, and the unsent ones are the latest, with no gaps.
   claim @last_number == @posted.size
@@ -31,6 +36,35 @@ spec fn bookings(messages: [Message], flight: Text) -> [Slot] {
 }
 
 pub spec fn Outbox.booked(self, flight: Text) -> [Slot] { bookings(@posted, flight) }
+
+// Whether `received` is some of the messages, in order, with no release left out.
+pub spec fn is_delivery_of(received: [Message], messages: [Message]) -> Bool {
+  (every j in 0..received.size {
+    every i in 0..j { received[i].number < received[j].number }
+  })
+    and (every message in received { messages.has(message) })
+    and (every message in messages { message.kind != :release or received.has(message) })
+}
+
+// **No double booking, with what the link gets.** The coordinator may have only the first `count`
+// messages, and may have missed any of those but a release. It still has at most one slot for a
+// flight, and once it has caught up, that can only be the slot that the agent accepted.
+pub proof fn skipping_never_double_books(
+  outbox: Outbox,
+  count: Int,
+  received: [Message],
+  flight: Text,
+) {
+  require 0 <= count <= outbox.posted.size
+  require is_delivery_of(received, outbox.posted[..count])
+
+  claim bookings(received, flight).size <= 1
+  claim if count == outbox.posted.size {
+    every slot in bookings(received, flight) { outbox.booked(flight).has(slot) }
+  }
+
+  skipping_books_no_more(outbox, count, received, flight)
+}
 
 pub fn Outbox.new() -> Outbox { Outbox {} }
 
@@ -63,16 +97,4 @@ pub fn Outbox.mark_sent(edit self, last_sent: Int) {
 
   proof later_messages_are_a_suffix(@unsent, @last_number - @unsent.size, last_sent)
   @unsent.retain(message => message.number > last_sent)
-}
-
-proof fn later_messages_are_a_suffix(messages: [Message], number_before: Int, last_sent: Int) {
-  require every i, message in messages { message.number == number_before + i + 1 }
-
-  spec sent = min(max(last_sent - number_before, 0), messages.size)
-  claim messages.filter(message => message.number > last_sent) == messages[sent..]
-
-  filter_none(messages[..sent], message => message.number > last_sent)
-  filter_all(messages[sent..], message => message.number > last_sent)
-  filter_join(messages[..sent], messages[sent..], message => message.number > last_sent)
-  prove messages[..sent] + messages[sent..] == messages
 }
