@@ -237,6 +237,14 @@ pub fn Negotiation.hear(edit self, reply: Reply, now: MonotonicTime, edit outbox
 
   // A late reply is late whether or not a tick has noticed the deadline.
   @lapse_if_due(now, edit outbox)
+  @act_on(reply, now, edit outbox)
+}
+
+// Acts on a reply, once any round that was due has lapsed.
+fn Negotiation.act_on(edit self, reply: Reply, now: MonotonicTime, edit outbox: Outbox) {
+  proved require @agrees_with(outbox)
+  claim @agrees_with(outbox) and speaks_only_for(@flight, old outbox, outbox)
+  claim @has_fair_deadline(old self, now)
 
   answers_open_round = @awaits_answer_to(reply.in_reply_to)
   match (@phase, reply.answer) {
@@ -331,6 +339,10 @@ fn Negotiation.round_for(self, message: Message, now: MonotonicTime) -> Round {
 }
 
 fn Negotiation.lapse_if_due(edit self, now: MonotonicTime, edit outbox: Outbox) {
+  proved require @agrees_with(outbox)
+  claim @agrees_with(outbox) and speaks_only_for(@flight, old outbox, outbox)
+  claim @has_fair_deadline(old self, now)
+
   if @open_round() is some(round) and now >= round.deadline {
     @history.push(:lapsed)
     @retry_or_give_up(:no_answer, now, edit outbox)
