@@ -36,6 +36,16 @@ pub type Agent { policy: Policy, flights: Map<Text, Negotiation>, outbox: Outbox
   // **Nothing is lost.** A message keeps its place in the outbox until it's marked as sent.
   claim every method except [mark_sent] { (old @outbox.unsent).is_prefix_of(@outbox.unsent) }
 
+  // **History.** It only grows, and it has every request, counter-offer and confirm.
+  claim every method {
+    every id, before in old @flights {
+      @flights.get(id) is some(after) and before.history.is_prefix_of(after.history)
+    }
+  }
+
+  claim every _, negotiation in @flights { negotiation.has_recorded(@outbox) }
+  claim every id: Text { @flights.has(id) or @outbox.proposals(id).is_empty() }
+
 spec fn Agent.may_send(self, message: Message) -> Bool {
   message.kind == :release
     or (@flights.get(message.flight) is some(negotiation)

@@ -88,6 +88,9 @@ pub type Negotiation {
     :queued | :gave_up(_) => true
   }
 
+  // **History.** Nothing in a history is ever changed or removed.
+  claim every method { (old @history).is_prefix_of(@history) }
+
 pub spec fn suits(flight: Flight, slot: Slot) -> Bool {
   slot.airport == flight.airport
     and slot.movement == flight.movement
@@ -125,6 +128,21 @@ pub spec fn Negotiation.agrees_with(self, outbox: Outbox) -> Bool {
   outbox.booked(@flight.id) == if @accepted_slot() is some(slot) { [slot] } else { [] }
 }
 
+// The requests, counter-offers and confirms in a history.
+pub spec fn proposals_in(history: [Event]) -> [Message] {
+  history.filter_map(event => if event is :sent(message) and message.kind != :release {
+    message
+  } else {
+    none
+  })
+}
+
+// Whether the history has each request, counter-offer and confirm that was made for the flight,
+// once and in order.
+pub spec fn Negotiation.has_recorded(self, outbox: Outbox) -> Bool {
+  proposals_in(@history) == outbox.proposals(@flight.id)
+}
+
 // Whether the messages that were added are all for this flight, and all inside its window unless
 // they're releases.
 pub spec fn speaks_only_for(flight: Flight, before: Outbox, after: Outbox) -> Bool {
@@ -136,6 +154,9 @@ pub spec fn speaks_only_for(flight: Flight, before: Outbox, after: Outbox) -> Bo
     })
     and (every other: Text {
       other == flight.id or after.booked(other) == before.booked(other)
+    })
+    and (every other: Text {
+      other == flight.id or after.proposals(other) == before.proposals(other)
     })
 }
 
@@ -189,6 +210,7 @@ pub fn Negotiation.state(self) -> State {
 pub fn Negotiation.tick(edit self, now: MonotonicTime, edit outbox: Outbox) {
   proved require @agrees_with(outbox)
   claim @agrees_with(outbox) and speaks_only_for(@flight, old outbox, outbox)
+  claim if (old self).has_recorded(old outbox) { @has_recorded(outbox) }
 
   // **Deadlines.** Time alone never confirms a slot, or takes one away.
   claim @held() == (old self).held()
@@ -211,6 +233,7 @@ pub fn Negotiation.tick(edit self, now: MonotonicTime, edit outbox: Outbox) {
 pub fn Negotiation.hear(edit self, reply: Reply, now: MonotonicTime, edit outbox: Outbox) {
   proved require @agrees_with(outbox)
   claim @agrees_with(outbox) and speaks_only_for(@flight, old outbox, outbox)
+  claim if (old self).has_recorded(old outbox) { @has_recorded(outbox) }
 
   // **Only what was accepted, and in time.** Nothing else gives a flight a slot, or changes it.
   claim if (old self).is_confirmed_by(reply, now) {
@@ -244,6 +267,7 @@ pub fn Negotiation.hear(edit self, reply: Reply, now: MonotonicTime, edit outbox
 fn Negotiation.act_on(edit self, reply: Reply, now: MonotonicTime, edit outbox: Outbox) {
   proved require @agrees_with(outbox)
   claim @agrees_with(outbox) and speaks_only_for(@flight, old outbox, outbox)
+  claim if (old self).has_recorded(old outbox) { @has_recorded(outbox) }
   claim @has_fair_deadline(old self, now)
 
   answers_open_round = @awaits_answer_to(reply.in_reply_to)
@@ -319,6 +343,7 @@ fn Negotiation.propose(
   proved require kind is :request | :counter_offer
   proved require @accepted_slot() is none and bargaining.fits(@flight)
   claim outbox.unsent.last() is some(sent) and @awaits_answer_to(sent.number)
+  claim if (old self).has_recorded(old outbox) { @has_recorded(outbox) }
 
   message = outbox.post(@flight.id, kind, @flight.slot_at(bargaining.asked))
   @history.push(:sent(message))
@@ -328,6 +353,7 @@ fn Negotiation.propose(
 fn Negotiation.confirm(edit self, time: Moment, now: MonotonicTime, edit outbox: Outbox) {
   proved require @accepted_slot() is none and @agrees_with(outbox) and can_accept(@flight, time)
   claim outbox.unsent.last() is some(sent) and @awaits_answer_to(sent.number)
+  claim if (old self).has_recorded(old outbox) { @has_recorded(outbox) }
 
   message = outbox.post(@flight.id, :confirm, @flight.slot_at(time))
   @history.push(:sent(message))
@@ -341,6 +367,7 @@ fn Negotiation.round_for(self, message: Message, now: MonotonicTime) -> Round {
 fn Negotiation.lapse_if_due(edit self, now: MonotonicTime, edit outbox: Outbox) {
   proved require @agrees_with(outbox)
   claim @agrees_with(outbox) and speaks_only_for(@flight, old outbox, outbox)
+  claim if (old self).has_recorded(old outbox) { @has_recorded(outbox) }
   claim @has_fair_deadline(old self, now)
 
   if @open_round() is some(round) and now >= round.deadline {
@@ -357,6 +384,7 @@ fn Negotiation.retry_or_give_up(
   edit outbox: Outbox,
 ) {
   proved require @open_round() is not none
+  claim if (old self).has_recorded(old outbox) { @has_recorded(outbox) }
 
   // The coordinator may have booked the slot all the same, so it's given back before any other is
   // asked for.

@@ -37,6 +37,11 @@ spec fn bookings(messages: [Message], flight: Text) -> [Slot] {
 
 pub spec fn Outbox.booked(self, flight: Text) -> [Slot] { bookings(@posted, flight) }
 
+// Every request, counter-offer and confirm that was made for a flight. Each one opened a round.
+pub spec fn Outbox.proposals(self, flight: Text) -> [Message] {
+  @posted.filter(message => message.flight == flight and message.kind != :release)
+}
+
 // Whether `received` is some of the messages, in order, with no release left out.
 pub spec fn is_delivery_of(received: [Message], messages: [Message]) -> Bool {
   (every j in 0..received.size {
@@ -81,6 +86,11 @@ pub fn Outbox.post(edit self, flight: Str, kind: MessageKind, slot: Slot) -> Mes
 
   claim every other: Text {
     other == flight or @booked(other) == (old self).booked(other)
+  }
+
+  claim every id: Text {
+    @proposals(id)
+      == (old self).proposals(id) + if id == flight and kind != :release { [result] } else { [] }
   }
 
   @last_number += 1
