@@ -2,7 +2,7 @@
 // coordinator thinks.
 
 import ./flight { Flight, Policy }
-import ./negotiation { Event, Negotiation, RequestError, State, suits }
+import ./negotiation { Event, Negotiation, RequestError, State, gained_reply, suits }
 import ./outbox { Outbox, is_delivery_of }
 import ./protocol { Message, Reply }
 
@@ -38,8 +38,10 @@ pub type Agent { policy: Policy, flights: Map<Text, Negotiation>, outbox: Outbox
 
   // **History.** It only grows, and it has every request, counter-offer and confirm.
   claim every method {
-    every id, before in old @flights {
-      @flights.get(id) is some(after) and before.history.is_prefix_of(after.history)
+    every id: Text {
+      if (old self).history(id) is some(before) {
+        @history(id) is some(after) and before.is_prefix_of(after)
+      }
     }
   }
 
@@ -127,6 +129,16 @@ export fn Agent.hear(edit self, reply: Reply) {
         and message.flight == reply.flight
         and message.kind == :release
         and message.slot == slot)
+  }
+
+  // **History.** The reply is recorded in its flight's history.
+  claim if (old self).history(reply.flight) is some(before) {
+    @history(reply.flight) is some(after) and gained_reply(before, after, reply)
+  }
+
+  // **Flights are apart.** No other flight is touched.
+  claim every id: Text {
+    id == reply.flight or identical(@flights.get(id), (old @flights).get(id))
   }
 
   if edit @flights.get(reply.flight) is some(negotiation) {

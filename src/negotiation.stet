@@ -91,6 +91,9 @@ pub type Negotiation {
   // **History.** Nothing in a history is ever changed or removed.
   claim every method { (old @history).is_prefix_of(@history) }
 
+  // It records no reply that wasn't heard.
+  claim every method except [hear, act_on] { reply_count(@history) == reply_count(old @history) }
+
 pub spec fn suits(flight: Flight, slot: Slot) -> Bool {
   slot.airport == flight.airport
     and slot.movement == flight.movement
@@ -103,6 +106,11 @@ pub spec fn Negotiation.is_confirmed_by(self, reply: Reply, now: MonotonicTime) 
     and now < round.deadline
     and reply.in_reply_to == round.number
     and reply.answer == :confirmation(slot)
+}
+
+// Whether a reply answers the open request or counter-offer, before that round's deadline.
+spec fn Negotiation.is_bargaining_over(self, reply: Reply, now: MonotonicTime) -> Bool {
+  @phase is :bargaining(round, _) and now < round.deadline and reply.in_reply_to == round.number
 }
 
 // Whether a round still has time to run, and a reply isn't to its message.
@@ -141,6 +149,25 @@ pub spec fn proposals_in(history: [Event]) -> [Message] {
 // once and in order.
 pub spec fn Negotiation.has_recorded(self, outbox: Outbox) -> Bool {
   proposals_in(@history) == outbox.proposals(@flight.id)
+}
+
+// How many replies a history records, whatever became of them.
+pub spec fn reply_count(history: [Event]) -> Int {
+  history.count(event => event is not (:sent(_) | :lapsed | :gave_up(_)))
+}
+
+// Whether a history has gained one reply, and it's this one.
+pub spec fn gained_reply(before: [Event], after: [Event], reply: Reply) -> Bool {
+  reply_count(after) == reply_count(before) + 1
+    and (any i in before.size..after.size { is_record_of(after[i], reply) })
+}
+
+spec fn is_record_of(event: Event, reply: Reply) -> Bool {
+  event == :ignored(reply) or match reply.answer {
+    :offer(slot) => event == :offered(slot)
+    :decline => event == :declined
+    :confirmation(slot) => event == :confirmed(slot) or event == :refused(slot)
+  }
 }
 
 // Whether the messages that were added are all for this flight, and all inside its window unless
@@ -249,6 +276,15 @@ pub fn Negotiation.hear(edit self, reply: Reply, now: MonotonicTime, edit outbox
     @phase == old @phase and @retries == old @retries
   }
 
+  // **History.** Each reply is recorded once, and an offer that's due an answer isn't ignored.
+  claim gained_reply(old @history, @history, reply)
+  claim if reply.answer is :offer(slot)
+      and slot.airport == @flight.airport
+      and slot.movement == @flight.movement
+      and (old self).is_bargaining_over(reply, now) {
+    @history.get((old @history).size) == Event.offered(slot)
+  }
+
   // A confirmation of any slot but the accepted one is refused, and the coordinator is told.
   claim if reply.answer is :confirmation(slot) and (old self).accepted_slot() != slot {
     @history.has(:refused(slot))
@@ -269,6 +305,8 @@ fn Negotiation.act_on(edit self, reply: Reply, now: MonotonicTime, edit outbox: 
   claim @agrees_with(outbox) and speaks_only_for(@flight, old outbox, outbox)
   claim if (old self).has_recorded(old outbox) { @has_recorded(outbox) }
   claim @has_fair_deadline(old self, now)
+  claim reply_count(@history) == reply_count(old @history) + 1
+  claim @history.get((old @history).size) is some(event) and is_record_of(event, reply)
 
   answers_open_round = @awaits_answer_to(reply.in_reply_to)
   match (@phase, reply.answer) {
