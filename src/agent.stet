@@ -48,6 +48,17 @@ pub type Agent { policy: Policy, flights: Map<Text, Negotiation>, outbox: Outbox
   claim every _, negotiation in @flights { negotiation.has_recorded(@outbox) }
   claim every id: Text { @flights.has(id) or @outbox.proposals(id).is_empty() }
 
+  // **An end.** Whatever the coordinator does, a request leads to no more rounds than this.
+  claim every _, negotiation in @flights {
+    negotiation.policy == @policy
+      and negotiation.rounds_used() + negotiation.rounds_left() <= round_limit(@policy)
+  }
+
+// The first try and each retry have a request, the counter-offers and a confirm.
+spec fn round_limit(policy: Policy) -> Int {
+  (1 + Int(policy.max_retries)) * (1 + Int(policy.max_counter_offers) + 1)
+}
+
 spec fn Agent.may_send(self, message: Message) -> Bool {
   message.kind == :release
     or (@flights.get(message.flight) is some(negotiation)

@@ -69,9 +69,11 @@ type Phase =
 pub type Negotiation {
   pub readonly flight: Flight,
   pub readonly history: List<Event> = [],
-  policy: Policy,
+  pub readonly policy: Policy,
   phase: Phase = :queued,
   retries: u32 = 0,
+  // How many rounds there had been when the caller last requested the flight.
+  earlier_rounds: ProofOnly<Int> = proof_only(0),
 }
   // **One slot.** A history has at most one confirmation, and that's the slot that the flight
   // holds.
@@ -87,6 +89,12 @@ pub type Negotiation {
     :confirming(_, slot) | :confirmed(slot) => suits(@flight, slot)
     :queued | :gave_up(_) => true
   }
+
+  // The policy's limits are never passed.
+  claim @retries <= @policy.max_retries
+  claim if @phase is :bargaining(_, so_far) { so_far.counter_offers <= @policy.max_counter_offers }
+  claim every method { @policy == old @policy }
+  claim every method except [reopen] { @earlier_rounds == old @earlier_rounds }
 
   // **History.** Nothing in a history is ever changed or removed.
   claim every method { (old @history).is_prefix_of(@history) }
@@ -194,6 +202,30 @@ spec fn Negotiation.has_fair_deadline(self, before: Negotiation, now: MonotonicT
   }
 }
 
+// How many rounds there have been since the caller last requested the flight.
+pub spec fn Negotiation.rounds_used(self) -> Int { proposals_in(@history).size - @earlier_rounds }
+
+// The most rounds that could still be opened.
+pub spec fn Negotiation.rounds_left(self) -> Int {
+  claim result >= 0
+
+  counter_offers = Int(@policy.max_counter_offers)
+  in_later_tries = (Int(@policy.max_retries) - @retries) * (counter_offers + 2)
+  match @phase {
+    :queued => in_later_tries + counter_offers + 2
+    :bargaining(_, so_far) => in_later_tries + counter_offers - so_far.counter_offers + 1
+    :confirming(_, _) => in_later_tries
+    :confirmed(_) | :gave_up(_) => 0
+  }
+}
+
+// Whether the rounds are running out: none was gained, and any new deadline cost one.
+spec fn Negotiation.is_running_down_from(self, before: Negotiation) -> Bool {
+  @rounds_used() + @rounds_left() <= before.rounds_used() + before.rounds_left()
+    and before.rounds_used() <= @rounds_used()
+    and (@is_settled() or @phase == before.phase or before.rounds_used() < @rounds_used())
+}
+
 pub fn Negotiation.new(flight: Flight, policy: Policy) -> Negotiation {
   Negotiation { flight, policy }
 }
@@ -202,7 +234,9 @@ pub fn Negotiation.new(flight: Flight, policy: Policy) -> Negotiation {
 pub fn Negotiation.reopen(edit self, flight: Flight) fails RequestError {
   // Apart from its history, the flight is as good as new, so it has all its retries again.
   claim if succeeds {
-    identical(self, Negotiation { ..Negotiation(flight, old @policy), history: old @history })
+    spec fresh = Negotiation(flight, old @policy)
+    identical(self, Negotiation { ..fresh, history: old @history, earlier_rounds: @earlier_rounds })
+      and @rounds_used() == 0
   }
 
   match @phase {
@@ -211,6 +245,7 @@ pub fn Negotiation.reopen(edit self, flight: Flight) fails RequestError {
     :gave_up(_) => {
       @flight = flight
       @retries = 0
+      @earlier_rounds = proof_only(proposals_in(@history).size)
       @phase = :queued
     }
   }
@@ -242,6 +277,7 @@ pub fn Negotiation.tick(edit self, now: MonotonicTime, edit outbox: Outbox) {
   // **Deadlines.** Time alone never confirms a slot, or takes one away.
   claim @held() == (old self).held()
   claim @has_fair_deadline(old self, now)
+  claim @is_running_down_from(old self)
 
   // A round stays open until its deadline, and then the policy decides.
   claim if (old self).open_round() is some(round) {
@@ -270,6 +306,7 @@ pub fn Negotiation.hear(edit self, reply: Reply, now: MonotonicTime, edit outbox
   }
 
   claim @has_fair_deadline(old self, now)
+  claim @is_running_down_from(old self)
 
   // **Stray replies.** A reply to any other message doesn't end the open round, or prolong it.
   claim if (old self).is_waiting_for_another(reply, now) {
@@ -305,6 +342,7 @@ fn Negotiation.act_on(edit self, reply: Reply, now: MonotonicTime, edit outbox: 
   claim @agrees_with(outbox) and speaks_only_for(@flight, old outbox, outbox)
   claim if (old self).has_recorded(old outbox) { @has_recorded(outbox) }
   claim @has_fair_deadline(old self, now)
+  claim @is_running_down_from(old self)
   claim reply_count(@history) == reply_count(old @history) + 1
   claim @history.get((old @history).size) is some(event) and is_record_of(event, reply)
 
@@ -380,7 +418,9 @@ fn Negotiation.propose(
 ) {
   proved require kind is :request | :counter_offer
   proved require @accepted_slot() is none and bargaining.fits(@flight)
+  proved require bargaining.counter_offers <= @policy.max_counter_offers
   claim outbox.unsent.last() is some(sent) and @awaits_answer_to(sent.number)
+  claim @rounds_used() == (old self).rounds_used() + 1
   claim if (old self).has_recorded(old outbox) { @has_recorded(outbox) }
 
   message = outbox.post(@flight.id, kind, @flight.slot_at(bargaining.asked))
@@ -391,6 +431,7 @@ fn Negotiation.propose(
 fn Negotiation.confirm(edit self, time: Moment, now: MonotonicTime, edit outbox: Outbox) {
   proved require @accepted_slot() is none and @agrees_with(outbox) and can_accept(@flight, time)
   claim outbox.unsent.last() is some(sent) and @awaits_answer_to(sent.number)
+  claim @rounds_used() == (old self).rounds_used() + 1
   claim if (old self).has_recorded(old outbox) { @has_recorded(outbox) }
 
   message = outbox.post(@flight.id, :confirm, @flight.slot_at(time))
@@ -407,6 +448,7 @@ fn Negotiation.lapse_if_due(edit self, now: MonotonicTime, edit outbox: Outbox) 
   claim @agrees_with(outbox) and speaks_only_for(@flight, old outbox, outbox)
   claim if (old self).has_recorded(old outbox) { @has_recorded(outbox) }
   claim @has_fair_deadline(old self, now)
+  claim @is_running_down_from(old self)
 
   if @open_round() is some(round) and now >= round.deadline {
     @history.push(:lapsed)
@@ -422,6 +464,7 @@ fn Negotiation.retry_or_give_up(
   edit outbox: Outbox,
 ) {
   proved require @open_round() is not none
+  claim @is_running_down_from(old self)
   claim if (old self).has_recorded(old outbox) { @has_recorded(outbox) }
 
   // The coordinator may have booked the slot all the same, so it's given back before any other is
