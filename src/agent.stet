@@ -54,6 +54,17 @@ pub type Agent { policy: Policy, flights: Map<Text, Negotiation>, outbox: Outbox
       and negotiation.rounds_used() + negotiation.rounds_left() <= round_limit(@policy)
   }
 
+  // Only the caller's request gives a flight more rounds, or another window.
+  claim every method except [request] {
+    every id, before in old @flights {
+      @flights.get(id) is some(after)
+        and after.flight == before.flight
+        and after.is_running_down_from(before)
+    }
+  }
+
+  claim every method { @policy == old @policy }
+
 // The first try and each retry have a request, the counter-offers and a confirm.
 spec fn round_limit(policy: Policy) -> Int {
   (1 + Int(policy.max_retries)) * (1 + Int(policy.max_counter_offers) + 1)
@@ -79,13 +90,29 @@ pub data Backlog {
   messages: Size,
 }
 
-export fn Agent.new(policy: Policy) -> Agent { Agent { policy, flights: Map(), outbox: Outbox() } }
+export fn Agent.new(policy: Policy) -> Agent {
+  claim result.policy == policy and result.flights.is_empty()
+
+  Agent { policy, flights: Map(), outbox: Outbox() }
+}
 
 // Queues a flight. Its first round begins when `negotiate` picks it up. An id can be used again
 // only if its flight has given up.
 export fn Agent.request(edit self, flight: Flight) fails RequestError {
   claim succeeds == ((old self).state(flight.id) is none | some(:gave_up(_)))
   claim if succeeds { @state(flight.id) == State.queued } else { identical(self, old self) }
+
+  // The flight has the window that was asked for, and all its rounds. No other flight is touched.
+  claim if succeeds {
+    @flights.get(flight.id) is some(negotiation)
+      and negotiation.flight == flight
+      and negotiation.rounds_used() == 0
+      and negotiation.rounds_left() == round_limit(@policy)
+  }
+
+  claim every id: Text {
+    id == flight.id or identical(@flights.get(id), (old @flights).get(id))
+  }
 
   if edit @flights.get(flight.id) is some(negotiation) {
     negotiation.reopen(flight)
@@ -105,6 +132,15 @@ export fn Agent.history(self, flight: Str) -> List<Event>? { @flights.get(flight
 
 // Makes the requests of queued flights, and ends the rounds whose deadlines have come.
 export fn Agent.tick(edit self) -> Backlog {
+  // **Deadlines.** No flight is left queued, or in a round whose deadline has come.
+  claim last Clock.monotonic returned now
+    and (every _, negotiation in @flights { negotiation.is_up_to_date(now) })
+
+  // `negotiate` stops on these, so they can't hide a flight or a release.
+  claim (result.flights == 0)
+    == (every _, negotiation in @flights { negotiation.state() is :confirmed(_) | :gave_up(_) })
+  claim result.messages >= @outbox.unsent.count(message => message.kind == :release)
+
   now = Clock.monotonic()
   for _, edit negotiation in @flights { negotiation.tick(now, edit @outbox) }
 

@@ -219,8 +219,20 @@ pub spec fn Negotiation.rounds_left(self) -> Int {
   }
 }
 
+// Whether the flight is settled, or in a round whose deadline is still to come. A round that has
+// just been opened always counts, since at the clock's very end its deadline can't be any later.
+pub spec fn Negotiation.is_up_to_date(self, now: MonotonicTime) -> Bool {
+  match @phase {
+    :queued => false
+    :bargaining(round, _) | :confirming(round, _) => {
+      now < round.deadline or round.deadline == now + @policy.round_time
+    }
+    :confirmed(_) | :gave_up(_) => true
+  }
+}
+
 // Whether the rounds are running out: none was gained, and any new deadline cost one.
-spec fn Negotiation.is_running_down_from(self, before: Negotiation) -> Bool {
+pub spec fn Negotiation.is_running_down_from(self, before: Negotiation) -> Bool {
   @rounds_used() + @rounds_left() <= before.rounds_used() + before.rounds_left()
     and before.rounds_used() <= @rounds_used()
     and (@is_settled() or @phase == before.phase or before.rounds_used() < @rounds_used())
@@ -278,6 +290,7 @@ pub fn Negotiation.tick(edit self, now: MonotonicTime, edit outbox: Outbox) {
   claim @held() == (old self).held()
   claim @has_fair_deadline(old self, now)
   claim @is_running_down_from(old self)
+  claim @is_up_to_date(now)
 
   // A round stays open until its deadline, and then the policy decides.
   claim if (old self).open_round() is some(round) {
