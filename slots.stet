@@ -26,6 +26,11 @@ pub port Desk {
   mark_sent(last_sent: Int)
 }
 
+// Only these tasks use the link, so their claims cover all that passes over it.
+claim never uses Coordinator.send except [keep_sending]
+claim never uses Desk.mark_sent except [keep_sending]
+claim never uses Desk.hear except [keep_listening]
+
 // Why `negotiate` stopped with work left. Call it again to go on.
 pub type Unfinished =
   // Every flight was settled, but this many messages weren't sent. They're releases, so the
@@ -57,6 +62,9 @@ const retry_pause = 50ms
 // `send_timeout` limits each `send`. It's also how long to keep trying the last messages once every
 // flight is settled.
 export fn negotiate(send_timeout: SendTimeout) waits fails Unfinished {
+  // It doesn't succeed while a release is unsent.
+  claim if succeeds { last Desk.unsent returned messages and messages.is_empty() }
+
   may_have_posted = tasks.Notify.new()
   _ = tasks.race(
     () => keep_time(send_timeout, may_have_posted),
@@ -85,6 +93,15 @@ fn keep_time(send_timeout: Duration, may_have_posted: tasks.Notify) {
 
 // Only one send is under way at a time, so a release can't be overtaken by the confirm after it.
 fn keep_sending(send_timeout: Duration, may_have_posted: tasks.Notify) {
+  // The link gets just what the agent last gave out, and only what it took is marked as sent.
+  claim before Coordinator.send(messages) {
+    last Desk.unsent returned unsent and messages == unsent
+  }
+
+  claim before Desk.mark_sent(number) {
+    last Coordinator.send(messages) returned :sent and messages.last()?.number == number
+  }
+
   while tasks.yield_now() {
     messages = Desk.unsent()
     last = messages.last() else {
@@ -100,6 +117,11 @@ fn keep_sending(send_timeout: Duration, may_have_posted: tasks.Notify) {
 }
 
 fn keep_listening(may_have_posted: tasks.Notify) {
+  // The agent hears only what the link has just received.
+  claim before Desk.hear(heard) {
+    last Coordinator.receive returned :reply(reply) and reply == heard
+  }
+
   while tasks.yield_now() {
     match Coordinator.receive() {
       :reply(reply) => {
