@@ -117,7 +117,8 @@ fn keep_sending(send_timeout: Duration, may_have_posted: tasks.Notify) {
 }
 
 fn keep_listening(may_have_posted: tasks.Notify) {
-  // The agent hears only what the link has just received.
+  // The agent hears every reply that the link receives, and nothing else.
+  claim after Coordinator.receive returned :reply(reply) { Desk.hear(reply) called }
   claim before Desk.hear(heard) {
     last Coordinator.receive returned :reply(reply) and reply == heard
   }

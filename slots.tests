@@ -1,6 +1,7 @@
 import ./scripted { Airport, Booking, Link, SharedAgent, Tower }
 import ./src/agent { Agent }
 import ./src/flight { Policy }
+import ./src/protocol { Reply }
 import ./src/samples { sample_flight, sample_policy, slot }
 
 const round_time = 200ms
@@ -65,6 +66,15 @@ test "when the link breaks off, the release waits for the next call" with Desk =
   Tower.is_broken = false
   negotiate(1s)
   expect Desk.agent.state("A") == :gave_up(:no_answer) and Tower.bookings.is_empty()
+}
+
+test "a call that leaves releases unsent says how many" with Desk = desk_with([]) {
+  for minute in [0, 5] {
+    Desk.hear(Reply { flight: "A", in_reply_to: 0, answer: :confirmation(slot(minute)) })
+  }
+
+  Tower.is_broken = true
+  expect negotiate(1s) fails :unsent(2)
 }
 
 test "a send or a receive that fails is tried again" with Desk = desk_with(["A"], 0) {

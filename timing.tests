@@ -113,3 +113,30 @@ test "a confirm whose deadline passed between two calls is never sent" {
   expect Coordinator.send.calls[earlier_sends..].map(call => call.args.messages)
     == [[Message { number: 3, flight: "A", kind: :release, slot: slot(0) }]]
 }
+
+test "an offer is answered at once, and not at the next tick" {
+  start = begin()
+  delay = 50ms + 1ms * each(0..10)
+  Tower.script = [:after(delay), :lost]
+  _ = tasks.all(
+    () => negotiate(1s),
+    () => {
+      sleep_until(start + delay)
+      while Desk.agent.state("A") == :awaiting_offer { _ = tasks.sleep(100us) }
+      _ = tasks.sleep(100us)
+      expect Tower.bookings.size == 1
+    },
+  )
+}
+
+test "a link that can't receive isn't asked again and again" {
+  _ = begin()
+  for _ in 0..3 { Coordinator.receive.answer_next(:broken) }
+  _ = tasks.all(
+    () => negotiate(1s),
+    () => {
+      _ = tasks.sleep(notice_time)
+      expect Coordinator.receive.calls.size == 1
+    },
+  )
+}
