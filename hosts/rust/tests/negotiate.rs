@@ -4,6 +4,7 @@
 use flight_ops::{reply_to, ScriptedCoordinator, SharedAgent};
 use std::future::{pending, poll_fn, Future};
 use std::pin::pin;
+use std::sync::atomic::{AtomicBool, Ordering};
 use std::sync::mpsc;
 use std::task::Poll;
 use std::thread;
@@ -187,6 +188,50 @@ fn deadlines_pass_even_if_the_link_hangs_or_never_stops_talking() {
         }
         assert_eq!(state(&agent, "A"), State::GaveUp(Reason::NoAnswer));
     }
+}
+
+/// A link whose first send never finishes.
+struct HangsOnce<Link> {
+    link: Link,
+    has_hung: AtomicBool,
+}
+
+impl<Link: Coordinator + Sync> Coordinator for HangsOnce<Link> {
+    async fn send(&self, messages: Vec<Message>) -> Result<CoordinatorSend, BoxError> {
+        if !self.has_hung.swap(true, Ordering::Relaxed) {
+            pending::<()>().await;
+        }
+        self.link.send(messages).await
+    }
+
+    async fn receive(&self) -> Result<CoordinatorReceive, BoxError> {
+        self.link.receive().await
+    }
+}
+
+#[test]
+fn a_send_that_hangs_is_dropped_and_tried_again() {
+    let agent = agent_with(&["A"], policy(LONG, 0));
+    let link = HangsOnce { link: ScriptedCoordinator::new(agree), has_hung: false.into() };
+    block_on(negotiate(SHORT, &link, &mut &agent)).unwrap();
+    assert_eq!(state(&agent, "A"), State::Confirmed(slot(10)));
+}
+
+#[test]
+fn time_limits_of_thousands_of_years_do_not_overflow() {
+    let ages = Micros(1 << 59);
+    let agent = agent_with(&["A"], Policy { tolerance: ages, ..policy(ages, u32::MAX) });
+    block_on(negotiate(ages, &ScriptedCoordinator::new(agree), &mut &agent)).unwrap();
+    assert_eq!(state(&agent, "A"), State::Confirmed(slot(10)));
+}
+
+#[test]
+fn times_are_cut_to_whole_microseconds() {
+    let agent = agent_with(&[], policy(LONG, 0));
+    let preferred = slot(10).time + Duration::from_nanos(999);
+    agent.lock().request(&Flight { preferred, ..flight("A") }).unwrap();
+    block_on(negotiate(LONG, &ScriptedCoordinator::new(agree), &mut &agent)).unwrap();
+    assert_eq!(state(&agent, "A"), State::Confirmed(slot(10)));
 }
 
 #[test]
