@@ -167,6 +167,13 @@ export fn Agent.hear(edit self, reply: Reply) {
       and (@state(reply.flight) is some(:confirmed(_))) == before.is_confirmed_by(reply, now)
   }
 
+  // **Stray replies.** A reply to any other message leaves the open round as it was.
+  claim if (old @flights).get(reply.flight) is some(before) {
+    last Clock.monotonic returned now
+      and (not before.is_waiting_for_another(reply, now)
+        or (@flights.get(reply.flight) is some(after) and after.stands_as(before)))
+  }
+
   // A confirmation of any other slot is released, even for a flight that was never requested.
   claim if reply.answer is :confirmation(slot) {
     spec state = (old self).state(reply.flight)

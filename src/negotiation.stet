@@ -122,8 +122,13 @@ spec fn Negotiation.is_bargaining_over(self, reply: Reply, now: MonotonicTime) -
 }
 
 // Whether a round still has time to run, and a reply isn't to its message.
-spec fn Negotiation.is_waiting_for_another(self, reply: Reply, now: MonotonicTime) -> Bool {
+pub spec fn Negotiation.is_waiting_for_another(self, reply: Reply, now: MonotonicTime) -> Bool {
   @open_round() is some(round) and now < round.deadline and reply.in_reply_to != round.number
+}
+
+// Whether nothing has changed but the history.
+pub spec fn Negotiation.stands_as(self, before: Negotiation) -> Bool {
+  @phase == before.phase and @retries == before.retries
 }
 
 // The deadline of the round that a message opened, or none if that round has been closed.
@@ -322,9 +327,7 @@ pub fn Negotiation.hear(edit self, reply: Reply, now: MonotonicTime, edit outbox
   claim @is_running_down_from(old self)
 
   // **Stray replies.** A reply to any other message doesn't end the open round, or prolong it.
-  claim if (old self).is_waiting_for_another(reply, now) {
-    @phase == old @phase and @retries == old @retries
-  }
+  claim if (old self).is_waiting_for_another(reply, now) { @stands_as(old self) }
 
   // **History.** Each reply is recorded once, and an offer that's due an answer isn't ignored.
   claim gained_reply(old @history, @history, reply)
