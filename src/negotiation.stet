@@ -117,7 +117,7 @@ pub spec fn Negotiation.is_confirmed_by(self, reply: Reply, now: MonotonicTime) 
 }
 
 // Whether a reply answers the open request or counter-offer, before that round's deadline.
-spec fn Negotiation.is_bargaining_over(self, reply: Reply, now: MonotonicTime) -> Bool {
+spec fn Negotiation.is_bargain_answered_by(self, reply: Reply, now: MonotonicTime) -> Bool {
   @phase is :bargaining(round, _) and now < round.deadline and reply.in_reply_to == round.number
 }
 
@@ -126,7 +126,7 @@ pub spec fn Negotiation.is_waiting_for_another(self, reply: Reply, now: Monotoni
   @open_round() is some(round) and now < round.deadline and reply.in_reply_to != round.number
 }
 
-// Whether nothing has changed but the history.
+// Whether the open round, the bargaining so far and the retries are as they were.
 pub spec fn Negotiation.stands_as(self, before: Negotiation) -> Bool {
   @phase == before.phase and @retries == before.retries
 }
@@ -334,7 +334,7 @@ pub fn Negotiation.hear(edit self, reply: Reply, now: MonotonicTime, edit outbox
   claim if reply.answer is :offer(slot)
       and slot.airport == @flight.airport
       and slot.movement == @flight.movement
-      and (old self).is_bargaining_over(reply, now) {
+      and (old self).is_bargain_answered_by(reply, now) {
     @history.get((old @history).size) == Event.offered(slot)
   }
 
