@@ -11,7 +11,9 @@
 3. A confirmation for a slot that the agent never accepted is refused, and is never recorded as held.
 4. A round whose deadline passes without an answer never leaves a slot marked as confirmed.
 5. The agent gives back each slot that it accepted and didn't get, before it accepts another. It never gives back the slot that a flight holds.
-6. Every negotiation ends, with a slot or a reason, whatever the coordinator does.
+6. Every negotiation ends, with a slot or a reason, whatever the coordinator does. The first try and each retry have at most a request, the policy's counter-offers and a confirm.
+7. Messages go out in the order of their numbers, and a release is kept until it is sent.
+8. A flight's history only grows, and has every offer and counter-offer.
 
 ## Other rules
 **Bargaining**
@@ -32,7 +34,7 @@
 - A confirm that lapses or is declined is followed by a release, without waiting for a late confirmation.
 - A repeated confirmation of the slot that a flight holds is ignored. So is an old round's confirmation of a slot that the agent has since accepted again.
 - A confirmation for an unknown flight is released, and its other replies are dropped.
-- A message whose round ends before the link takes it is never sent. A release is kept until it is sent.
+- A request, counter-offer or confirm isn't given to the link once its round has ended or its deadline has passed, even if its flight's state doesn't show that yet.
 - Replies are read only while `negotiate` runs, and it doesn't wait for more once every flight is settled.
 
 **Flights**

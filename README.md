@@ -75,11 +75,24 @@ For any replies, in any order and at any times:
 - Every request, counter-offer and confirm is inside the window that its flight has when it's made, and a slot that's held is inside its flight's window.
 - A flight gets a slot exactly when a confirmation names the slot that the agent accepted, answers that round, and is heard before its deadline. Time passing never confirms a slot.
 - A confirmation of any slot but the one that the flight holds or is waiting for is answered with a release.
+- A reply to any other message doesn't end or prolong a round that still has time to run, and a reply never touches another flight.
 - Taken in the order that they're made, the agent's confirms and releases never leave a flight booked in two slots. After each call they leave it booked in just the slot that it holds or is waiting for.
+- A coordinator that gets only some of those messages has no flight in two slots either, as long as it takes them in order and skips no release.
+- Message numbers only rise, and a message stays in the outbox until it's marked as sent. `unsent` gives out, in order, every release there, and just those other messages whose round is open and has time to run.
+- Each time that you request a flight, it gets all its retries, and has at most (`max_retries` + 1) × (`max_counter_offers` + 2) rounds. No round's deadline is ever put off. A `tick` starts every queued flight and ends every round whose deadline has come, and reports no flights left only when all are settled.
+- A history only grows. It has each of its flight's requests, counter-offers and confirms once, in order, and gains one record of each reply that names the flight.
+
+Of `negotiate`, these are proved:
+- It sends just what `unsent` last gave it, and marks messages as sent only after the link has answered `Sent` for them.
+- It passes the agent each reply that it receives, and no others.
+- It doesn't succeed unless its last look at `unsent` found nothing.
+
+The proofs stop at your `Desk` and your `Coordinator`. They don't show that the one passes each call on to the agent, or that the other keeps to the two rules above.
 
 ## What's only tested
-- All of `negotiate`: delivering those messages, noticing deadlines, and coming to an end. Simulations lose, delay, repeat and reorder traffic, break the link, cancel the call and run two calls at once. They check at every step that neither side has two slots for a flight.
-- Which time a counter-offer proposes, how many rounds a flight can take, and the rest of the history.
+- The rest of `negotiate`: that it ticks about every 10 ms, gives up on a send that hangs, tries a broken link again, and returns when every flight is settled and not before. So the limit on rounds is proved, but that they run out in real time is tested.
+- That the messages which reach the coordinator, over many sends that fail partway or overlap, are in order with no release skipped. Simulations lose, delay, repeat and reorder traffic, break the link, cancel the call and run two calls at once. They check at every step that neither side has two slots for a flight.
+- Which time a counter-offer proposes, which offer is accepted, why a flight gives up, and the history's exact entries. The agent is compared with a [plain model](src/model.tests) of the rules in NOTES.md, after each call of many random runs.
 - The Rust side, by test/hosts.sh, which includes 50,000 flights at once.
 
 A flight's window and the policy's ranges are checked on each call from Rust. NOTES.md has the open questions and the finer rules.
