@@ -126,11 +126,13 @@ pub Link is Coordinator {
     if Tower.take_in(messages) { :sent } else { :broken }
   }
 
-  fn receive(self) -> Coordinator.receive {
-    if sim.should_fail("receive") { return :broken }
-    loop {
-      if Tower.next_reply() is some(reply) { return :reply(reply) }
-      if tasks.sleep(5ms) is not :woke { return :canceled }
-    }
+  fn receive(self) -> Coordinator.receive { receive_from_tower() }
+}
+
+pub fn receive_from_tower() -> Coordinator.receive {
+  if sim.should_fail("receive") { return :broken }
+  loop {
+    if Tower.next_reply() is some(reply) { return :reply(reply) }
+    if tasks.sleep(5ms) is not :woke { return :canceled }
   }
 }
