@@ -2,20 +2,27 @@
 
 import sim
 import tasks
-import ./scripted { Airport, SharedAgent, Tower, receive_from_tower }
+import ./scripted { Airport, Booking, SharedAgent, Tower, receive_from_tower }
 import ./slots { Coordinator, Desk, negotiate }
 import ./src/agent { Agent }
-import ./src/protocol { Message }
-import ./src/samples { sample_flight, sample_policy }
+import ./src/protocol { Message, Reply }
+import ./src/samples { sample_flight, sample_policy, slot }
 
 const send_timeout = 100ms
 
 // Carries the messages one after another, so a send that's cut off has delivered the first few.
-data NarrowLink { time_per_message: Duration }
+data NarrowLink {
+  time_per_message: Duration,
+  time_per_send: Duration = 0s,
+  // A send with more messages than this breaks once it has carried them.
+  breaks_after: Int? = none,
+}
 
 NarrowLink is Coordinator {
   fn send(self, messages: [Message]) -> Coordinator.send {
-    for message in messages {
+    if tasks.sleep(@time_per_send) is not :woke { return :timed_out }
+    for carried, message in messages {
+      if carried == @breaks_after { return :broken }
       if tasks.sleep(@time_per_message) is not :woke { return :timed_out }
       _ = Tower.take_in([message])
     }
@@ -26,6 +33,18 @@ NarrowLink is Coordinator {
   fn receive(self) -> Coordinator.receive { receive_from_tower() }
 }
 
+// Any link that can carry one message within the timeout, with a little time to spare.
+type Millis = Int where 0 <= it <= 95
+type Count = Int where 1 <= it <= 8
+
+fn any_link(first: Millis, second: Millis, breaks_after: Count?) -> NarrowLink {
+  NarrowLink {
+    time_per_message: 1ms * min(first, second),
+    time_per_send: 1ms * (first - second).abs(),
+    breaks_after,
+  }
+}
+
 with Desk = SharedAgent { agent: Agent(sample_policy(max_counter_offers: 0, max_retries: 20)) }
 with Tower = Airport { free_minutes: List.filled_by(20, minute => minute) }
 
@@ -33,6 +52,14 @@ with Tower = Airport { free_minutes: List.filled_by(20, minute => minute) }
 fn request_flights(count: Int) {
   for number in 0..count {
     Desk.agent.request(sample_flight("F{number}")) catch e { panic("{e}") }
+  }
+}
+
+// Has the coordinator book and confirm slots that nobody asked for.
+fn owe_releases(count: Int) {
+  for minute in 0..count {
+    Tower.bookings.push(Booking { flight: "ZZ9", slot: slot(minute) })
+    Desk.hear(Reply { flight: "ZZ9", in_reply_to: 0, answer: :confirmation(slot(minute)) })
   }
 }
 
@@ -46,4 +73,45 @@ test "more releases than one send has time for don't jam the link"
   request_flights(20)
   negotiate(send_timeout)
   expect count_confirmed() == 20 and Tower.bookings.size == 20
+}
+
+test "every flight gets a slot over any link that can carry one message" (
+  first: Millis,
+  second: Millis,
+  breaks_after: Count?,
+  flights: Count,
+) {
+  set_time_limit(120s)
+  sim.set_max_delay(0ms)
+  request_flights(flights)
+  with Coordinator = any_link(first, second, breaks_after) { negotiate(send_timeout) }
+  expect count_confirmed() == flights and Tower.bookings.size == flights
+}
+
+test "each call gives back more slots, over any link that can carry one message" (
+  first: Millis,
+  second: Millis,
+  breaks_after: Count?,
+  releases: Count,
+) {
+  set_time_limit(120s)
+  sim.set_max_delay(0ms)
+  owe_releases(releases)
+  with Coordinator = any_link(first, second, breaks_after) {
+    while not Desk.unsent().is_empty() {
+      owed = Desk.unsent().size
+      negotiate(send_timeout) catch :unsent(_) {}
+      expect Desk.unsent().size < owed
+    }
+  }
+
+  expect Tower.bookings.is_empty()
+}
+
+test "a link that has time for all that's waiting gets it in one send"
+    with Coordinator = NarrowLink { time_per_message: 0s, time_per_send: 90ms } {
+  sim.set_max_delay(0ms)
+  owe_releases(20)
+  negotiate(send_timeout)
+  expect Coordinator.send.calls.size == 1 and Tower.bookings.is_empty()
 }
