@@ -12,7 +12,7 @@
 4. A round whose deadline passes without an answer never leaves a slot marked as confirmed.
 5. The agent gives back each slot that it accepted and didn't get, before it accepts another. It never gives back the slot that a flight holds.
 6. Every negotiation ends, with a slot or a reason, whatever the coordinator does. The first try and each retry have at most a request, the policy's counter-offers and a confirm.
-7. Messages go out in the order of their numbers, and a release is kept until it is sent.
+7. Messages go out in the order of their numbers, and a release is kept until it is sent. No backlog jams a link that can carry one message within the send timeout.
 8. A flight's history only grows, and has every offer and counter-offer.
 
 ## Other rules
@@ -35,6 +35,8 @@
 - A repeated confirmation of the slot that a flight holds is ignored. So is an old round's confirmation of a slot that the agent has since accepted again.
 - A confirmation for an unknown flight is released, and its other replies are dropped.
 - A request, counter-offer or confirm isn't given to the link once its round has ended or its deadline has passed, even if its flight's state doesn't show that yet.
+- A send has all the messages that are waiting. After one fails, the next has one message, and each after that has twice as many, until the link has caught up.
+- Once every flight is settled, `negotiate` tries the last releases for two send timeouts and 50 ms.
 - Replies are read only while `negotiate` runs, and it doesn't wait for more once every flight is settled.
 
 **Flights**

@@ -51,7 +51,7 @@ fn main() -> Result<(), Box<dyn std::error::Error>> {
     Ok(())
 }
 ```
-`negotiate` returns when every flight is confirmed or has given up. It doesn't keep the lock while it waits, so any thread or task can call `state`, `history`, `flight_ids` and `request` at any time. If it fails or you drop it, the agent keeps everything, and the next call goes on from there. It fails with `Unfinished::Unsent` if it couldn't give slots back, so call it again once the link works.
+`negotiate` returns when every flight is confirmed or has given up. It doesn't keep the lock while it waits, so any thread or task can call `state`, `history`, `flight_ids` and `request` at any time. If it fails or you drop it, the agent keeps everything, and the next call goes on from there. It fails with `Unfinished::Unsent` if it couldn't give slots back, so call it again until it succeeds. A slow link may need several calls, and the timeout has to be enough for one message.
 
 ## The messages
 Each `Message` has a number, a flight and a slot, and each `Reply` quotes the number that it answers.
@@ -83,14 +83,14 @@ For any replies, in any order and at any times:
 - A history only grows. It has each of its flight's requests, counter-offers and confirms once, in order, and gains one record of each reply that names the flight.
 
 Of `negotiate`, these are proved:
-- It sends just what `unsent` last gave it, and marks messages as sent only after the link has answered `Sent` for them.
+- Each send is what `unsent` last gave it, or the first part of that. It marks messages as sent only after the link has answered `Sent` for them.
 - It passes the agent each reply that it receives, and no others.
 - It doesn't succeed unless its last look at `unsent` found nothing.
 
 The proofs stop at your `Desk` and your `Coordinator`. They don't show that the one passes each call on to the agent, or that the other keeps to the two rules above.
 
 ## What's only tested
-- The rest of `negotiate`: that it ticks about every 10 ms, gives up on a send that hangs, tries a broken link again, and returns when every flight is settled and not before. So the limit on rounds is proved, but that they run out in real time is tested.
+- The rest of `negotiate`: that it ticks about every 10 ms, gives up on a send that hangs, tries a broken link again, gets a backlog through a slow one, and returns when every flight is settled and not before. So the limit on rounds is proved, but that they run out in real time is tested.
 - That the messages which reach the coordinator, over many sends that fail partway or overlap, are in order with no release skipped. Simulations lose, delay, repeat and reorder traffic, break the link, cancel the call and run two calls at once. They check at every step that neither side has two slots for a flight.
 - Which time a counter-offer proposes, which offer is accepted, why a flight gives up, and the history's exact entries. The agent is compared with a [plain model](src/model.tests) of the rules in NOTES.md, after each call of many random runs.
 - The Rust side, by test/hosts.sh, which includes 50,000 flights at once.

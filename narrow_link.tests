@@ -115,3 +115,23 @@ test "a link that has time for all that's waiting gets it in one send"
   negotiate(send_timeout)
   expect Coordinator.send.calls.size == 1 and Tower.bookings.is_empty()
 }
+
+test "after a failure the sends start small, and have no limit once the link has caught up"
+    with Coordinator = NarrowLink { time_per_message: 0s } {
+  sim.set_max_delay(0ms)
+  owe_releases(19)
+
+  // This flight's request is answered late, which keeps the call going.
+  request_flights(1)
+  _ = Desk.tick()
+  Tower.script = [:after(1s)]
+  Coordinator.send.answer_next(each(:broken, :timed_out))
+  _ = tasks.all(
+    () => negotiate(send_timeout),
+    () => {
+      _ = tasks.sleep(send_timeout)
+      owe_releases(50)
+    },
+  )
+  expect Coordinator.send.calls.map(call => call.args.messages.size) == [20, 1, 2, 4, 8, 5, 50, 1]
+}

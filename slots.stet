@@ -8,7 +8,7 @@ import ./src/protocol { Message, Reply }
 // either may be dropped before it finishes.
 pub port Coordinator {
   // Sends messages in order. Unless this answers `sent`, those that still matter are passed to it
-  // again later.
+  // again later, a few at a time.
   send(messages: [Message]) within forever -> sent | broken
 
   // Waits for the next reply. After `broken`, it's called again later.
@@ -59,8 +59,8 @@ const retry_pause = 50ms
 // Runs the negotiations until every flight is confirmed or has given up, including those that are
 // requested meanwhile. A broken link counts as silence.
 //
-// `send_timeout` limits each `send`. It's also how long to keep trying the last messages once every
-// flight is settled.
+// `send_timeout` limits each `send`, and has to be enough for one message. Once every flight is
+// settled, the last messages are tried for about twice that long.
 export fn negotiate(send_timeout: SendTimeout) waits fails Unfinished {
   // It doesn't succeed while a release is unsent.
   claim if succeeds { last Desk.unsent returned messages and messages.is_empty() }
@@ -79,11 +79,14 @@ export fn negotiate(send_timeout: SendTimeout) waits fails Unfinished {
 
 // Returns when every flight is settled, and the last messages have been sent or had their time.
 fn keep_time(send_timeout: Duration, may_have_posted: tasks.Notify) {
+  // This leaves time for a send to fail for being too large, and for a smaller one to follow it.
+  closing_time = send_timeout + retry_pause + send_timeout
+
   var stop_at: MonotonicTime? = none
   loop {
     backlog = Desk.tick()
     now = Clock.monotonic()
-    stop_at = if backlog.flights > 0 { none } else { stop_at else now + send_timeout }
+    stop_at = if backlog.flights > 0 { none } else { stop_at else now + closing_time }
     if stop_at is some(limit) and (backlog.messages == 0 or now >= limit) { return }
 
     may_have_posted.wake_all()
@@ -93,25 +96,36 @@ fn keep_time(send_timeout: Duration, may_have_posted: tasks.Notify) {
 
 // Only one send is under way at a time, so a release can't be overtaken by the confirm after it.
 fn keep_sending(send_timeout: Duration, may_have_posted: tasks.Notify) {
-  // The link gets just what the agent last gave out, and only what it took is marked as sent.
+  // The link gets what the agent last gave out, from the start and with no gaps, and only what it
+  // took is marked as sent.
   claim before Coordinator.send(messages) {
-    last Desk.unsent returned unsent and messages == unsent
+    last Desk.unsent returned unsent and not messages.is_empty() and messages.is_prefix_of(unsent)
   }
 
   claim before Desk.mark_sent(number) {
     last Coordinator.send(messages) returned :sent and messages.last()?.number == number
   }
 
+  // A send that fails may have been too large for the link, and then it would always fail. So the
+  // next has one message, and each after that has twice as many, until the link has caught up.
+  var batch_limit: Int? = none
   while tasks.yield_now() {
-    messages = Desk.unsent()
+    unsent = Desk.unsent()
+    messages = unsent.first_items(batch_limit else unsent.size)
     last = messages.last() else {
       _ = may_have_posted.wait()
       continue
     }
 
     match tasks.limit_waits(send_timeout, () => Coordinator.send(messages)) {
-      :sent => Desk.mark_sent(last.number)
-      :broken | :timed_out | :canceled | :malformed => _ = tasks.sleep(retry_pause)
+      :sent => {
+        Desk.mark_sent(last.number)
+        batch_limit = if messages.size < unsent.size { messages.size * 2 } else { none }
+      }
+      :broken | :timed_out | :canceled | :malformed => {
+        batch_limit = 1
+        _ = tasks.sleep(retry_pause)
+      }
     }
   }
 }

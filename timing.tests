@@ -14,6 +14,9 @@ const round_time = 200ms
 // NOTES.md promises about 10 ms, and a sleep may last a millisecond longer than it's asked to.
 const notice_time = 11ms
 
+// How long `negotiate(1s)` tries the last messages: two sends, and the pause between them.
+const closing_time = 2050ms
+
 with Desk = SharedAgent { agent: Agent(Policy { ..sample_policy(2, 0), round_time }) }
 with Tower = Airport { free_minutes: [0, 5] }, Coordinator = Link {}
 
@@ -73,7 +76,7 @@ test "a flight that's requested while the last release is being tried is settled
     () => {
       sleep_until(start + 100ms)
       Tower.is_broken = true
-      sleep_until(start + round_time + 950ms)
+      sleep_until(start + round_time + closing_time - 50ms)
       expect Desk.agent.state("A") == :gave_up(:no_answer)
       request("B")
       _ = tasks.sleep(notice_time)
@@ -92,12 +95,13 @@ test "the call returns as soon as its work is done" {
   expect Clock.monotonic() - start <= 6ms * 2 + notice_time * 2
 }
 
-test "the last release is tried for the send timeout, with pauses, and no longer" {
+test "the last release is tried for two send timeouts, with pauses, and no longer" {
   start = begin()
   Desk.hear(Reply { flight: "A", in_reply_to: 7, answer: :confirmation(slot(5)) })
   Tower.is_broken = true
   expect negotiate(1s) fails :unsent(1)
-  expect round_time + 1s <= Clock.monotonic() - start <= round_time + 1s + notice_time * 2
+  end = start + round_time + closing_time
+  expect end <= Clock.monotonic() <= end + notice_time * 2
   expect 10 <= Coordinator.send.calls.size <= 100
 }
 
