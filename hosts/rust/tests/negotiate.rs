@@ -273,3 +273,21 @@ fn fifty_thousand_flights_are_negotiated_at_once() {
     block_on(negotiate(LONG, &coordinator, &mut &agent)).unwrap();
     assert!(ids.iter().all(|id| state(&agent, id) == State::Confirmed(slot(30))));
 }
+
+#[test]
+fn the_agent_outlives_a_caller_that_panics_while_it_has_the_lock() {
+    let agent = agent_with(&["A"], policy(LONG, 0));
+    let coordinator = ScriptedCoordinator::new(agree);
+    block_on(negotiate(LONG, &coordinator, &mut &agent)).unwrap();
+
+    // A is confirmed, so this `unwrap` panics, and the guard lives until the statement ends.
+    thread::scope(|scope| {
+        let caller = scope.spawn(|| agent.lock().request(&flight("A")).unwrap());
+        assert!(caller.join().is_err());
+    });
+
+    assert_eq!(state(&agent, "A"), State::Confirmed(slot(10)));
+    agent.lock().request(&flight("B")).unwrap();
+    block_on(negotiate(LONG, &coordinator, &mut &agent)).unwrap();
+    assert_eq!(state(&agent, "B"), State::Confirmed(slot(10)));
+}
