@@ -41,4 +41,4 @@
 
 **Flights**
 - A flight that gave up can be requested again, with any window or airport. It gets all its retries back, and its history goes on.
-- An agent keeps every flight and its whole history, including ignored replies, until it's dropped.
+- An agent keeps every flight and its whole history, including ignored replies, until it's dropped. It outlives a thread that panics while it has `SharedAgent`'s lock.

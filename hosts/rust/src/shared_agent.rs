@@ -1,4 +1,4 @@
-use std::sync::{Mutex, MutexGuard};
+use std::sync::{Mutex, MutexGuard, PoisonError};
 use stet_slots::{stet::BoxError, Agent, Backlog, Desk, Message, Reply};
 
 /// An agent that can be asked and given flights while `negotiate` is running.
@@ -11,7 +11,8 @@ impl SharedAgent {
 
     /// Don't keep the guard across an `await`, since `negotiate` needs the lock too.
     pub fn lock(&self) -> MutexGuard<'_, Agent> {
-        self.0.lock().expect("a thread panicked while it had the agent")
+        // A caller can only panic between the agent's calls, so the agent is still whole.
+        self.0.lock().unwrap_or_else(PoisonError::into_inner)
     }
 }
 
