@@ -29,6 +29,7 @@ pub port Desk {
 // Only these tasks use the link, so their claims cover all that passes over it.
 claim never uses Coordinator.send except [keep_sending]
 claim never uses Desk.mark_sent except [keep_sending]
+claim never uses Coordinator.receive except [keep_listening]
 claim never uses Desk.hear except [keep_listening]
 
 // Why `negotiate` stopped with work left. Call it again to go on.

@@ -128,7 +128,13 @@ export fn Agent.flight_ids(self) -> List<Text> { @flights.keys() }
 export fn Agent.state(self, flight: Str) -> State? { @flights.get(flight)?.state() }
 
 // Returns all that has happened to a flight, oldest first, or none if it was never requested.
-export fn Agent.history(self, flight: Str) -> List<Event>? { @flights.get(flight)?.history }
+export fn Agent.history(self, flight: Str) -> List<Event>? {
+  // The claims on histories go through this, and would all hold if it returned none.
+  claim (result is not none) == @flights.has(flight)
+  claim if @flights.get(flight) is some(negotiation) { result == negotiation.history }
+
+  @flights.get(flight)?.history
+}
 
 // Makes the requests of queued flights, and ends the rounds whose deadlines have come.
 export fn Agent.tick(edit self) -> Backlog {

@@ -32,6 +32,9 @@ pub fn weigh(flight: Flight, policy: Policy, so_far: Bargaining, offer: Moment) 
     can_accept(flight, time) and (time == offer or so_far.best == time)
   }
 
+  // What's kept to fall back on is a time that was offered.
+  claim if result is :counter(next) { next.best == so_far.best or next.best == offer }
+
   // Bargaining has an end.
   claim if result is :counter(next) {
     so_far.counter_offers < next.counter_offers <= policy.max_counter_offers
