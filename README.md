@@ -63,8 +63,9 @@ Each `Message` has a number, a flight and a slot, and each `Reply` quotes the nu
 | `Confirm`, to accept an offer | `Confirmation`, once it has booked the slot, or `Decline` |
 | `Release`, to give a slot back or refuse a confirmation | Nothing. It frees that flight's booking of the slot, if there is one |
 
-Replies may be late, repeated, out of order or lost, and the agent still holds at most one slot for a flight. For the coordinator's own records to match the agent's, two things are up to you:
+Replies may be late, repeated, out of order or lost, and the agent still holds at most one slot for a flight. For the coordinator's own records to match the agent's, three things are up to you:
 - `send` answers `Sent` only if the messages will arrive, in order. After `Broken` or a timeout, the agent sends them again.
+- A send that fails or is dropped may deliver just its first few messages, but never a later one without those before it. So don't send them in parallel, or a release could be skipped and a flight booked twice.
 - The coordinator skips any message whose number isn't above the highest that it has had from this agent.
 
 `send` and `receive` may be dropped partway, so neither should lose data if it is. Report a lost connection as `Broken`, which counts as silence. An `Err` ends the call.
@@ -87,7 +88,7 @@ Of `negotiate`, these are proved:
 - It passes the agent each reply that it receives, and no others.
 - It doesn't succeed unless its last look at `unsent` found nothing.
 
-The proofs stop at your `Desk` and your `Coordinator`. They don't show that the one passes each call on to the agent, or that the other keeps to the two rules above.
+The proofs stop at your `Desk` and your `Coordinator`. They don't show that the one passes each call on to the agent, or that the other keeps to the three rules above.
 
 ## What's only tested
 - The rest of `negotiate`: that it ticks about every 10 ms, gives up on a send that hangs, tries a broken link again, gets a backlog through a slow one, and returns when every flight is settled and not before. So the limit on rounds is proved, but that they run out in real time is tested.

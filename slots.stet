@@ -7,8 +7,9 @@ import ./src/protocol { Message, Reply }
 // The link to the slot coordinator. One `send` and one `receive` may be under way together, and
 // either may be dropped before it finishes.
 pub port Coordinator {
-  // Sends messages in order. Unless this answers `sent`, those that still matter are passed to it
-  // again later, a few at a time.
+  // Sends messages in order. Even if it fails or is dropped, none may arrive without those before
+  // it. Unless this answers `sent`, those that still matter are passed to it again later, a few at
+  // a time.
   send(messages: [Message]) within forever -> sent | broken
 
   // Waits for the next reply. After `broken`, it's called again later.
