@@ -51,7 +51,7 @@ fn main() -> Result<(), Box<dyn std::error::Error>> {
     Ok(())
 }
 ```
-`negotiate` returns when every flight is confirmed or has given up. It doesn't keep the lock while it waits, so any thread or task can call `state`, `history`, `flight_ids` and `request` at any time. If it fails or you drop it, the agent keeps everything, and the next call goes on from there. It fails with `Unfinished::Unsent` if it couldn't give slots back, so call it again until it succeeds. A slow link may need several calls, and the timeout has to be enough for one message.
+`negotiate` returns when every flight is confirmed or has given up. It doesn't keep the lock while it waits, so any thread or task can call `state`, `history`, `flight_ids` and `request` at any time. A flight that's requested just as the call ends stays `Queued`, so call it again if you've requested one meanwhile. If it fails or you drop it, the agent keeps everything, and the next call goes on from there. It fails with `Unfinished::Unsent` if it couldn't give slots back, so call it again until it succeeds. A slow link may need several calls, and the timeout has to be enough for one message.
 
 ## The messages
 Each `Message` has a number, a flight and a slot, and each `Reply` quotes the number that it answers.
@@ -68,9 +68,13 @@ Replies may be late, repeated, out of order or lost, and the agent still holds a
 - A send that fails or is dropped may deliver just its first few messages, but never a later one without those before it. So don't send them in parallel, or a release could be skipped and a flight booked twice.
 - The coordinator skips any message whose number isn't above the highest that it has had from this agent.
 
-`send` and `receive` may be dropped partway, so neither should lose data if it is. Report a lost connection as `Broken`, which counts as silence. An `Err` ends the call.
+`send` and `receive` may be dropped partway, so neither should lose data if it is. Report a lost connection as `Broken`, which counts as silence. An `Err` ends the call, and so does a reply whose time is over 18,000 years away. The call keeps its thread for as long as `receive` has another reply ready.
+
+Each agent numbers its messages from 1, and they don't name the agent. So the coordinator has to start counting again for each new one.
 
 ## What's proved
+Times are cut to whole microseconds on the way in, and the proofs are about the cut times. So don't use a finer one, such as `SystemTime::now()`, for a window or an offer.
+
 For any replies, in any order and at any times:
 - A flight holds at most one slot, its history has at most that one confirmation, and no later call changes that slot.
 - Every request, counter-offer and confirm is inside the window that its flight has when it's made, and a slot that's held is inside its flight's window.
@@ -93,7 +97,7 @@ The proofs stop at your `Desk` and your `Coordinator`. They don't show that the 
 ## What's only tested
 - The rest of `negotiate`: that it ticks about every 10 ms, gives up on a send that hangs, tries a broken link again, gets a backlog through a slow one, and returns when every flight is settled and not before. So the limit on rounds is proved, but that they run out in real time is tested.
 - That the messages which reach the coordinator, over many sends that fail partway or overlap, are in order with no release skipped. Simulations lose, delay, repeat and reorder traffic, break the link, cancel the call and run two calls at once. They check at every step that neither side has two slots for a flight.
-- Which time a counter-offer proposes, which offer is accepted, why a flight gives up, and the history's exact entries. The agent is compared with a [plain model](src/model.tests) of the rules in NOTES.md, after each call of many random runs.
+- Which time a counter-offer proposes, which offer is accepted (and that it was offered at all), why a flight gives up, and the history's exact entries. The agent is compared with a [plain model](src/model.tests) of the rules in NOTES.md, after each call of many random runs.
 - The Rust side, by test/hosts.sh, which includes 50,000 flights at once.
 
 A flight's window and the policy's ranges are checked on each call from Rust. NOTES.md has the open questions and the finer rules.
