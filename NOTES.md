@@ -1,13 +1,8 @@
 # Notes
 
 ## Open questions
-- **Does a flight need a takeoff slot and a landing slot?** SPEC.md speaks of both, but gives a flight one preferred time and at most one slot. So here a flight is one movement at one airport, and a journey that needs both is two flights with two ids. Nothing ties their times together.
-- **May a flight give up or move a confirmed slot?** SPEC.md doesn't say so. A confirmed slot is final.
 - **Does the agent have to survive a restart?** SPEC.md doesn't ask for it, so nothing is saved. A new agent knows nothing of an old one's slots, and would refuse a confirmation for one. If it's asked for a flight that the old one had confirmed, that flight ends up with two slots at the coordinator. It also numbers its messages from 1 again, so a coordinator that's still counting the old agent's skips them, and its flights give up. The alternative is to save the agent, or to let a new one be given the held slots and a first number.
-- **Can a time be finer than a microsecond?** The crate cuts each `SystemTime` before the agent sees it. So a window that starts 500 ns past a minute can get a slot on that minute, just outside it, and a confirm for such an offer names a slightly different time. Real slots are whole minutes, so it's left that way. The alternative is another type for times in the Rust interface.
 - **Should the agent try the middle of a window?** While every offer is outside the window, it asks only for the two ends. With a window of 10:05 to 10:30 and a preferred time of 10:10, a coordinator that offers the nearest of 10:04, 10:20 and 10:31 never offers 10:20, so the flight gives up however many counter-offers it has. The alternative is to ask for times between the ends too.
-- **Should `negotiate` go on listening when every flight is settled?** It returns, so a confirmation that nobody asked for isn't released until the next call, and the coordinator has two slots for that flight until then. The alternative is a call that runs until it's dropped, which would also never leave a new flight queued.
-- **May the agent forget a flight?** It never does, so a confirmed flight's id can't be used again, and a daily flight needs the date in its id. Each tick looks at every flight, which takes about 1 ms for 200,000 and more than the 10 ms between ticks for 800,000. The alternative is a call that drops flights that have flown.
 
 ## Rules that always hold
 1. A flight never holds two confirmed slots, even when a late confirmation crosses a new request.
@@ -32,7 +27,7 @@
 - A round's time runs from when its message is made, even if the link is down. A reply that's heard exactly at the deadline is late.
 - A retry starts at once, and forgets the earlier offers.
 - A passed deadline or a new flight is noticed within about 10 ms while `negotiate` runs. When it isn't running, deadlines still pass, but a state doesn't show that until the next call. A flight that's requested just as a call ends stays queued for the next.
-- Times are cut to whole microseconds.
+- Times are cut to whole microseconds before the agent sees them. So a window that starts 500 ns past a minute can get a slot on that minute.
 
 **Messages**
 - A confirm that lapses or is declined is followed by a release, without waiting for a late confirmation.
@@ -41,8 +36,11 @@
 - A request, counter-offer or confirm isn't given to the link once its round has ended or its deadline has passed, even if its flight's state doesn't show that yet.
 - A send has all the messages that are waiting. After one fails, the next has one message, and each after that has twice as many, until the link has caught up.
 - Once every flight is settled, `negotiate` tries the last releases for two send timeouts and 50 ms.
-- Replies are read only while `negotiate` runs, and it doesn't wait for more once every flight is settled.
+- Replies are read only while `negotiate` runs, and it returns once every flight is settled. So a confirmation that comes after that, and that nobody asked for, isn't released until the next call.
 
 **Flights**
+- A flight is one movement at one airport. A journey that needs a takeoff and a landing is two flights with two ids, and nothing ties their times together.
+- A confirmed slot is final. It can't be moved or given up.
 - A flight that gave up can be requested again, with any window or airport. It gets all its retries back, and its history goes on.
-- An agent keeps every flight and its whole history, including ignored replies, until it's dropped. It outlives a thread that panics while it has `SharedAgent`'s lock.
+- An agent keeps every flight and its whole history, including ignored replies. So a confirmed flight's id can't be used again, a daily flight needs the date in its id, and each tick looks at every flight, which takes about 1 ms for 200,000.
+- An agent outlives a thread that panics while it has `SharedAgent`'s lock.
