@@ -1,8 +1,8 @@
 import ./scripted { Airport, Booking, Link, SharedAgent, Tower }
 import ./src/agent { Agent }
-import ./src/flight { Policy }
+import ./src/flight { Flight, Policy }
 import ./src/protocol { Reply }
-import ./src/samples { sample_flight, sample_policy, slot }
+import ./src/samples { at, sample_flight, sample_policy, slot }
 
 const round_time = 200ms
 
@@ -105,4 +105,13 @@ test "a canceled call can be resumed, but its deadlines go on" with Desk = desk_
   negotiate(1s)
   expect Desk.agent.state("A")
     == if pause == 0s { :confirmed(slot(0)) } else { :gave_up(:no_answer) }
+}
+
+test "a flight gets the free slot in the middle of its window" with Desk = desk_with([]) {
+  Tower.free_minutes = [4, 20, 31]
+  Desk.agent.request(Flight { ..sample_flight(), preferred: at(10), earliest: at(5) })
+  negotiate(1s)
+  expect Desk.agent.state("BA1") == :confirmed(slot(20))
+  expect Coordinator.send.calls.flat_map(call => call.args.messages.map(message => message.slot))
+    == [slot(10), slot(17), slot(15), slot(20)]
 }
