@@ -62,6 +62,42 @@ pub fn weigh(flight: Flight, policy: Policy, so_far: Bargaining, offer: Moment) 
   :counter(Bargaining { asked, counter_offers: so_far.counter_offers + 1, best })
 }
 
+// **A free slot is found.** If a slot stays free inside the window, one of the first three offers
+// is inside it. The coordinator's other slots may come and go between its offers.
+pub proof fn free_slot_is_found(
+  flight: Flight,
+  policy: Policy,
+  habit: Habit,
+  free: Moment,
+  offers: [Moment; 3],
+) {
+  require policy.max_counter_offers >= 2 and can_accept(flight, free)
+  require is_whole_minute(flight.earliest) and is_whole_minute(flight.latest)
+  require is_whole_minute(free) and every offer in offers { is_whole_minute(offer) }
+
+  spec request = Bargaining { asked: flight.preferred }
+  claim if misses(flight, habit, free, request.asked, offers[0]) {
+    weigh(flight, policy, request, offers[0]) is :counter(first)
+      and if misses(flight, habit, free, first.asked, offers[1]) {
+        weigh(flight, policy, first, offers[1]) is :counter(second)
+          and not misses(flight, habit, free, second.asked, offers[2])
+      }
+  }
+}
+
+// How a coordinator picks among its free slots, given the time that was asked for.
+pub spec type Habit = nearest | next_at_or_after
+
+// Whether a coordinator that has `free` could make this offer, and it's outside the window.
+spec fn misses(flight: Flight, habit: Habit, free: Moment, asked: Moment, offer: Moment) -> Bool {
+  not can_accept(flight, offer) and match habit {
+    :nearest => (offer - asked).abs() <= (free - asked).abs()
+    :next_at_or_after => asked <= offer and (free < asked or offer <= free)
+  }
+}
+
+spec fn is_whole_minute(time: Moment) -> Bool { time.micros() % 60_000_000 == 0 }
+
 fn is_nearer(flight: Flight, offer: Moment, best: Moment?) -> Bool {
   time = best else return true
   flight.distance_from_preferred(offer) < flight.distance_from_preferred(time)

@@ -5,9 +5,9 @@ import ./samples { at, sample_flight, sample_policy, slot }
 type Bench { negotiation: Negotiation, outbox: Outbox, now: MonotonicTime }
 
 // Begins with the request made, as message 1.
-fn Bench.new(policy: Policy = sample_policy()) -> Bench {
+fn Bench.new(policy: Policy = sample_policy(), flight: Flight = sample_flight()) -> Bench {
   var bench = Bench {
-    negotiation: Negotiation(sample_flight(), policy),
+    negotiation: Negotiation(flight, policy),
     outbox: Outbox(),
     now: Clock.monotonic(),
   }
@@ -261,4 +261,38 @@ test "whatever the coordinator does, the rounds run out" (moves: [(Move, Bool)])
   // Each of the three tries has at most a request, two counter-offers and a confirm.
   expect bench.outbox.unsent.count(message => message.kind == :request) <= 3
   expect bench.outbox.unsent.count(message => message.kind != :release) <= 3 * 4
+}
+
+test "a flight gets a slot if its window has a free one, wherever the others are" (
+  times: [Minute; 4],
+  others: [Minute],
+  offers_nearest: Bool,
+  breaks_ties_late: Bool,
+) {
+  window = times[..3].sorted()
+  flight = Flight {
+    ..sample_flight(),
+    earliest: at(window[0]),
+    preferred: at(window[1]),
+    latest: at(window[2]),
+  }
+
+  // There's always a slot the next day, so the coordinator never has to decline.
+  inside = window[0] + times[3].floor_mod(window[2] - window[0] + 1)
+  var free = others.map(minute => at(minute)).filter(time => not flight.is_in_window(time))
+  free.extend([at(inside), at(24 * 60)])
+  free.sort()
+  if breaks_ties_late { free.reverse() }
+
+  var bench = Bench(sample_policy(max_counter_offers: 2, max_retries: 0), flight)
+  while bench.state() is :awaiting_offer and bench.outbox.unsent.last() is some(message) {
+    asked = message.slot.time
+    offer = free
+        .filter(time => offers_nearest or time >= asked)
+        .min_by(time => (time - asked).abs())
+      else panic("there's a slot the next day")
+    bench.hear(message.number, :offer(flight.slot_at(offer)))
+  }
+
+  expect bench.state() == :awaiting_confirmation(slot(inside))
 }
