@@ -2,7 +2,7 @@
 
 ## Open questions
 - **Does the agent have to survive a restart?** SPEC.md doesn't ask for it, so nothing is saved. A new agent knows nothing of an old one's slots, and would refuse a confirmation for one. If it's asked for a flight that the old one had confirmed, that flight ends up with two slots at the coordinator. It also numbers its messages from 1 again, so a coordinator that's still counting the old agent's skips them, and its flights give up. The alternative is to save the agent, or to let a new one be given the held slots and a first number.
-- **Should the agent try the middle of a window?** While every offer is outside the window, it asks only for the two ends. With a window of 10:05 to 10:30 and a preferred time of 10:10, a coordinator that offers the nearest of 10:04, 10:20 and 10:31 never offers 10:20, so the flight gives up however many counter-offers it has. The alternative is to ask for times between the ends too.
+- **Should a decline end the search for a slot?** A coordinator that offers the next slot at or after the time asked may decline when it has none that late. The flight then gives up, though an earlier slot in its window may be free. The ticket on free slots leaves declines as they were. The alternative is to answer such a decline by asking for the window's start.
 
 ## Rules that always hold
 1. A flight never holds two confirmed slots, even when a late confirmation crosses a new request.
@@ -13,13 +13,15 @@
 6. Every negotiation ends, with a slot or a reason, whatever the coordinator does. The first try and each retry have at most a request, the policy's counter-offers and a confirm.
 7. Messages go out in the order of their numbers, and a release is kept until it is sent. No backlog jams a link that can carry one message within the send timeout.
 8. A flight's history only grows, and has every offer and counter-offer.
+9. Given whole-minute times and two counter-offers, a flight is offered a slot inside its window if one stays free there, and the coordinator answers in time and always offers the nearest free slot, or always the next at or after the time asked.
 
 ## Other rules
 **Bargaining**
 - A window includes both of its ends. The coordinator is told the preferred time, and not the window.
 - An offer inside the window is accepted at once if it's within the tolerance, or is the time that the agent asked for.
 - Any other offer inside the window is countered halfway to the preferred time, in whole minutes from that time. When an offer is no better than an earlier one, or the counter-offers run out, or one is declined, the agent accepts the best offer since its last request.
-- Until an offer is inside the window, the agent counters with the window's nearer end, or its other end if it has just asked for that one. If the counter-offers run out first, the flight gives up, with no retry.
+- Until an offer is inside the window, the first counter-offer after each request is the window's middle, unless that's the preferred time. The middle is the start plus half the length, that half being rounded down to whole minutes.
+- Each other such counter-offer is the end that's farther from the last offer, or the other end if the agent has just asked for that one. If the counter-offers run out before an offer is inside, the flight gives up, with no retry.
 - A decline that leaves no offer to fall back on ends the negotiation. A declined confirm uses one of the policy's retries, as silence does.
 - An offer for another airport or movement is ignored, and so is any offer or decline that doesn't answer the open round. An offer doesn't answer a confirm.
 

@@ -63,6 +63,8 @@ Each `Message` has a number, a flight and a slot, and each `Reply` quotes the nu
 | `Confirm`, to accept an offer | `Confirmation`, once it has booked the slot, or `Decline` |
 | `Release`, to give a slot back or refuse a confirmation | Nothing. It frees that flight's booking of the slot, if there is one |
 
+With whole-minute times and at least two counter-offers, the agent finds a slot that stays free in a flight's window if the coordinator answers in time and always offers the nearest free slot, or always the next at or after the time asked. A coordinator that picks its offers in other ways, or that declines when it has nothing later, may have a slot that the agent never finds.
+
 Replies may be late, repeated, out of order or lost, and the agent still holds at most one slot for a flight. For the coordinator's own records to match the agent's, three things are up to you:
 - `send` answers `Sent` only if the messages will arrive, in order. After `Broken` or a timeout, the agent sends them again.
 - A send that fails or is dropped may deliver just its first few messages, but never a later one without those before it. So don't send them in parallel, or a release could be skipped and a flight booked twice.
@@ -86,6 +88,8 @@ For any replies, in any order and at any times:
 - Message numbers only rise, and a message stays in the outbox until it's marked as sent. `unsent` gives out, in order, every release there, and just those other messages whose round is open and has time to run.
 - Each time that you request a flight, it gets all its retries, and has at most (`max_retries` + 1) × (`max_counter_offers` + 2) rounds. No round's deadline is ever put off. A `tick` starts every queued flight and ends every round whose deadline has come, and reports no flights left only when all are settled.
 - A history only grows. It has each of its flight's requests, counter-offers and confirms once, in order, and gains one record of each reply that names the flight.
+
+With whole-minute times, at least two counter-offers and a coordinator of either kind above, the rule that picks counter-offers gets an offer inside the window by the third, if a slot stays free there. That a whole negotiation follows that rule is only tested.
 
 Of `negotiate`, these are proved:
 - Each send is what `unsent` last gave it, or the first part of that. It marks messages as sent only after the link has answered `Sent` for them.

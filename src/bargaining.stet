@@ -50,7 +50,7 @@ pub fn weigh(flight: Flight, policy: Policy, so_far: Bargaining, offer: Moment) 
   best: Moment? = if is_best { offer } else { so_far.best }
   may_counter = so_far.counter_offers < policy.max_counter_offers
 
-  var asked = window_edge(flight, so_far.asked, offer)
+  var asked = next_probe(flight, so_far, offer)
   if best is some(time) {
     is_good_enough =
       time == so_far.asked or flight.distance_from_preferred(time) <= policy.tolerance
@@ -103,16 +103,20 @@ fn is_nearer(flight: Flight, offer: Moment, best: Moment?) -> Bool {
   flight.distance_from_preferred(offer) < flight.distance_from_preferred(time)
 }
 
-// Returns the end of the window that's nearest to an offer outside it. If the agent has just asked
-// for that end, the coordinator has nothing there, so it's the other end.
-fn window_edge(flight: Flight, asked: Moment, offer: Moment) -> Moment {
+// Returns the time to ask for while every offer has been outside the window. The middle is about as
+// near to any slot inside as to one outside. If that fails too, a free slot can only be on the side
+// that's away from the offer.
+fn next_probe(flight: Flight, so_far: Bargaining, offer: Moment) -> Moment {
+  middle = halfway(flight.earliest, flight.latest)
+  if so_far.counter_offers == 0 and middle != flight.preferred { return middle }
+
   (near, far) = if offer > flight.latest {
     (flight.latest, flight.earliest)
   } else {
     (flight.earliest, flight.latest)
   }
 
-  if asked == near { far } else { near }
+  if so_far.asked == far { near } else { far }
 }
 
 // Splits the difference in whole minutes, rounding toward `from`.

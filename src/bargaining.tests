@@ -1,10 +1,10 @@
 import ./samples { at, sample_flight, sample_policy }
 
 // Weighs each offer in turn, and says what the agent answered.
-fn answers(offers: [Int], max_counter_offers: u32) -> Text {
-  var so_far = Bargaining { asked: at(0) }, words = List<Text>()
+fn answers(offers: [Int], max_counter_offers: u32, flight: Flight = sample_flight()) -> Text {
+  var so_far = Bargaining { asked: flight.preferred }, words = List<Text>()
   for offer in offers {
-    match weigh(sample_flight(), sample_policy(max_counter_offers), so_far, at(offer)) {
+    match weigh(flight, sample_policy(max_counter_offers), so_far, at(offer)) {
       :accept(time) => words.push("accept {(time - at(0)) / 1m}")
       :walk_away => words.push("walk away")
       :counter(next) => {
@@ -15,6 +15,11 @@ fn answers(offers: [Int], max_counter_offers: u32) -> Text {
   }
 
   words.join(", ")
+}
+
+// A flight whose window ends at minute 30.
+fn flight_from(earliest: Int, preferred: Int) -> Flight {
+  Flight { ..sample_flight(), earliest: at(earliest), preferred: at(preferred) }
 }
 
 test "an offer within the tolerance is accepted at once" {
@@ -30,16 +35,27 @@ test "a worse offer inside the window is met halfway" {
 
 test "the agent takes the time that it asked for" {
   expect answers([30, 15], 9) == "counter 15, accept 15"
-  expect answers([45, 30], 9) == "counter 30, accept 30"
+  expect answers([45, 7], 9) == "counter 7, accept 7"
 }
 
 test "when the offers stop improving, the best one is accepted" {
   expect answers([12, each(12, -12, 20, 45)], 9) == "counter 6, accept 12"
 }
 
-test "an offer outside the window is countered with its near end, and then its far end" {
-  expect answers([31, 31, 31], 2) == "counter 30, counter -15, walk away"
-  expect answers([-16, -16, 25], 2) == "counter -15, counter 30, accept 25"
+test "an offer outside the window is countered with its middle, and then its far end" {
+  expect answers([31, 31, 31], 2) == "counter 7, counter -15, walk away"
+  expect answers([-16, -16, 25], 2) == "counter 7, counter 30, accept 25"
+  expect answers([40, 40, 8], 2, flight_from(5, preferred: 20)) == "counter 17, counter 5, accept 8"
+}
+
+test "after the middle, the ends take turns" {
+  expect answers([60; 5], 4, flight_from(5, preferred: 10))
+    == "counter 17, counter 5, counter 30, counter 5, walk away"
+}
+
+test "the middle isn't asked for if it's the preferred time" {
+  expect answers([60; 5], 4, flight_from(0, preferred: 15))
+    == "counter 0, counter 30, counter 0, counter 30, walk away"
 }
 
 test "without counter-offers, the window alone decides" {

@@ -95,8 +95,14 @@ fn Model.answer_offer(edit self, id: Str, asked: Moment, offer: Moment) {
     time = if offer > flight.preferred { flight.preferred + half } else { flight.preferred - half }
     @open_round(id, :counter_offer, time)
   } else if may_counter {
+    minutes = (flight.latest.micros() - flight.earliest.micros()) / 2 / 60_000_000
+    middle = flight.earliest + 1m * minutes
+    if before.counter_offers == 0 and middle != flight.preferred {
+      return @open_round(id, :counter_offer, middle)
+    }
+
     var ends = [flight.earliest, flight.latest]
-    ends.sort_by(end => (end - offer).abs())
+    ends.sort_by(end => -(end - offer).abs())
     @open_round(id, :counter_offer, if ends[0] == asked { ends[1] } else { ends[0] })
   } else {
     @give_up(id, :no_acceptable_offer)

@@ -59,7 +59,15 @@ test "the agent gives up when no offer is inside the window" {
   var bench = Bench()
   for number in 1..=3 { bench.hear(number, :offer(slot(45))) }
   expect bench.state() == :gave_up(:no_acceptable_offer)
-  expect bench.sent() == "request 0, counter_offer 30, counter_offer -15"
+  expect bench.sent() == "request 0, counter_offer 7, counter_offer -15"
+}
+
+test "a retry asks for the middle of the window again" {
+  var bench = Bench()
+  bench.hear(1, :offer(slot(45)))
+  bench.wait(10s)
+  bench.hear(3, :offer(slot(45)))
+  expect bench.sent() == "request 0, counter_offer 7, request 0, counter_offer 7"
 }
 
 test "a declined request isn't made again" {

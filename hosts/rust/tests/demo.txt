@@ -30,7 +30,7 @@ LH903
   -> Release 10:20
   -> Request 10:00
   <- offered 11:00
-  -> CounterOffer 10:30
+  -> CounterOffer 10:07
   <- offered 11:00
   -> CounterOffer 09:45
   <- offered 11:00

@@ -271,7 +271,7 @@ fn fifty_thousand_flights_are_negotiated_at_once() {
         _ => agree(message),
     });
     block_on(negotiate(LONG, &coordinator, &mut &agent)).unwrap();
-    assert!(ids.iter().all(|id| state(&agent, id) == State::Confirmed(slot(30))));
+    assert!(ids.iter().all(|id| state(&agent, id) == State::Confirmed(slot(15))));
 }
 
 #[test]
