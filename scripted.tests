@@ -112,21 +112,22 @@ fn Airport.schedule(edit self, reply: Reply) {
 pub data Link {}
 
 pub Link is Coordinator {
-  fn send(self, messages: [Message]) -> Coordinator.send {
-    if sim.should_fail("send") {
-      _ = Tower.take_in(messages[..messages.size / 2])
-      return :broken
-    }
+  fn send(self, messages: [Message]) -> Coordinator.send { send_to_tower(messages) }
+  fn receive(self) -> Coordinator.receive { receive_from_tower() }
+}
 
-    if Tower.should_hang(messages) {
-      _ = tasks.sleep(forever)
-      return :canceled
-    }
-
-    if Tower.take_in(messages) { :sent } else { :broken }
+pub fn send_to_tower(messages: [Message]) -> Coordinator.send {
+  if sim.should_fail("send") {
+    _ = Tower.take_in(messages[..messages.size / 2])
+    return :broken
   }
 
-  fn receive(self) -> Coordinator.receive { receive_from_tower() }
+  if Tower.should_hang(messages) {
+    _ = tasks.sleep(forever)
+    return :canceled
+  }
+
+  if Tower.take_in(messages) { :sent } else { :broken }
 }
 
 pub fn receive_from_tower() -> Coordinator.receive {

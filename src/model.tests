@@ -7,7 +7,7 @@ import ./agent { Agent, Backlog }
 import ./flight { Flight, Policy, Slot }
 import ./negotiation { Event, Reason, State }
 import ./protocol { Answer, Message, MessageKind, Reply }
-import ./samples { at }
+import ./samples { at, restarted }
 
 // What the model knows of one flight.
 data Entry {
@@ -16,6 +16,8 @@ data Entry {
   history: List<Event> = [],
   // The latest request, counter-offer or confirm, and when it was made.
   latest: (Message, MonotonicTime)? = none,
+  // Whether there has been a restart since then.
+  is_interrupted: Bool = false,
   // The offers inside the window since the last request.
   offers: List<Moment> = [],
   counter_offers: Int = 0,
@@ -40,7 +42,8 @@ fn Entry.best_offer(self) -> Moment? { @offers.min_by(time => @distance(time)) }
 
 fn Model.is_overdue(self, entry: Entry) -> Bool {
   (_, made_at) = entry.latest else return false
-  entry.open_message() is not none and @now - made_at >= @policy.round_time
+  entry.open_message() is not none
+    and (entry.is_interrupted or @now - made_at >= @policy.round_time)
 }
 
 fn Model.record(edit self, id: Str, event: Event) { @entries[id].history.push(event) }
@@ -58,6 +61,7 @@ fn Model.open_round(edit self, id: Str, kind: MessageKind, time: Moment) {
   @messages.push(message)
   entry.history.push(:sent(message))
   entry.latest = (message, @now)
+  entry.is_interrupted = false
   entry.state = if kind is :confirm { :awaiting_confirmation(slot) } else { :awaiting_offer }
   if kind is :counter_offer { entry.counter_offers += 1 }
   if kind is :request {
@@ -166,6 +170,10 @@ fn Model.hear(edit self, reply: Reply) {
   }
 }
 
+fn Model.restart(edit self) {
+  for _, edit entry in @entries { entry.is_interrupted = true }
+}
+
 fn Model.unsent(self) -> List<Message> {
   @messages[@last_sent..].filter(message => {
     if message.kind is :release { return true }
@@ -223,7 +231,14 @@ test "the agent agrees with a plain model after every call" (seed: u64) {
   }
 
   var agent = Agent(policy), model = Model { policy, now: Clock.monotonic() }
+  restarts_in_100 = pick(edit rng, [0, 3, 15])
   for _ in 0..150 {
+    if rng.below(100) < restarts_in_100 {
+      agent = restarted(agent)
+      model.restart()
+      expect agent.unsent() == model.unsent()
+    }
+
     id = ids[rng.below(ids.size)]
     match rng.below(16) {
       0 | 1 => {

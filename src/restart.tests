@@ -5,7 +5,7 @@ import ./agent { Agent }
 import ./flight { Policy }
 import ./negotiation { RequestError }
 import ./protocol { Answer, Message, Reply }
-import ./samples { sample_flight, sample_policy, slot }
+import ./samples { restarted, sample_flight, sample_policy, slot }
 
 // Returns an agent that has made BA117's request as message 1, and its confirm as message 2.
 fn confirming_agent(policy: Policy = sample_policy()) -> Agent {
@@ -28,9 +28,6 @@ fn confirmed_agent() -> Agent {
 fn Agent.answer(edit self, in_reply_to: Int, answer: Answer) {
   @hear(Reply { flight: "BA117", in_reply_to, answer })
 }
-
-// All that a caller can do after a restart is to make a new agent.
-fn restarted(_agent: Agent) -> Agent { Agent(sample_policy()) }
 
 test "a confirmed flight keeps its slot through a restart" {
   before = confirmed_agent()

@@ -1,5 +1,6 @@
 // Values that the tests share. Times are minutes after 10:00 on one morning.
 
+import ./agent { Agent }
 import ./flight { Flight, Policy, Slot }
 
 pub fn at(minute: Int) -> Moment { Moment.from_seconds(1_803_895_200) + 1m * minute }
@@ -23,3 +24,6 @@ pub fn sample_flight(id: Str = "BA1") -> Flight {
 pub fn sample_policy(max_counter_offers: u32 = 2, max_retries: u32 = 1) -> Policy {
   Policy { round_time: 10s, tolerance: 5m, max_counter_offers, max_retries }
 }
+
+// All that a caller can do after a restart is to make a new agent.
+pub fn restarted(_agent: Agent) -> Agent { Agent(sample_policy()) }
