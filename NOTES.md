@@ -1,7 +1,6 @@
 # Notes
 
 ## Open questions
-- **Does the agent have to survive a restart?** SPEC.md doesn't ask for it, so nothing is saved. A new agent knows nothing of an old one's slots, and would refuse a confirmation for one. If it's asked for a flight that the old one had confirmed, that flight ends up with two slots at the coordinator. It also numbers its messages from 1 again, so a coordinator that's still counting the old agent's skips them, and its flights give up. The alternative is to save the agent, or to let a new one be given the held slots and a first number.
 - **Should a decline end the search for a slot?** A coordinator that offers the next slot at or after the time asked may decline when it has none that late. The flight then gives up, though an earlier slot in its window may be free. The ticket on free slots leaves declines as they were. The alternative is to answer such a decline by asking for the window's start.
 
 ## Rules that always hold
@@ -14,6 +13,7 @@
 7. Messages go out in the order of their numbers, and a release is kept until it is sent. No backlog jams a link that can carry one message within the send timeout.
 8. A flight's history only grows, and has every offer and counter-offer.
 9. Given whole-minute times and two counter-offers, a flight is offered a slot inside its window if one stays free there, and the coordinator answers in time and always offers the nearest free slot, or always the next at or after the time asked.
+10. Across any number of restarts from safe saves, no flight has two slots, in the agent or at the coordinator, and a slot that's confirmed in the save is kept. A restored agent keeps every rule that a new one does.
 
 ## Other rules
 **Bargaining**
@@ -46,3 +46,7 @@
 - A flight that gave up can be requested again, with any window or airport. It gets all its retries back, and its history goes on.
 - An agent keeps every flight and its whole history, including ignored replies. So a confirmed flight's id can't be used again, a daily flight needs the date in its id, and each tick looks at every flight, which takes about 1 ms for 200,000.
 - An agent outlives a thread that panics while it has `SharedAgent`'s lock.
+
+**Saves**
+- A round that was open in a save still shows as open after the restore, until a tick or a reply for that flight makes it lapse. With no retry left, the flight then gives up.
+- A save is refused if anything follows its end, or if its checksum is right but a flight in it has two confirmations, a slot outside its window or more retries than the policy allows.

@@ -72,7 +72,12 @@ Replies may be late, repeated, out of order or lost, and the agent still holds a
 
 `send` and `receive` may be dropped partway, so neither should lose data if it is. Report a lost connection as `Broken`, which counts as silence. An `Err` ends the call, and so does a reply whose time is over 18,000 years away. The call keeps its thread for as long as `receive` has another reply ready.
 
-Each agent numbers its messages from 1, and they don't name the agent. So the coordinator has to start counting again for each new one.
+A new agent numbers its messages from 1, and they don't name the agent. So the coordinator has to start counting again for a new one, but not for one that's restored.
+
+## Restarts
+`save` returns the agent as bytes, at any time, and changes nothing. `Agent::restore` makes an agent from them, in any process, and fails with `BadSave` if they're empty, cut short or damaged. That agent has the same policy, flights, states, histories and retries used. It owes the same releases, and its message numbers go on. A round that was open is past its deadline, so its message isn't sent, and it lapses and uses a retry.
+
+**A save is only safe to restore if the old agent has stopped, and gave the link no message that it made after that save.** Nothing can tell that a save is older than that, and restoring one can book a flight twice. Even with a safe save, a confirmation that was heard after it is lost, and its slot is given back. A flight that was requested after it is lost too.
 
 ## What's proved
 Times are cut to whole microseconds on the way in, and the proofs are about the cut times. So don't use a finer one, such as `SystemTime::now()`, for a window or an offer.

@@ -9,13 +9,13 @@ import ./slots { Coordinator, Desk, negotiate }
 import ./src/agent { Agent }
 import ./src/flight { Policy }
 import ./src/protocol { Message }
-import ./src/samples { restarted, sample_flight, sample_policy, slot }
+import ./src/samples { sample_flight, sample_policy, slot }
 
 const ids: List<Text> = ["A", "B", "C", "D", "E", "F"]
 const policy = Policy { ..sample_policy(2, 6), round_time: 100ms }
 
 // What outlives a crash: the last save, and every slot that any save has had as confirmed.
-shared type Shelf { save: Agent = Agent(policy), confirmed: List<Booking> = [] }
+shared type Shelf { save: List<u8> = Agent(policy).save(), confirmed: List<Booking> = [] }
 
 port Storage {
   store(agent: Agent)
@@ -23,7 +23,7 @@ port Storage {
 
 Shelf is Storage {
   fn store(edit self, agent: Agent) {
-    @save = agent
+    @save = agent.save()
     for booking in confirmed_slots(agent) { @confirmed.push_unique(booking) }
   }
 }
@@ -64,7 +64,7 @@ fn slots_are_single_and_kept() -> Bool {
 
 // The caller asks for every flight again, and leaves it to the agent to refuse those that it has.
 fn start_up() {
-  Desk.agent = restarted(Storage.save)
+  Desk.agent = Agent.restore(Storage.save) catch e { panic("{e}") }
   for id in ids {
     Desk.agent.request(sample_flight(id)) catch _ {}
   }

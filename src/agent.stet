@@ -1,10 +1,14 @@
 // The negotiations of all the flights. Nothing here waits, so the agent is never tied up while the
 // coordinator thinks.
 
+import bytes { Bytes }
 import ./flight { Flight, Policy }
-import ./negotiation { Event, Negotiation, RequestError, State, gained_reply, suits }
-import ./outbox { Outbox, is_delivery_of }
+import ./negotiation {
+  Event, Negotiation, RequestError, SavedNegotiation, State, gained_reply, suits,
+}
+import ./outbox { Outbox, SavedOutbox, is_delivery_of }
 import ./protocol { Message, Reply }
+import ./sealed { seal, unseal }
 
 // Keeps each flight's state and history. `negotiate` connects it to a coordinator.
 pub type Agent { policy: Policy, flights: Map<Text, Negotiation>, outbox: Outbox }
@@ -94,6 +98,43 @@ export fn Agent.new(policy: Policy) -> Agent {
   claim result.policy == policy and result.flights.is_empty()
 
   Agent { policy, flights: Map(), outbox: Outbox() }
+}
+
+// What a save holds, behind its checksum.
+data SavedAgent is Bytes { policy: Policy, flights: List<SavedNegotiation>, outbox: SavedOutbox }
+
+// The bytes are empty, cut short or damaged, or were never a save.
+pub data BadSave {}
+
+BadSave is Shown {
+  fn text(self) -> Text { "the save is empty, cut short or damaged" }
+}
+
+// Returns bytes that `restore` can make the agent from, in any process.
+export fn Agent.save(self) -> List<u8> {
+  flights = @flights.map((_, negotiation) => negotiation.saved())
+  seal(bytes.encode(SavedAgent { policy: @policy, flights, outbox: @outbox.saved() }))
+}
+
+// Returns an agent that goes on from a save. Any round that was open is past its deadline.
+//
+// This is only safe if the old agent has stopped, and gave the link no message that it made after
+// the save. Nothing here can tell, so store a save before each send.
+export fn Agent.restore(save: [u8]) -> Agent fails BadSave {
+  contents = unseal(save) else fail BadSave {}
+  saved = bytes.try_decode<SavedAgent>(contents) else fail BadSave {}
+  Agent.from_saved(saved) else fail BadSave {}
+}
+
+// Returns none if no agent could have been in this state.
+fn Agent.from_saved(saved: SavedAgent) -> Agent? {
+  var flights = Map<Text, Negotiation>()
+  for each in saved.flights {
+    if flights.has(each.flight.id) { return none }
+    flights[each.flight.id] = try Negotiation.from_saved(each, saved.policy)
+  }
+
+  Agent { policy: saved.policy, flights, outbox: try Outbox.from_saved(saved.outbox) }
 }
 
 // Queues a flight. Its first round begins when `negotiate` picks it up. An id can be used again

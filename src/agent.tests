@@ -1,5 +1,6 @@
 import sim
 import tasks
+import ./flight { Slot }
 import ./protocol { Answer }
 import ./samples { at, sample_flight, sample_policy, slot }
 
@@ -100,4 +101,28 @@ test "a message is withheld from its deadline on, even before a tick" {
   expect agent.unsent().size == 1
   _ = tasks.sleep(1s)
   expect agent.unsent().is_empty()
+}
+
+test "a save of a state that no agent could be in is refused, though its checksum is right" {
+  var agent = agent_with(["BA1", "AF2"])
+  agent.answer("BA1", 1, :offer(slot(0)))
+  agent.answer("AF2", 2, :offer(slot(5)))
+  agent.answer("BA1", 3, :confirmation(slot(0)))
+  var saved = bytes.try_decode<SavedAgent>(agent.save()[4..]) else panic("the save is whole")
+  expect Agent.restore(seal(bytes.encode(saved))) succeeds
+
+  match each(0..10) {
+    0 => saved.flights[1].flight.id = "BA1"
+    1 => saved.flights[0].history.push(:confirmed(slot(0)))
+    2 => saved.flights[0].state = :confirmed(slot(1))
+    3 => saved.flights[0].state = :queued
+    4 => saved.flights[1].state = :confirmed(slot(5))
+    5 => saved.flights[1].state = :awaiting_confirmation(slot(31))
+    6 => saved.flights[1].state = :awaiting_confirmation(Slot { ..slot(5), airport: "LGW" })
+    7 => saved.flights[1].retries = 1
+    8 => saved.outbox.unsent.swap(1, 2)
+    else => saved.outbox.last_number = -1
+  }
+
+  expect Agent.restore(seal(bytes.encode(saved))) fails BadSave {}
 }

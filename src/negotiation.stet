@@ -247,6 +247,49 @@ pub fn Negotiation.new(flight: Flight, policy: Policy) -> Negotiation {
   Negotiation { flight, policy }
 }
 
+// An open round isn't saved. Its deadline would mean nothing to another process's clock.
+pub data SavedNegotiation { flight: Flight, state: State, history: List<Event>, retries: u32 }
+
+pub fn Negotiation.saved(self) -> SavedNegotiation {
+  SavedNegotiation { flight: @flight, state: @state(), history: @history, retries: @retries }
+}
+
+// Returns none if no negotiation could have been in this state.
+pub fn Negotiation.from_saved(saved: SavedNegotiation, policy: Policy) -> Negotiation? {
+  if not saved.is_possible(policy) { return none }
+
+  // A round that was open can only lapse, so its number and its bargaining no longer matter.
+  overdue = Round { number: 0, deadline: MonotonicTime.distant_past() }
+  spent = Bargaining { asked: saved.flight.preferred, counter_offers: policy.max_counter_offers }
+  phase: Phase = match saved.state {
+    :queued => :queued
+    :awaiting_offer => :bargaining(overdue, spent)
+    :awaiting_confirmation(slot) => :confirming(overdue, slot)
+    :confirmed(slot) => :confirmed(slot)
+    :gave_up(reason) => :gave_up(reason)
+  }
+
+  Negotiation {
+    flight: saved.flight,
+    history: saved.history,
+    policy,
+    phase,
+    retries: saved.retries,
+  }
+}
+
+fn SavedNegotiation.is_possible(self, policy: Policy) -> Bool {
+  if @retries > policy.max_retries { return false }
+  if @state is :awaiting_confirmation(slot) | :confirmed(slot)
+      and not (slot == @flight.slot_at(slot.time) and @flight.is_in_window(slot.time)) {
+    return false
+  }
+
+  confirmations = @history.count(event => event is :confirmed(_))
+  confirmations == (if @state is :confirmed(_) { 1 } else { 0 })
+    and @history.all(event => event is not :confirmed(held) or @state == :confirmed(held))
+}
+
 // Starts again after giving up, perhaps with another window. The history goes on.
 pub fn Negotiation.reopen(edit self, flight: Flight) fails RequestError {
   // Apart from its history, the flight is as good as new, so it has all its retries again.

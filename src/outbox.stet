@@ -73,6 +73,23 @@ pub proof fn skipping_never_double_books(
 
 pub fn Outbox.new() -> Outbox { Outbox {} }
 
+pub data SavedOutbox { unsent: List<Message>, last_number: Int }
+
+pub fn Outbox.saved(self) -> SavedOutbox {
+  SavedOutbox { unsent: @unsent, last_number: @last_number }
+}
+
+// Returns none unless the unsent messages are the latest, with no gaps.
+pub fn Outbox.from_saved(saved: SavedOutbox) -> Outbox? {
+  if saved.last_number < saved.unsent.size { return none }
+  last_sent = saved.last_number - saved.unsent.size
+  for i, message in saved.unsent {
+    if message.number != last_sent + i + 1 { return none }
+  }
+
+  Outbox { unsent: saved.unsent, last_number: saved.last_number }
+}
+
 pub fn Outbox.post(edit self, flight: Str, kind: MessageKind, slot: Slot) -> Message {
   proved require if kind is :confirm { @booked(flight).is_empty() }
 

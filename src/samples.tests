@@ -25,5 +25,6 @@ pub fn sample_policy(max_counter_offers: u32 = 2, max_retries: u32 = 1) -> Polic
   Policy { round_time: 10s, tolerance: 5m, max_counter_offers, max_retries }
 }
 
-// All that a caller can do after a restart is to make a new agent.
-pub fn restarted(_agent: Agent) -> Agent { Agent(sample_policy()) }
+pub fn restarted(agent: Agent) -> Agent {
+  Agent.restore(agent.save()) catch e { panic("{e}") }
+}
