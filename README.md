@@ -66,7 +66,7 @@ Each `Message` has a number, a flight and a slot, and each `Reply` quotes the nu
 With whole-minute times and at least two counter-offers, the agent finds a slot that stays free in a flight's window if the coordinator answers in time and always offers the nearest free slot, or always the next at or after the time asked. A coordinator that picks its offers in other ways, or that declines when it has nothing later, may have a slot that the agent never finds.
 
 Replies may be late, repeated, out of order or lost, and the agent still holds at most one slot for a flight. For the coordinator's own records to match the agent's, three things are up to you:
-- `send` answers `Sent` only if the messages will arrive, in order. After `Broken` or a timeout, the agent sends them again.
+- `send` answers `Sent` only if the messages will arrive, in order. That has to hold even if your process then crashes, and none may be overtaken by a restored agent's. After `Broken` or a timeout, the agent sends them again.
 - A send that fails or is dropped may deliver just its first few messages, but never a later one without those before it. So don't send them in parallel, or a release could be skipped and a flight booked twice.
 - The coordinator skips any message whose number isn't above the highest that it has had from this agent.
 
@@ -78,6 +78,42 @@ A new agent numbers its messages from 1, and they don't name the agent. So the c
 `save` returns the agent as bytes, at any time, and changes nothing. `Agent::restore` makes an agent from them, in any process, and fails with `BadSave` if they're empty, cut short or damaged. That agent has the same policy, flights, states, histories and retries used. It owes the same releases, and its message numbers go on. A round that was open is past its deadline, so its message isn't sent, and it lapses and uses a retry.
 
 **A save is only safe to restore if the old agent has stopped, and gave the link no message that it made after that save.** Nothing can tell that a save is older than that, and restoring one can book a flight twice. Even with a safe save, a confirmation that was heard after it is lost, and its slot is given back. A flight that was requested after it is lost too.
+
+To be safe in a crash, store a save before each send. Copy [SaveFile and SavingLink](hosts/rust/src/save_file.rs), which do that, and use them as the demo does:
+```rust
+use flight_ops::{SaveFile, SavingLink, SharedAgent};
+use stet_slots::stet::{block_on, BoxError, Micros};
+use stet_slots::*;
+
+fn run(policy: &Policy, flights: &[Flight], link: &(impl Coordinator + Sync)) -> Result<(), BoxError> {
+    let file = SaveFile::new("agent.save")?;
+    let agent = SharedAgent::new(match file.load()? {
+        Some(restored) => restored,
+        None => Agent::new(policy)?,
+    });
+    for flight in flights {
+        if agent.lock().state(&flight.id)?.is_none() {
+            agent.lock().request(flight)?;
+        }
+    }
+
+    let link = SavingLink { link, agent: &agent, file: &file };
+    let outcome = block_on(negotiate(Micros(5_000_000), &link, &mut &agent));
+
+    // No send follows the last confirmations, so store them before you rely on them.
+    file.store(&agent)?;
+    Ok(outcome?)
+}
+```
+**What that costs.** A save is the whole agent, at about 220 bytes for a flight that needed no counter-offer, and it grows for as long as flights are added. Each send waits while one is taken, written and synced, which blocks the call's thread, and deadlines run meanwhile. So allow for it in the send timeout and the round time. On one machine, with a coordinator that agrees at once:
+
+| Flights at once | One save | Taking it | Restoring it | Sends | `negotiate`, with saves | Without |
+|-|-|-|-|-|-|-|
+| 1,000 | 0.2 MB | 1.5 ms | 2 ms | 7 | 0.05 s | 0.02 s |
+| 10,000 | 2.2 MB | 14 ms | 21 ms | 67 | 1.3 s | 0.16 s |
+| 50,000 | 11 MB | 70 ms | 100 ms | 322 | 22 s | 1 s |
+
+So the time grows with the square of the number of flights. A slower coordinator spreads its replies out, so there may be a send, and a save, for every message.
 
 ## What's proved
 Times are cut to whole microseconds on the way in, and the proofs are about the cut times. So don't use a finer one, such as `SystemTime::now()`, for a window or an offer.

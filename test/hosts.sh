@@ -7,3 +7,10 @@ export CARGO_TARGET_DIR=dist/target
 cargo test --offline --quiet --manifest-path hosts/rust/Cargo.toml
 cargo run --offline --quiet --manifest-path hosts/rust/Cargo.toml > dist/demo.txt
 diff -u hosts/rust/tests/demo.txt dist/demo.txt
+
+# The demo's second run restores the first one's agent, so it has nothing left to negotiate.
+rm -f dist/demo.save
+for run in first second; do
+  cargo run --offline --quiet --manifest-path hosts/rust/Cargo.toml -- dist/demo.save > dist/demo.txt
+  diff -u hosts/rust/tests/demo.txt dist/demo.txt
+done

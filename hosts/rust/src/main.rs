@@ -1,23 +1,43 @@
 //! Negotiates three takeoffs with an airport that has two usable slots, and prints what happened.
+//! If it's given a file, it keeps its save there, and the next run goes on from that.
 
-use flight_ops::{reply_to, ScriptedCoordinator, SharedAgent};
-use std::error::Error;
+use flight_ops::{reply_to, SaveFile, SavingLink, ScriptedCoordinator, SharedAgent};
 use std::io::{stdout, Write};
+use std::path::Path;
 use std::time::{Duration, SystemTime, UNIX_EPOCH};
-use stet_slots::stet::{block_on, Micros};
+use std::{env, fs, process};
+use stet_slots::stet::{block_on, BoxError, Micros};
 use stet_slots::{negotiate, Agent, Answer, Event, Flight, Message, MessageKind, Movement};
 use stet_slots::{Policy, Reply, Slot};
 
 const SECOND: i64 = 1_000_000;
 
-fn main() -> Result<(), Box<dyn Error>> {
-    let agent = SharedAgent::new(Agent::new(&Policy {
-        round_time: Micros(SECOND / 2),
-        tolerance: Micros(5 * 60 * SECOND),
-        max_counter_offers: 2,
-        max_retries: 3,
-    })?);
+const POLICY: Policy = Policy {
+    round_time: Micros(5 * SECOND),
+    tolerance: Micros(5 * 60 * SECOND),
+    max_counter_offers: 2,
+    max_retries: 3,
+};
+
+fn main() -> Result<(), BoxError> {
+    if let Some(path) = env::args_os().nth(1) {
+        return run(path.as_ref());
+    }
+    let path = env::temp_dir().join(format!("flight_ops-{}.save", process::id()));
+    run(&path)?;
+    Ok(fs::remove_file(path)?)
+}
+
+fn run(path: &Path) -> Result<(), BoxError> {
+    let file = SaveFile::new(path)?;
+    let agent = SharedAgent::new(match file.load()? {
+        Some(restored) => restored,
+        None => Agent::new(&POLICY)?,
+    });
     for id in ["BA117", "AF1081", "LH903"] {
+        if agent.lock().state(id)?.is_some() {
+            continue;
+        }
         agent.lock().request(&Flight {
             id: id.into(),
             airport: "LHR".into(),
@@ -29,7 +49,12 @@ fn main() -> Result<(), Box<dyn Error>> {
     }
 
     let coordinator = ScriptedCoordinator::new(airport(vec![at(10, 0), at(10, 20), at(11, 0)]));
-    block_on(negotiate(Micros(SECOND), &coordinator, &mut &agent))?;
+    let link = SavingLink { link: &coordinator, agent: &agent, file: &file };
+    let outcome = block_on(negotiate(Micros(5 * SECOND), &link, &mut &agent));
+
+    // No send follows the last confirmations, so they aren't in a save yet.
+    file.store(&agent)?;
+    outcome?;
 
     let agent = agent.lock();
     for id in agent.flight_ids()? {

@@ -1,14 +1,16 @@
 //! Tests the built crate, in real time. Rounds that should be answered have a long deadline, so a
 //! slow machine doesn't change the outcome.
 
-use flight_ops::{reply_to, ScriptedCoordinator, SharedAgent};
+use flight_ops::{reply_to, SaveFile, SavingLink, ScriptedCoordinator, SharedAgent};
 use std::future::{pending, poll_fn, Future};
+use std::path::{Path, PathBuf};
 use std::pin::pin;
+use std::process::{self, Command};
 use std::sync::atomic::{AtomicBool, Ordering};
 use std::sync::mpsc;
 use std::task::Poll;
-use std::thread;
-use std::time::{Duration, UNIX_EPOCH};
+use std::time::{Duration, Instant, UNIX_EPOCH};
+use std::{env, fs, thread};
 use stet_slots::stet::{block_on, BoxError, Error, ErrorKind, Micros};
 use stet_slots::*;
 
@@ -263,7 +265,7 @@ fn bad_arguments_are_refused() {
 }
 
 #[test]
-fn fifty_thousand_flights_are_negotiated_at_once() {
+fn fifty_thousand_flights_are_negotiated_at_once_and_survive_a_restart() {
     let ids: Vec<String> = (0..50_000).map(|n| format!("F{n}")).collect();
     let agent = agent_with(&ids.iter().map(String::as_str).collect::<Vec<_>>(), policy(LONG, 0));
     let coordinator = ScriptedCoordinator::new(|message: &Message| match message.kind {
@@ -272,6 +274,12 @@ fn fifty_thousand_flights_are_negotiated_at_once() {
     });
     block_on(negotiate(LONG, &coordinator, &mut &agent)).unwrap();
     assert!(ids.iter().all(|id| state(&agent, id) == State::Confirmed(slot(15))));
+
+    let start = Instant::now();
+    let restored = SharedAgent::new(Agent::restore(&agent.lock().save().unwrap()).unwrap());
+    assert!(start.elapsed() < Duration::from_secs(10));
+    assert_eq!(restored.lock().flight_ids().unwrap(), ids);
+    assert!(ids.iter().all(|id| state(&restored, id) == State::Confirmed(slot(15))));
 }
 
 #[test]
@@ -290,4 +298,103 @@ fn the_agent_outlives_a_caller_that_panics_while_it_has_the_lock() {
     agent.lock().request(&flight("B")).unwrap();
     block_on(negotiate(LONG, &coordinator, &mut &agent)).unwrap();
     assert_eq!(state(&agent, "B"), State::Confirmed(slot(10)));
+}
+
+/// Returns a path that has no file yet.
+fn save_path(name: &str) -> PathBuf {
+    let path = Path::new(env!("CARGO_TARGET_TMPDIR")).join(name);
+    let _ = fs::remove_file(&path);
+    path
+}
+
+#[test]
+fn a_process_that_dies_as_its_confirm_is_booked_gives_that_slot_back() {
+    const CRASHED: i32 = 17;
+
+    // The test runs itself again, as the process that dies.
+    if let Some(path) = env::var_os("CRASH_WITH_SAVE") {
+        let (agent, file) = (agent_with(&["A"], policy(LONG, 1)), SaveFile::new(path).unwrap());
+        let coordinator = ScriptedCoordinator::new(|message: &Message| match message.kind {
+            MessageKind::Confirm => process::exit(CRASHED),
+            _ => agree(message),
+        });
+        let link = SavingLink { link: &coordinator, agent: &agent, file: &file };
+        return block_on(negotiate(LONG, &link, &mut &agent)).unwrap();
+    }
+
+    let path = save_path("crash.save");
+    let mut child = Command::new(env::current_exe().unwrap());
+    child.arg("a_process_that_dies").env("CRASH_WITH_SAVE", &path);
+    assert_eq!(child.output().unwrap().status.code(), Some(CRASHED));
+
+    let agent = SharedAgent::new(SaveFile::new(path).unwrap().load().unwrap().unwrap());
+    let mut received = vec![];
+    let coordinator = ScriptedCoordinator::new(|message: &Message| {
+        received.push((message.number, message.kind.clone(), message.slot.clone()));
+        match message.kind {
+            MessageKind::Request => {
+                let answer = Answer::Confirmation(slot(10));
+                let late = Reply { flight: "A".into(), in_reply_to: 2, answer };
+                [vec![(Duration::ZERO, late)], at_once(message, Answer::Offer(slot(15)))].concat()
+            }
+            _ => agree(message),
+        }
+    });
+    block_on(negotiate(LONG, &coordinator, &mut &agent)).unwrap();
+    assert_eq!(state(&agent, "A"), State::Confirmed(slot(15)));
+    assert_eq!(
+        received,
+        [
+            (3, MessageKind::Release, slot(10)),
+            (4, MessageKind::Request, slot(10)),
+            (5, MessageKind::Release, slot(10)),
+            (6, MessageKind::Confirm, slot(15)),
+        ]
+    );
+}
+
+#[test]
+fn nothing_is_sent_if_the_save_cannot_be_stored() {
+    let agent = agent_with(&["A"], policy(LONG, 0));
+    let file = SaveFile::new(save_path("no_such_folder/agent.save")).unwrap();
+    let coordinator = ScriptedCoordinator::new(|_: &Message| panic!("a message was sent"));
+    let link = SavingLink { link: &coordinator, agent: &agent, file: &file };
+    let result = block_on(negotiate(LONG, &link, &mut &agent));
+    assert!(matches!(result, Err(Error::Call(error)) if error.cause.is_some()));
+    assert_eq!(agent.lock().unsent().unwrap().len(), 1);
+}
+
+#[test]
+fn a_file_that_is_empty_or_cut_short_is_an_error_and_not_a_fresh_start() {
+    let path = save_path("damaged.save");
+    let file = SaveFile::new(&path).unwrap();
+    assert!(file.load().unwrap().is_none());
+
+    let save = agent_with(&["A"], policy(LONG, 0)).lock().save().unwrap();
+    for size in [0, save.len() - 1] {
+        fs::write(&path, &save[..size]).unwrap();
+        assert_eq!(file.load().unwrap_err().to_string(), "the save is empty, cut short or damaged");
+    }
+}
+
+#[test]
+fn the_file_has_every_message_that_is_sent_while_other_threads_store_too() {
+    let agent = agent_with(&[], policy(LONG, 0));
+    let file = SaveFile::new(save_path("shared.save")).unwrap();
+    let coordinator = ScriptedCoordinator::new(|message: &Message| {
+        let stored = file.load().unwrap().unwrap().history(&message.flight).unwrap().unwrap();
+        assert!(stored.contains(&Event::Sent(message.clone())));
+        agree(message)
+    });
+    let link = SavingLink { link: &coordinator, agent: &agent, file: &file };
+    thread::scope(|scope| {
+        for _ in 0..2 {
+            scope.spawn(|| (0..20).for_each(|_| file.store(&agent).unwrap()));
+        }
+        for id in ["A", "B", "C", "D", "E"] {
+            agent.lock().request(&flight(id)).unwrap();
+            block_on(negotiate(LONG, &link, &mut &agent)).unwrap();
+            assert_eq!(state(&agent, id), State::Confirmed(slot(10)));
+        }
+    });
 }
