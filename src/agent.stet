@@ -6,7 +6,7 @@ import ./flight { Flight, Policy }
 import ./negotiation {
   Event, Negotiation, RequestError, SavedNegotiation, State, gained_reply, suits,
 }
-import ./outbox { Outbox, SavedOutbox, is_delivery_of }
+import ./outbox { FlightStart, Outbox, SavedOutbox, is_delivery_of }
 import ./protocol { Message, Reply }
 import ./sealed { seal, unseal }
 
@@ -129,12 +129,27 @@ export fn Agent.restore(save: [u8]) -> Agent fails BadSave {
 // Returns none if no agent could have been in this state.
 fn Agent.from_saved(saved: SavedAgent) -> Agent? {
   var flights = Map<Text, Negotiation>()
+  spec var starts = SpecMap<Text, FlightStart>()
   for each in saved.flights {
+    invariant every id, negotiation in flights {
+      negotiation.flight.id == id
+        and negotiation.policy == saved.policy
+        and negotiation.rounds_used() == 0
+    }
+
+    invariant every id: Text { starts.get(id) == flights.get(id)?.start() }
+
     if flights.has(each.flight.id) { return none }
-    flights[each.flight.id] = try Negotiation.from_saved(each, saved.policy)
+    negotiation = try Negotiation.from_saved(each, saved.policy)
+    spec starts = starts.with_entry(each.flight.id, negotiation.start())
+    flights[each.flight.id] = negotiation
   }
 
-  Agent { policy: saved.policy, flights, outbox: try Outbox.from_saved(saved.outbox) }
+  Agent {
+    policy: saved.policy,
+    flights,
+    outbox: try Outbox.from_saved(saved.outbox, proof_only(starts)),
+  }
 }
 
 // Queues a flight. Its first round begins when `negotiate` picks it up. An id can be used again

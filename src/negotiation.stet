@@ -3,7 +3,7 @@
 
 import ./bargaining { Bargaining, can_accept, weigh }
 import ./flight { Flight, Policy, Slot }
-import ./outbox { Outbox }
+import ./outbox { FlightStart, Outbox }
 import ./protocol { Message, MessageKind, Reply }
 
 // Why a flight ended without a slot.
@@ -72,7 +72,7 @@ pub type Negotiation {
   pub readonly policy: Policy,
   phase: Phase = :queued,
   retries: u32 = 0,
-  // How many rounds there had been when the caller last requested the flight.
+  // How many rounds there had been when the flight was last requested or restored.
   earlier_rounds: ProofOnly<Int> = proof_only(0),
 }
   // **One slot.** A history has at most one confirmation, and that's the slot that the flight
@@ -149,6 +149,11 @@ pub spec fn Negotiation.agrees_with(self, outbox: Outbox) -> Bool {
   outbox.booked(@flight.id) == if @accepted_slot() is some(slot) { [slot] } else { [] }
 }
 
+// What a restored outbox has to start from, to agree with this flight.
+pub spec fn Negotiation.start(self) -> FlightStart {
+  FlightStart { booked: @accepted_slot(), proposals: proposals_in(@history) }
+}
+
 // The requests, counter-offers and confirms in a history.
 pub spec fn proposals_in(history: [Event]) -> [Message] {
   history.filter_map(event => if event is :sent(message) and message.kind != :release {
@@ -207,7 +212,7 @@ spec fn Negotiation.has_fair_deadline(self, before: Negotiation, now: MonotonicT
   }
 }
 
-// How many rounds there have been since the caller last requested the flight.
+// How many rounds there have been since the flight was last requested or restored.
 pub spec fn Negotiation.rounds_used(self) -> Int { proposals_in(@history).size - @earlier_rounds }
 
 // The most rounds that could still be opened.
@@ -275,6 +280,7 @@ pub fn Negotiation.from_saved(saved: SavedNegotiation, policy: Policy) -> Negoti
     policy,
     phase,
     retries: saved.retries,
+    earlier_rounds: proof_only(proposals_in(saved.history).size),
   }
 }
 

@@ -8,25 +8,50 @@ import ./protocol { Message, MessageKind }
 pub type Outbox {
   pub readonly unsent: List<Message> = [],
   last_number: Int = 0,
-  // Every message so far, sent or not.
+  // Where the messages stood when this outbox was restored. A new one starts from nothing.
+  pub readonly start: ProofOnly<Start> = proof_only(Start { last_number: 0, flights: SpecMap() }),
+  // Every message since then, sent or not.
   pub readonly posted: ProofOnly<List<Message>> = proof_only([]),
 }
   // **No double booking.** This holds after each message, and not just after each call of the
   // agent.
   claim every flight: Text { @booked(flight).size <= 1 }
   claim every count in 0..=@posted.size {
-    every flight: Text { bookings(@posted[..count], flight).size <= 1 }
+    every flight: Text {
+      bookings(@start.booked(flight), @posted[..count], flight).size <= 1
+    }
   }
 
-  // **In order.** Messages are numbered from 1, and the unsent ones are the latest, with no gaps.
-  claim @last_number == @posted.size
-  claim every i, message in @posted { message.number == i + 1 }
-  claim @unsent.size <= @posted.size and @unsent == @posted[@posted.size - @unsent.size..]
+  // **In order.** The numbers go on from the start, and the unsent messages are the latest, with no
+  // gaps.
+  claim 0 <= @start.last_number and @last_number == @start.last_number + @posted.size
+  claim every i, message in @posted { message.number == @start.last_number + i + 1 }
+  claim @unsent.size <= @last_number
+  claim every i, message in @unsent { message.number == @last_number - @unsent.size + i + 1 }
+  claim every message in @unsent {
+    message.number <= @start.last_number
+      or @posted.get(message.number - @start.last_number - 1) == message
+  }
 
-// The slots that a flight has with a coordinator that books every confirm and frees every release.
-spec fn bookings(messages: [Message], flight: Text) -> [Slot] {
-  last = messages.last() else return []
-  before = bookings(messages[..messages.size - 1], flight)
+  claim every method { identical(@start, old @start) }
+
+// What the messages before a restore had come to. A save doesn't have all of them.
+pub spec data Start { last_number: Int, flights: SpecMap<Text, FlightStart> }
+pub data FlightStart { booked: Slot?, proposals: List<Message> }
+
+pub spec fn Start.booked(self, flight: Text) -> [Slot] {
+  if @flights.get(flight) is some(start) and start.booked is some(slot) { [slot] } else { [] }
+}
+
+pub spec fn Start.proposals(self, flight: Text) -> [Message] {
+  if @flights.get(flight) is some(start) { start.proposals } else { [] }
+}
+
+// The slots that a flight has with a coordinator that books every confirm and frees every release,
+// given those that it `had` before the messages.
+spec fn bookings(had: [Slot], messages: [Message], flight: Text) -> [Slot] {
+  last = messages.last() else return had
+  before = bookings(had, messages[..messages.size - 1], flight)
   if last.flight != flight { return before }
   match last.kind {
     :confirm => before + [last.slot]
@@ -35,11 +60,14 @@ spec fn bookings(messages: [Message], flight: Text) -> [Slot] {
   }
 }
 
-pub spec fn Outbox.booked(self, flight: Text) -> [Slot] { bookings(@posted, flight) }
+pub spec fn Outbox.booked(self, flight: Text) -> [Slot] {
+  bookings(@start.booked(flight), @posted, flight)
+}
 
 // Every request, counter-offer and confirm that was made for a flight. Each one opened a round.
 pub spec fn Outbox.proposals(self, flight: Text) -> [Message] {
-  @posted.filter(message => message.flight == flight and message.kind != :release)
+  @start.proposals(flight)
+    + @posted.filter(message => message.flight == flight and message.kind != :release)
 }
 
 // Whether `received` is some of the messages, in order, with no release left out.
@@ -51,24 +79,46 @@ pub spec fn is_delivery_of(received: [Message], messages: [Message]) -> Bool {
     and (every message in messages { message.kind != :release or received.has(message) })
 }
 
-// **No double booking, with what the link gets.** The coordinator may have only the first `count`
-// messages, and may have missed any of those but a release. It still has at most one slot for a
-// flight, and once it has caught up, that can only be the slot that the agent accepted.
+// Whether an outbox started from the number and the bookings that another had reached.
+pub spec fn Outbox.follows(self, earlier: Outbox) -> Bool {
+  @start.last_number == earlier.last_number
+    and (every flight: Text { @start.booked(flight) == earlier.booked(flight) })
+}
+
+// Whether these are the outboxes of a new agent and of each that was restored in turn. All but the
+// last are as they were when they were saved.
+pub spec fn is_run_of_restarts(lives: [Outbox]) -> Bool {
+  lives.first() is some(first)
+    and first.start.last_number == 0
+    and (every flight: Text { first.start.booked(flight).is_empty() })
+    and (every i in 1..lives.size { lives[i].follows(lives[i - 1]) })
+}
+
+pub spec fn posted_in(lives: [Outbox]) -> [Message] {
+  last = lives.last() else return []
+  posted_in(lives[..lives.size - 1]) + last.posted
+}
+
+// **No double booking, with what the link gets,** across any number of restarts. The coordinator
+// may have only the first `count` messages, and may have missed any of those but a release. It
+// still has at most one slot for a flight, and once it has caught up, that can only be the slot
+// that the agent accepted.
 pub proof fn skipping_never_double_books(
-  outbox: Outbox,
+  lives: [Outbox],
   count: Int,
   received: [Message],
   flight: Text,
 ) {
-  require 0 <= count <= outbox.posted.size
-  require is_delivery_of(received, outbox.posted[..count])
+  require is_run_of_restarts(lives) and 0 <= count <= posted_in(lives).size
+  require is_delivery_of(received, posted_in(lives)[..count])
 
-  claim bookings(received, flight).size <= 1
-  claim if count == outbox.posted.size {
-    every slot in bookings(received, flight) { outbox.booked(flight).has(slot) }
+  claim bookings([], received, flight).size <= 1
+  claim if count == posted_in(lives).size {
+    every slot in bookings([], received, flight) { lives[lives.size - 1].booked(flight).has(slot) }
   }
 
-  skipping_books_no_more(outbox, count, received, flight)
+  restarts_leave_no_seam(lives, flight)
+  skipping_books_no_more(posted_in(lives), count, received, flight)
 }
 
 pub fn Outbox.new() -> Outbox { Outbox {} }
@@ -80,14 +130,18 @@ pub fn Outbox.saved(self) -> SavedOutbox {
 }
 
 // Returns none unless the unsent messages are the latest, with no gaps.
-pub fn Outbox.from_saved(saved: SavedOutbox) -> Outbox? {
+pub fn Outbox.from_saved(
+  saved: SavedOutbox,
+  flights: ProofOnly<SpecMap<Text, FlightStart>>,
+) -> Outbox? {
   if saved.last_number < saved.unsent.size { return none }
   last_sent = saved.last_number - saved.unsent.size
   for i, message in saved.unsent {
     if message.number != last_sent + i + 1 { return none }
   }
 
-  Outbox { unsent: saved.unsent, last_number: saved.last_number }
+  start: ProofOnly<Start> = proof_only(Start { last_number: saved.last_number, flights })
+  Outbox { unsent: saved.unsent, last_number: saved.last_number, start }
 }
 
 pub fn Outbox.post(edit self, flight: Str, kind: MessageKind, slot: Slot) -> Message {
