@@ -130,6 +130,11 @@ For any replies, in any order and at any times:
 - Each time that you request a flight, it gets all its retries, and has at most (`max_retries` + 1) × (`max_counter_offers` + 2) rounds. No round's deadline is ever put off. A `tick` starts every queued flight and ends every round whose deadline has come, and reports no flights left only when all are settled.
 - A history only grows. It has each of its flight's requests, counter-offers and confirms once, in order, and gains one record of each reply that names the flight.
 
+Across restarts:
+- Any agent's save is restored. The new agent has the same policy, flights in the same order, states, histories, retries used and outbox, and its numbers go on. So a slot that's confirmed in the save is kept.
+- A round that was open is past its deadline on any clock, and no flight gains a round.
+- A restored agent keeps every rule above. Over any number of restarts, a coordinator that takes the messages in order and skips no release has no flight in two slots. That assumes that each save was safe.
+
 With whole-minute times, at least two counter-offers and a coordinator of either kind above, the rule that picks counter-offers gets an offer inside the window by the third, if a slot stays free there. That a whole negotiation follows that rule is only tested.
 
 Of `negotiate`, these are proved:
@@ -141,8 +146,9 @@ The proofs stop at your `Desk` and your `Coordinator`. They don't show that the 
 
 ## What's only tested
 - The rest of `negotiate`: that it ticks about every 10 ms, gives up on a send that hangs, tries a broken link again, gets a backlog through a slow one, and returns when every flight is settled and not before. So the limit on rounds is proved, but that they run out in real time is tested.
-- That the messages which reach the coordinator, over many sends that fail partway or overlap, are in order with no release skipped. Simulations lose, delay, repeat and reorder traffic, break the link, cancel the call and run two calls at once. They check at every step that neither side has two slots for a flight.
-- Which time a counter-offer proposes, which offer is accepted (and that it was offered at all), why a flight gives up, and the history's exact entries. The agent is compared with a [plain model](src/model.tests) of the rules in NOTES.md, after each call of many random runs.
-- The Rust side, by test/hosts.sh, which includes 50,000 flights at once.
+- That the messages which reach the coordinator, over many sends that fail partway or overlap, are in order with no release skipped. Simulations lose, delay, repeat and reorder traffic, break the link, cancel the call and run two calls at once. They check at every step that neither side has two slots for a flight. [Others](crashes.tests) crash the agent and restore it too, with a save before each send.
+- That a save which is empty, cut short or damaged is refused. It has a CRC-32, which guards against accidents and not against forgery.
+- Which time a counter-offer proposes, which offer is accepted (and that it was offered at all), why a flight gives up, and the history's exact entries. The agent is compared with a [plain model](src/model.tests) of the rules in NOTES.md, after each call of many random runs, some with restarts.
+- The Rust side, by test/hosts.sh, which includes negotiating, saving and restoring 50,000 flights, and a process that dies during a send. Nothing tests `SaveFile` against a power cut.
 
 A flight's window and the policy's ranges are checked on each call from Rust. NOTES.md has the open questions and the finer rules.

@@ -67,7 +67,9 @@ pub type Agent { policy: Policy, flights: Map<Text, Negotiation>, outbox: Outbox
     }
   }
 
-  claim every method { @policy == old @policy }
+  claim every method {
+    @policy == old @policy and identical(@outbox.start, old @outbox.start)
+  }
 
 // The first try and each retry have a request, the counter-offers and a confirm.
 spec fn round_limit(policy: Policy) -> Int {
@@ -111,9 +113,21 @@ BadSave is Shown {
 }
 
 // Returns bytes that `restore` can make the agent from, in any process.
-export fn Agent.save(self) -> List<u8> {
+export fn Agent.save(self) -> List<u8> { seal(bytes.encode(@saved())) }
+
+spec fn SavedAgent.is_of(self, agent: Agent) -> Bool {
+  ids = agent.flights.keys()
+  @policy == agent.policy
+    and @outbox == agent.outbox.saved()
+    and @flights.size == ids.size
+    and (every i, id in ids { @flights[i] == agent.flights[id].saved() })
+}
+
+fn Agent.saved(self) -> SavedAgent {
+  claim result.is_of(self)
+
   flights = @flights.map((_, negotiation) => negotiation.saved())
-  seal(bytes.encode(SavedAgent { policy: @policy, flights, outbox: @outbox.saved() }))
+  SavedAgent { policy: @policy, flights, outbox: @outbox.saved() }
 }
 
 // Returns an agent that goes on from a save. Any round that was open is past its deadline.
@@ -126,11 +140,43 @@ export fn Agent.restore(save: [u8]) -> Agent fails BadSave {
   Agent.from_saved(saved) else fail BadSave {}
 }
 
+// **Restarts.** Any agent's save is restored, and the new agent goes on from where that one was.
+pub proof fn restore_goes_on_from_save(agent: Agent) {
+  claim Agent.restore(agent.save()).resumes(agent)
+}
+
+spec fn Agent.resumes(self, before: Agent) -> Bool {
+  @policy == before.policy
+    and @flights.keys() == before.flights.keys()
+    and (every id, negotiation in before.flights {
+      @flights.get(id) is some(restored) and restored.resumes(negotiation)
+    })
+    and @outbox.unsent == before.outbox.unsent
+    and @outbox.posted.is_empty()
+    and @outbox.follows(before.outbox)
+}
+
 // Returns none if no agent could have been in this state.
 fn Agent.from_saved(saved: SavedAgent) -> Agent? {
+  claim every before: Agent {
+    if saved.is_of(before) { result is some(restored) and restored.resumes(before) }
+  }
+
   var flights = Map<Text, Negotiation>()
   spec var starts = SpecMap<Text, FlightStart>()
-  for each in saved.flights {
+  for at, each in saved.flights {
+    invariant every before: Agent {
+      if saved.is_of(before) { flights.keys() == before.flights.keys()[..at] }
+    }
+
+    invariant every before: Agent {
+      if saved.is_of(before) {
+        every id, restored in flights {
+          before.flights.get(id) is some(negotiation) and restored.resumes(negotiation)
+        }
+      }
+    }
+
     invariant every id, negotiation in flights {
       negotiation.flight.id == id
         and negotiation.policy == saved.policy
@@ -145,11 +191,28 @@ fn Agent.from_saved(saved: SavedAgent) -> Agent? {
     flights[each.flight.id] = negotiation
   }
 
-  Agent {
-    policy: saved.policy,
-    flights,
-    outbox: try Outbox.from_saved(saved.outbox, proof_only(starts)),
+  outbox = try Outbox.from_saved(saved.outbox, proof_only(starts))
+  prove every before: Agent {
+    if saved.is_of(before) { flights.keys() == before.flights.keys() }
   }
+
+  prove every before: Agent {
+    if saved.is_of(before) {
+      every id: Text { flights.has(id) == before.flights.has(id) }
+    }
+  }
+
+  prove every before: Agent {
+    if saved.is_of(before) {
+      every id: Text { outbox.start.booked(id) == before.outbox.booked(id) }
+    }
+  }
+
+  prove every before: Agent {
+    if saved.is_of(before) { outbox.follows(before.outbox) }
+  }
+
+  Agent { policy: saved.policy, flights, outbox }
 }
 
 // Queues a flight. Its first round begins when `negotiate` picks it up. An id can be used again

@@ -248,6 +248,18 @@ pub spec fn Negotiation.is_running_down_from(self, before: Negotiation) -> Bool 
     and (@is_settled() or @phase == before.phase or before.rounds_used() < @rounds_used())
 }
 
+// Whether a restored negotiation stands where another did, except that any open round is past its
+// deadline on every clock. It has gained no rounds.
+pub spec fn Negotiation.resumes(self, before: Negotiation) -> Bool {
+  @flight == before.flight
+    and @policy == before.policy
+    and @state() == before.state()
+    and @history == before.history
+    and @retries == before.retries
+    and @rounds_used() + @rounds_left() <= before.rounds_left()
+    and (if @open_round() is some(round) { round.deadline == MonotonicTime.distant_past() })
+}
+
 pub fn Negotiation.new(flight: Flight, policy: Policy) -> Negotiation {
   Negotiation { flight, policy }
 }
@@ -261,6 +273,13 @@ pub fn Negotiation.saved(self) -> SavedNegotiation {
 
 // Returns none if no negotiation could have been in this state.
 pub fn Negotiation.from_saved(saved: SavedNegotiation, policy: Policy) -> Negotiation? {
+  // Whatever a negotiation saves is taken back.
+  claim every before: Negotiation {
+    if before.saved() == saved and before.policy == policy {
+      result is some(restored) and restored.resumes(before)
+    }
+  }
+
   if not saved.is_possible(policy) { return none }
 
   // A round that was open can only lapse, so its number and its bargaining no longer matter.

@@ -134,6 +134,18 @@ pub fn Outbox.from_saved(
   saved: SavedOutbox,
   flights: ProofOnly<SpecMap<Text, FlightStart>>,
 ) -> Outbox? {
+  // Whatever an outbox saves is taken back.
+  claim every before: Outbox {
+    if before.saved() == saved { result is not none }
+  }
+
+  claim if result is some(outbox) {
+    outbox.saved() == saved
+      and outbox.posted.is_empty()
+      and outbox.start.last_number == saved.last_number
+      and identical(outbox.start.flights, flights)
+  }
+
   if saved.last_number < saved.unsent.size { return none }
   last_sent = saved.last_number - saved.unsent.size
   for i, message in saved.unsent {

@@ -4,7 +4,11 @@ import crc
 
 const checksum_size = 4
 
-pub fn seal(contents: [u8]) -> List<u8> { concat([crc.crc32(0, contents).le_bytes(), contents]) }
+pub fn seal(contents: [u8]) -> List<u8> {
+  claim unseal(result) == contents
+
+  concat([crc.crc32(0, contents).le_bytes(), contents])
+}
 
 // Returns what was sealed, or none if it doesn't match its checksum.
 pub fn unseal(sealed: [u8]) -> [u8]? {
