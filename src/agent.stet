@@ -156,7 +156,7 @@ spec fn Agent.resumes(self, before: Agent) -> Bool {
     and @outbox.follows(before.outbox)
 }
 
-// Returns none if no agent could have been in this state.
+// Returns none if the result would break an agent's rules.
 fn Agent.from_saved(saved: SavedAgent) -> Agent? {
   claim every before: Agent {
     if saved.is_of(before) { result is some(restored) and restored.resumes(before) }
@@ -166,14 +166,11 @@ fn Agent.from_saved(saved: SavedAgent) -> Agent? {
   spec var starts = SpecMap<Text, FlightStart>()
   for at, each in saved.flights {
     invariant every before: Agent {
-      if saved.is_of(before) { flights.keys() == before.flights.keys()[..at] }
-    }
-
-    invariant every before: Agent {
       if saved.is_of(before) {
-        every id, restored in flights {
-          before.flights.get(id) is some(negotiation) and restored.resumes(negotiation)
-        }
+        flights.keys() == before.flights.keys()[..at]
+          and (every id, restored in flights {
+            before.flights.get(id) is some(negotiation) and restored.resumes(negotiation)
+          })
       }
     }
 
@@ -193,23 +190,11 @@ fn Agent.from_saved(saved: SavedAgent) -> Agent? {
 
   outbox = try Outbox.from_saved(saved.outbox, proof_only(starts))
   prove every before: Agent {
-    if saved.is_of(before) { flights.keys() == before.flights.keys() }
-  }
-
-  prove every before: Agent {
     if saved.is_of(before) {
-      every id: Text { flights.has(id) == before.flights.has(id) }
+      flights.keys() == before.flights.keys()
+        and (every id: Text { flights.has(id) == before.flights.has(id) })
+        and outbox.follows(before.outbox)
     }
-  }
-
-  prove every before: Agent {
-    if saved.is_of(before) {
-      every id: Text { outbox.start.booked(id) == before.outbox.booked(id) }
-    }
-  }
-
-  prove every before: Agent {
-    if saved.is_of(before) { outbox.follows(before.outbox) }
   }
 
   Agent { policy: saved.policy, flights, outbox }

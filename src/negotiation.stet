@@ -271,7 +271,7 @@ pub fn Negotiation.saved(self) -> SavedNegotiation {
   SavedNegotiation { flight: @flight, state: @state(), history: @history, retries: @retries }
 }
 
-// Returns none if no negotiation could have been in this state.
+// Returns none if the result would break a negotiation's rules.
 pub fn Negotiation.from_saved(saved: SavedNegotiation, policy: Policy) -> Negotiation? {
   // Whatever a negotiation saves is taken back.
   claim every before: Negotiation {

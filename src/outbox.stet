@@ -129,7 +129,8 @@ pub fn Outbox.saved(self) -> SavedOutbox {
   SavedOutbox { unsent: @unsent, last_number: @last_number }
 }
 
-// Returns none unless the unsent messages are the latest, with no gaps.
+// Returns none unless the unsent messages are the latest, with no gaps. `flights` says what the
+// earlier ones had come to.
 pub fn Outbox.from_saved(
   saved: SavedOutbox,
   flights: ProofOnly<SpecMap<Text, FlightStart>>,

@@ -28,28 +28,14 @@ proof fn restarts_leave_no_seam(lives: [Outbox], flight: Text) {
   earlier = lives[..lives.size - 1]
   if lives.size > 1 { restarts_leave_no_seam(earlier, flight) }
   before = posted_in(earlier)
-  prove posted_in(lives) == before + latest.posted
   prove bookings([], before, flight) == latest.start.booked(flight)
-  prove before.size == latest.start.last_number
-  bookings_go_on(before, latest.posted, flight)
   prove every count in 0..=posted_in(lives).size {
     bookings([], posted_in(lives)[..count], flight).size <= 1
   } by {
     if count > before.size {
       prove posted_in(lives)[..count] == before + latest.posted[..count - before.size]
-      bookings_go_on(before, latest.posted[..count - before.size], flight)
-    } else {
-      prove posted_in(lives)[..count] == before[..count]
     }
   }
-}
-
-proof fn bookings_go_on(before: [Message], after: [Message], flight: Text) {
-  decreases after.size
-  claim bookings([], before + after, flight)
-    == bookings(bookings([], before, flight), after, flight)
-
-  if after.size > 0 { bookings_go_on(before, after[..after.size - 1], flight) }
 }
 
 // A skipped confirm leaves the flight with no booking. Otherwise it has the same one as if nothing
