@@ -51,7 +51,9 @@ fn main() -> Result<(), Box<dyn std::error::Error>> {
     Ok(())
 }
 ```
-`negotiate` returns when every flight is confirmed or has given up. It doesn't keep the lock while it waits, so any thread or task can call `state`, `history`, `flight_ids` and `request` at any time. A flight that's requested just as the call ends stays `Queued`, so call it again if you've requested one meanwhile. If it fails or you drop it, the agent keeps everything, and the next call goes on from there. It fails with `Unfinished::Unsent` if it couldn't give slots back, so call it again until it succeeds. A slow link may need several calls, and the timeout has to be enough for one message.
+`negotiate` returns when every flight is confirmed or has given up. It doesn't keep the lock while it waits, so any thread or task can call `state`, `history`, `flight_ids`, `request` and `save` at any time. A flight that's requested just as the call ends stays `Queued`, so call it again if you've requested one meanwhile. If it fails or you drop it, the agent keeps everything, and the next call goes on from there. It fails with `Unfinished::Unsent` if it couldn't give slots back, so call it again until it succeeds. A slow link may need several calls, and the timeout has to be enough for one message.
+
+This example stores nothing, so after a crash it could book its flight again. A real caller needs [saves](#restarts).
 
 ## The messages
 Each `Message` has a number, a flight and a slot, and each `Reply` quotes the number that it answers.
