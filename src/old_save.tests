@@ -1,0 +1,68 @@
+// Restores the bytes of a save that was made before there were moves and cancels.
+
+import codec
+import ./agent { Agent }
+import ./negotiation { Event }
+import ./protocol { Message, MessageKind }
+import ./samples { slot }
+
+// An agent with the sample policy wrote this. Don't make it again with a later build.
+const old_save_hex = """
+  95d028c283bf34189de1f6847d333a5ed5801bea021b00a3e111011a8096988223097f10a2048902e437503b766b454c
+  48393033830e2b27bad8c6c06faf434c48521e004b7d26a26806c048be08454c48393033830e2b27bad8c6c06faf434c
+  48521e00a89b14a26806c018370909a50489020c46c74aaecb8636030e2b8239d85de1a127ba1e007ae57fa26806c06f
+  af1e00a89b14a268064542413131371e00bff6dea16806434c485200c1ae57830e2b27bad8c6c06faf434c48521e00a8
+  9b14a2680664c11ecd848902e437503b766b454241313137830e2b27bad8c6c06faf434c48521e00a89b14a26806c018
+  3701c1c1f6830e2b27bad8c6c06faf434c48521e00a89b14a26806c11ecd848902e437503b766b454241313137830e2b
+  27bad8c6c06faf434c48521e00a89b14a26806c0959e05c1ae57830e2b27bad8c6c06faf434c48521e00a89b14a26806
+  8636030e2b8239d85de1a127ba1e007ae57fa26806c06faf1e00a89b14a26806464146313038311e00bff6dea1680643
+  4c485200c14566830e2b27bad8c6c06faf434c48521e004b7d26a2680663c11ecd848902e437503b766b464146313038
+  31830e2b27bad8c6c06faf434c48521e00a89b14a26806c0183702c1c1f6830e2b27bad8c6c06faf434c48521e004b7d
+  26a26806c11ecd848902e437503b766b46414631303831830e2b27bad8c6c06faf434c48521e004b7d26a26806c0959e
+  068636030e2b8239d85de1a127ba1e007ae57fa26806c06faf1e00a89b14a26806454c483930331e00bff6dea1680643
+  4c485201c04d3c66c11ecd848902e437503b766b454c48393033830e2b27bad8c6c06faf434c48521e00a89b14a26806
+  c0183703c1c1f6830e2b27bad8c6c06faf434c48521e004b7d26a26806c11ecd848902e437503b766b454c4839303383
+  0e2b27bad8c6c06faf434c48521e004b7d26a26806c0959e07c0ef7bc11ecd848902e437503b766b454c48393033830e
+  2b27bad8c6c06faf434c48521e004b7d26a26806c048be08c11ecd848902e437503b766b454c48393033830e2b27bad8
+  c6c06faf434c48521e00a89b14a26806c01837098636030e2b8239d85de1a127ba1e007ae57fa26806c06faf1e00a89b
+  14a26806464942333136331e00bff6dea16806434c485200c136ccc0ef7b63c11ecd848902e437503b766b4649423331
+  3633830e2b27bad8c6c06faf434c48521e00a89b14a26806c0183704c0ef7bc136ccc0ef7b8636030e2b8239d85de1a1
+  27ba1e007ae57fa26806c06faf1e00a89b14a26806464b4c313030381e00bff6dea16806434c485200c0645a60
+  """
+
+fn old_agent() -> Agent {
+  save = codec.from_hex(old_save_hex.replace("\n", "")) else panic("the save is in hex")
+  Agent.restore(save) catch e { panic("{e}") }
+}
+
+fn message(number: Int, flight: Str, kind: MessageKind, minute: Int) -> Message {
+  Message { number, flight, kind, slot: slot(minute) }
+}
+
+test "an old save is restored, with a flight in each state and an unsent release" {
+  var agent = old_agent()
+  expect agent.flight_ids() == ["BA117", "AF1081", "LH903", "IB3163", "KL1008"]
+  expect agent.state("BA117") == :confirmed(slot(0))
+  expect agent.state("AF1081") == :awaiting_confirmation(slot(5))
+  expect agent.state("LH903") == :awaiting_offer
+  expect agent.state("IB3163") == :gave_up(:declined)
+  expect agent.state("KL1008") == :queued
+  expect agent.history("BA117") is some(history)
+    and history == [
+      Event.sent(message(1, "BA117", :request, 0)),
+      :offered(slot(0)),
+      :sent(message(5, "BA117", :confirm, 0)),
+      :confirmed(slot(0)),
+    ]
+  expect agent.unsent() == [message(8, "LH903", :release, 5)]
+
+  // LH903 had used its retry.
+  _ = agent.tick()
+  expect agent.state("LH903") == :gave_up(:no_answer)
+  expect agent.unsent() == [
+    message(8, "LH903", :release, 5),
+    message(10, "AF1081", :release, 5),
+    message(11, "AF1081", :request, 0),
+    message(12, "KL1008", :request, 0),
+  ]
+}
