@@ -58,8 +58,8 @@ const tick_interval = 10ms
 // How long to leave a broken link alone.
 const retry_pause = 50ms
 
-// Runs the negotiations until every flight is confirmed or has given up, including those that are
-// requested meanwhile. A broken link counts as silence.
+// Runs the negotiations until every flight is confirmed, has given up or is cancelled, including
+// those that are requested meanwhile. A broken link counts as silence.
 //
 // `send_timeout` limits each `send`, and has to be enough for one message. Once every flight is
 // settled, the last messages are tried for about twice that long.

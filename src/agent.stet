@@ -18,8 +18,8 @@ pub type Agent { policy: Policy, flights: Map<Text, Negotiation>, outbox: Outbox
   }
   claim every id: Text { @flights.has(id) or @outbox.booked(id).is_empty() }
 
-  // **One slot.** A flight that holds a slot keeps it, whatever is called next.
-  claim every method {
+  // **One slot.** A flight that holds a slot keeps it, whatever is called next but a cancel.
+  claim every method except [cancel] {
     every id: Text {
       if (old self).state(id) is some(:confirmed(slot)) { @state(id) == State.confirmed(slot) }
     }
@@ -90,7 +90,7 @@ spec fn Agent.is_in_play(self, message: Message, now: MonotonicTime) -> Bool {
 
 // The work that an agent has left.
 pub data Backlog {
-  // Flights that have neither been confirmed nor given up.
+  // Flights that haven't been confirmed, given up or been cancelled.
   flights: Size,
   // Messages that the link has yet to take.
   messages: Size,
@@ -201,9 +201,9 @@ fn Agent.from_saved(saved: SavedAgent) -> Agent? {
 }
 
 // Queues a flight. Its first round begins when `negotiate` picks it up. An id can be used again
-// only if its flight has given up.
+// only if its flight has given up or been cancelled.
 export fn Agent.request(edit self, flight: Flight) fails RequestError {
-  claim succeeds == ((old self).state(flight.id) is none | some(:gave_up(_)))
+  claim succeeds == ((old self).state(flight.id) is none | some(:gave_up(_) | :cancelled))
   claim if succeeds { @state(flight.id) == State.queued } else { identical(self, old self) }
 
   // The flight has the window that was asked for, and all its rounds. No other flight is touched.
@@ -223,6 +223,20 @@ export fn Agent.request(edit self, flight: Flight) fails RequestError {
   } else {
     @flights[flight.id] = Negotiation(flight, @policy)
   }
+}
+
+// No flight with that id was ever requested.
+pub data UnknownFlight {}
+
+UnknownFlight is Shown {
+  fn text(self) -> Text { "the flight was never requested" }
+}
+
+// Ends a flight's negotiation at once, and releases any slot that it holds or has accepted. It does
+// nothing to a flight that has given up, or is already cancelled.
+export fn Agent.cancel(edit self, flight: Str) fails UnknownFlight {
+  edit negotiation = @flights.get(flight) else fail UnknownFlight {}
+  negotiation.cancel(edit @outbox)
 }
 
 // Returns every flight's id, in the order of their first requests.
@@ -247,8 +261,10 @@ export fn Agent.tick(edit self) -> Backlog {
     and (every _, negotiation in @flights { negotiation.is_up_to_date(now) })
 
   // `negotiate` stops on these, so they can't hide a flight or a release.
-  claim (result.flights == 0)
-    == (every _, negotiation in @flights { negotiation.state() is :confirmed(_) | :gave_up(_) })
+  claim (result.flights == 0) == (every _, negotiation in @flights {
+    negotiation.state() is :confirmed(_) | :gave_up(_) | :cancelled
+  })
+
   claim result.messages >= @outbox.unsent.count(message => message.kind == :release)
 
   now = Clock.monotonic()

@@ -115,8 +115,18 @@ fn Model.answer_offer(edit self, id: Str, asked: Moment, offer: Moment) {
 
 // Returns false if the request is refused.
 fn Model.request(edit self, flight: Flight) -> Bool {
-  if @entries.get(flight.id)?.state is not (none | some(:gave_up(_))) { return false }
+  if @entries.get(flight.id)?.state is not (none | some(:gave_up(_) | :cancelled)) { return false }
   @entries[flight.id] = Entry { flight, history: @entries.get(flight.id)?.history else [] }
+  true
+}
+
+// Returns false if the flight is unknown.
+fn Model.cancel(edit self, id: Str) -> Bool {
+  state = copy @entries.get(id)?.state else return false
+  if state is :gave_up(_) | :cancelled { return true }
+  @record(id, :cancelled)
+  if state is :awaiting_confirmation(slot) | :confirmed(slot) { @release(id, slot) }
+  @entries[id].state = :cancelled
   true
 }
 
@@ -232,6 +242,7 @@ test "the agent agrees with a plain model after every call" (seed: u64) {
 
   var agent = Agent(policy), model = Model { policy, now: Clock.monotonic() }
   restarts_in_100 = pick(edit rng, [0, 3, 15])
+  changes_in_100 = pick(edit rng, [0, 2, 10])
   for _ in 0..150 {
     if rng.below(100) < restarts_in_100 {
       agent = restarted(agent)
@@ -240,6 +251,11 @@ test "the agent agrees with a plain model after every call" (seed: u64) {
     }
 
     id = ids[rng.below(ids.size)]
+    if rng.below(100) < changes_in_100 {
+      if model.cancel(id) { agent.cancel(id) } else { expect agent.cancel(id) fails _ }
+      expect agent.unsent() == model.unsent()
+    }
+
     match rng.below(16) {
       0 | 1 => {
         flight = any_flight(edit rng, id)

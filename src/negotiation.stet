@@ -26,6 +26,7 @@ pub type State =
   // The flight holds this slot.
   | confirmed(Slot)
   | gave_up(Reason)
+  | cancelled
 
 // One entry in a flight's history.
 pub type Event =
@@ -43,6 +44,8 @@ pub type Event =
   // A reply was late or repeated, or didn't fit the round that was open.
   | ignored(Reply)
   | gave_up(Reason)
+  // The caller cancelled the flight. A release follows if it held a slot, or had accepted one.
+  | cancelled
 
 // Why a flight can't be requested.
 pub type RequestError = already_negotiating | already_confirmed(Slot)
@@ -65,6 +68,7 @@ type Phase =
   | confirming(Round, Slot)
   | confirmed(Slot)
   | gave_up(Reason)
+  | cancelled
 
 pub type Negotiation {
   pub readonly flight: Flight,
@@ -75,19 +79,17 @@ pub type Negotiation {
   // How many rounds there had been when the flight was last requested or restored.
   earlier_rounds: ProofOnly<Int> = proof_only(0),
 }
-  // **One slot.** A history has at most one confirmation, and that's the slot that the flight
-  // holds.
+  // **One slot.** Every slot that a history confirms has been released since, except the one that
+  // the flight holds. It takes a cancel for there to be any other.
+  claim slots_held(@history) == if @phase is :confirmed(slot) { [slot] } else { [] }
   claim @history.count(event => event is :confirmed(_))
-    == if @phase is :confirmed(_) { 1 } else { 0 }
-  claim every event in @history {
-    if event is :confirmed(slot) { @phase == :confirmed(slot) }
-  }
+    <= @history.count(event => event is :cancelled) + if @phase is :confirmed(_) { 1 } else { 0 }
 
   // **Inside the window.**
   claim match @phase {
     :bargaining(_, so_far) => so_far.fits(@flight)
     :confirming(_, slot) | :confirmed(slot) => suits(@flight, slot)
-    :queued | :gave_up(_) => true
+    :queued | :gave_up(_) | :cancelled => true
   }
 
   // The policy's limits are never passed.
@@ -154,6 +156,17 @@ pub spec fn Negotiation.start(self) -> FlightStart {
   FlightStart { booked: @accepted_slot(), proposals: proposals_in(@history) }
 }
 
+// The slots that a history has confirmed, and hasn't released since.
+spec fn slots_held(history: [Event]) -> [Slot] {
+  last = history.last() else return []
+  before = slots_held(history[..history.size - 1])
+  match last {
+    :confirmed(slot) => before + [slot]
+    :sent(message) if message.kind == :release => before.filter(slot => slot != message.slot)
+    else => before
+  }
+}
+
 // The requests, counter-offers and confirms in a history.
 pub spec fn proposals_in(history: [Event]) -> [Message] {
   history.filter_map(event => if event is :sent(message) and message.kind != :release {
@@ -171,7 +184,7 @@ pub spec fn Negotiation.has_recorded(self, outbox: Outbox) -> Bool {
 
 // How many replies a history records, whatever became of them.
 pub spec fn reply_count(history: [Event]) -> Int {
-  history.count(event => event is not (:sent(_) | :lapsed | :gave_up(_)))
+  history.count(event => event is not (:sent(_) | :lapsed | :gave_up(_) | :cancelled))
 }
 
 // Whether a history has gained one reply, and it's this one.
@@ -225,7 +238,7 @@ pub spec fn Negotiation.rounds_left(self) -> Int {
     :queued => in_later_tries + counter_offers + 2
     :bargaining(_, so_far) => in_later_tries + counter_offers - so_far.counter_offers + 1
     :confirming(_, _) => in_later_tries
-    :confirmed(_) | :gave_up(_) => 0
+    :confirmed(_) | :gave_up(_) | :cancelled => 0
   }
 }
 
@@ -237,7 +250,7 @@ pub spec fn Negotiation.is_up_to_date(self, now: MonotonicTime) -> Bool {
     :bargaining(round, _) | :confirming(round, _) => {
       now < round.deadline or round.deadline == now + @policy.round_time
     }
-    :confirmed(_) | :gave_up(_) => true
+    :confirmed(_) | :gave_up(_) | :cancelled => true
   }
 }
 
@@ -291,6 +304,7 @@ pub fn Negotiation.from_saved(saved: SavedNegotiation, policy: Policy) -> Negoti
     :awaiting_confirmation(slot) => :confirming(overdue, slot)
     :confirmed(slot) => :confirmed(slot)
     :gave_up(reason) => :gave_up(reason)
+    :cancelled => :cancelled
   }
 
   Negotiation {
@@ -311,11 +325,29 @@ fn SavedNegotiation.is_possible(self, policy: Policy) -> Bool {
   }
 
   confirmations = @history.count(event => event is :confirmed(_))
-  confirmations == (if @state is :confirmed(_) { 1 } else { 0 })
-    and @history.all(event => event is not :confirmed(held) or @state == :confirmed(held))
+  changes = @history.count(event => event is :cancelled)
+  held = unreleased_slots(@history)
+  (if @state is :confirmed(slot) { held == [slot] } else { held.is_empty() })
+    and confirmations - changes <= if @state is :confirmed(_) { 1 } else { 0 }
 }
 
-// Starts again after giving up, perhaps with another window. The history goes on.
+fn unreleased_slots(history: [Event]) -> List<Slot> {
+  claim result == slots_held(history)
+
+  var slots = List<Slot>()
+  for at, event in history {
+    invariant slots == slots_held(history[..at])
+
+    if event is :confirmed(slot) { slots.push(slot) }
+    if event is :sent(message) and message.kind is :release {
+      slots.retain(slot => slot != message.slot)
+    }
+  }
+
+  slots
+}
+
+// Starts again after giving up or a cancel, perhaps with another window. The history goes on.
 pub fn Negotiation.reopen(edit self, flight: Flight) fails RequestError {
   // Apart from its history, the flight is as good as new, so it has all its retries again.
   claim if succeeds {
@@ -327,7 +359,7 @@ pub fn Negotiation.reopen(edit self, flight: Flight) fails RequestError {
   match @phase {
     :queued | :bargaining(_, _) | :confirming(_, _) => fail :already_negotiating
     :confirmed(slot) => fail :already_confirmed(slot)
-    :gave_up(_) => {
+    :gave_up(_) | :cancelled => {
       @flight = flight
       @retries = 0
       @earlier_rounds = proof_only(proposals_in(@history).size)
@@ -336,7 +368,25 @@ pub fn Negotiation.reopen(edit self, flight: Flight) fails RequestError {
   }
 }
 
-pub fn Negotiation.is_settled(self) -> Bool { @phase is :confirmed(_) | :gave_up(_) }
+// Ends any open round, and gives back the slot that the flight holds or has accepted.
+pub fn Negotiation.cancel(edit self, edit outbox: Outbox) {
+  proved require @agrees_with(outbox)
+  claim @agrees_with(outbox) and speaks_only_for(@flight, old outbox, outbox)
+  claim if (old self).has_recorded(old outbox) { @has_recorded(outbox) }
+  claim @is_running_down_from(old self)
+
+  if @phase is :gave_up(_) | :cancelled { return }
+
+  accepted = @accepted_slot()
+  @history.push(:cancelled)
+  if accepted is some(slot) {
+    @history.push(:sent(outbox.post(@flight.id, :release, slot)))
+  }
+
+  @phase = :cancelled
+}
+
+pub fn Negotiation.is_settled(self) -> Bool { @phase is :confirmed(_) | :gave_up(_) | :cancelled }
 
 // Whether an answer to this message would be in time.
 pub fn Negotiation.is_open_for(self, number: Int, now: MonotonicTime) -> Bool {
@@ -350,6 +400,7 @@ pub fn Negotiation.state(self) -> State {
     :confirming(_, slot) => :awaiting_confirmation(slot)
     :confirmed(slot) => :confirmed(slot)
     :gave_up(reason) => :gave_up(reason)
+    :cancelled => :cancelled
   }
 }
 
@@ -467,12 +518,12 @@ fn Negotiation.act_on(edit self, reply: Reply, now: MonotonicTime, edit outbox: 
 fn Negotiation.accepted_slot(self) -> Slot? {
   claim match @state() {
     :awaiting_confirmation(slot) | :confirmed(slot) => result == slot
-    :queued | :awaiting_offer | :gave_up(_) => result is none
+    :queued | :awaiting_offer | :gave_up(_) | :cancelled => result is none
   }
 
   match @phase {
     :confirming(_, slot) | :confirmed(slot) => slot
-    :queued | :bargaining(_, _) | :gave_up(_) => none
+    :queued | :bargaining(_, _) | :gave_up(_) | :cancelled => none
   }
 }
 
@@ -481,7 +532,7 @@ fn Negotiation.open_round(self) -> Round? {
 
   match @phase {
     :bargaining(round, _) | :confirming(round, _) => round
-    :queued | :confirmed(_) | :gave_up(_) => none
+    :queued | :confirmed(_) | :gave_up(_) | :cancelled => none
   }
 }
 

@@ -102,6 +102,7 @@ fn describe(event: &Event) -> String {
         Event::Lapsed => "the round lapsed".into(),
         Event::Ignored(reply) => format!("ignored a reply to message {}", reply.in_reply_to),
         Event::GaveUp(reason) => format!("gave up: {reason:?}"),
+        Event::Cancelled => "cancelled".into(),
     }
 }
 
