@@ -59,7 +59,7 @@ const tick_interval = 10ms
 const retry_pause = 50ms
 
 // Runs the negotiations until every flight is confirmed, has given up or is cancelled, including
-// those that are requested meanwhile. A broken link counts as silence.
+// those that are requested or moved meanwhile. A broken link counts as silence.
 //
 // `send_timeout` limits each `send`, and has to be enough for one message. Once every flight is
 // settled, the last messages are tried for about twice that long.

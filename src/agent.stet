@@ -2,9 +2,9 @@
 // coordinator thinks.
 
 import bytes { Bytes }
-import ./flight { Flight, Policy }
+import ./flight { Flight, Policy, Slot, Times }
 import ./negotiation {
-  Event, Negotiation, RequestError, SavedNegotiation, State, gained_reply, suits,
+  Event, MoveError, Negotiation, RequestError, SavedNegotiation, State, gained_reply, suits,
 }
 import ./outbox { FlightStart, Outbox, SavedOutbox, is_delivery_of }
 import ./protocol { Message, Reply }
@@ -18,17 +18,17 @@ pub type Agent { policy: Policy, flights: Map<Text, Negotiation>, outbox: Outbox
   }
   claim every id: Text { @flights.has(id) or @outbox.booked(id).is_empty() }
 
-  // **One slot.** A flight that holds a slot keeps it, whatever is called next but a cancel.
-  claim every method except [cancel] {
+  // **One slot.** A confirmed flight stays so, whatever is called next but a cancel or a move.
+  claim every method except [cancel, move_slot] {
     every id: Text {
       if (old self).state(id) is some(:confirmed(slot)) { @state(id) == State.confirmed(slot) }
     }
   }
 
-  // Only a reply can confirm a slot.
+  // Only a reply can confirm a slot that wasn't already held.
   claim every method except [hear] {
     every id: Text {
-      if @state(id) is some(:confirmed(_)) { (old self).state(id) == @state(id) }
+      if @held(id) is not none { (old self).held(id) == @held(id) }
     }
   }
 
@@ -52,14 +52,15 @@ pub type Agent { policy: Policy, flights: Map<Text, Negotiation>, outbox: Outbox
   claim every _, negotiation in @flights { negotiation.has_recorded(@outbox) }
   claim every id: Text { @flights.has(id) or @outbox.proposals(id).is_empty() }
 
-  // **An end.** Whatever the coordinator does, a request leads to no more rounds than this.
+  // **An end.** Whatever the coordinator does, a request or a move leads to no more rounds than
+  // this.
   claim every _, negotiation in @flights {
     negotiation.policy == @policy
       and negotiation.rounds_used() + negotiation.rounds_left() <= round_limit(@policy)
   }
 
-  // Only the caller's request gives a flight more rounds, or another window.
-  claim every method except [request] {
+  // Only the caller's request or move gives a flight more rounds, or another window.
+  claim every method except [request, move_slot] {
     every id, before in old @flights {
       @flights.get(id) is some(after)
         and after.flight == before.flight
@@ -74,6 +75,10 @@ pub type Agent { policy: Policy, flights: Map<Text, Negotiation>, outbox: Outbox
 // The first try and each retry have a request, the counter-offers and a confirm.
 spec fn round_limit(policy: Policy) -> Int {
   (1 + Int(policy.max_retries)) * (1 + Int(policy.max_counter_offers) + 1)
+}
+
+spec fn Agent.held(self, id: Str) -> Slot? {
+  if @state(id) is some(:confirmed(slot) | :moving(slot)) { slot } else { none }
 }
 
 spec fn Agent.may_send(self, message: Message) -> Bool {
@@ -225,6 +230,13 @@ export fn Agent.request(edit self, flight: Flight) fails RequestError {
   }
 }
 
+// Has a confirmed flight bargain for a slot at other times, from the next tick. It keeps its slot
+// until it accepts another, and may then end with none.
+export fn Agent.move_slot(edit self, flight: Str, times: Times) fails MoveError {
+  edit negotiation = @flights.get(flight) else fail :unknown_flight
+  negotiation.move_slot(times)
+}
+
 // No flight with that id was ever requested.
 pub data UnknownFlight {}
 
@@ -280,7 +292,7 @@ export fn Agent.tick(edit self) -> Backlog {
 export fn Agent.hear(edit self, reply: Reply) {
   // **Only what was accepted.**
   claim every id: Text {
-    if @state(id) is some(:confirmed(slot)) and (old self).state(id) != @state(id) {
+    if @held(id) is some(slot) and (old self).held(id) != slot {
       reply.flight == id
         and reply.answer == :confirmation(slot)
         and (old self).state(id) == State.awaiting_confirmation(slot)
@@ -304,7 +316,7 @@ export fn Agent.hear(edit self, reply: Reply) {
   claim if reply.answer is :confirmation(slot) {
     spec state = (old self).state(reply.flight)
     state == State.awaiting_confirmation(slot)
-      or state == State.confirmed(slot)
+      or (old self).held(reply.flight) == slot
       or (@outbox.unsent.last() is some(message)
         and message.flight == reply.flight
         and message.kind == :release

@@ -11,6 +11,13 @@ pub data Bargaining {
   best: Moment? = none,
 }
 
+// Where each try begins. A slot that a moving flight holds inside its new window counts as an offer
+// that has already been made.
+pub fn Bargaining.opening(flight: Flight, held: Moment?) -> Bargaining {
+  best: Moment? = if held is some(time) and flight.is_in_window(time) { time } else { none }
+  Bargaining { asked: flight.preferred, best }
+}
+
 // Whether a flight can accept a time, in the spec's words. The code doesn't use this.
 pub spec fn can_accept(flight: Flight, time: Moment) -> Bool {
   flight.earliest <= time and time <= flight.latest
@@ -52,8 +59,7 @@ pub fn weigh(flight: Flight, policy: Policy, so_far: Bargaining, offer: Moment) 
 
   var asked = next_probe(flight, so_far, offer)
   if best is some(time) {
-    is_good_enough =
-      time == so_far.asked or flight.distance_from_preferred(time) <= policy.tolerance
+    is_good_enough = time == so_far.asked or is_near_enough(flight, policy, time)
     if is_good_enough or not is_best or not may_counter { return :accept(time) }
     asked = halfway(flight.preferred, time)
   }
@@ -97,6 +103,11 @@ spec fn misses(flight: Flight, habit: Habit, free: Moment, asked: Moment, offer:
 }
 
 spec fn is_whole_minute(time: Moment) -> Bool { time.micros() % 60_000_000 == 0 }
+
+// Whether a time is inside the window, and within the tolerance.
+pub fn is_near_enough(flight: Flight, policy: Policy, time: Moment) -> Bool {
+  flight.is_in_window(time) and flight.distance_from_preferred(time) <= policy.tolerance
+}
 
 fn is_nearer(flight: Flight, offer: Moment, best: Moment?) -> Bool {
   time = best else return true

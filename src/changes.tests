@@ -1,11 +1,12 @@
-// Cancels flights. Minute 0 is 10:00.
+// Cancels and moves flights. Minute 0 is 10:00.
 
 import sim
 import tasks
 import ./agent { Agent, Backlog, UnknownFlight }
+import ./flight { Times }
 import ./negotiation { Event }
 import ./protocol { Answer, Message, MessageKind, Reply }
-import ./samples { restarted, sample_flight, sample_policy, slot }
+import ./samples { at, restarted, sample_flight, sample_policy, slot }
 
 const id = "BA117"
 
@@ -30,6 +31,26 @@ fn confirmed_agent() -> Agent {
   agent.mark_sent(2)
   agent.answer(2, :confirmation(slot(0)))
   agent
+}
+
+fn times(preferred: Int, earliest: Int, latest: Int) -> Times {
+  Times { preferred: at(preferred), earliest: at(earliest), latest: at(latest) }
+}
+
+// Neither the delay's window nor its tolerance has minute 0.
+fn delay() -> Times { times(60, 50, 90) }
+
+// Returns an agent that holds minute 0, and has made a move's request as message 3.
+fn moving_agent(to: Times = delay()) -> Agent {
+  var agent = confirmed_agent()
+  agent.move_slot(id, to) catch e { panic("{e}") }
+  _ = agent.tick()
+  agent
+}
+
+fn Agent.lapse(edit self) {
+  _ = tasks.sleep(10s)
+  _ = @tick()
 }
 
 fn reply(in_reply_to: Int, answer: Answer) -> Reply { Reply { flight: id, in_reply_to, answer } }
@@ -58,6 +79,7 @@ test "a cancelled flight gives its slot back, and can be requested again" {
 
   save = agent.save()
   agent.cancel(id)
+  expect agent.move_slot(id, delay()) fails :not_confirmed
   expect agent.save() == save
 
   agent.answer(2, :confirmation(slot(0)))
@@ -73,9 +95,10 @@ test "a cancelled flight gives its slot back, and can be requested again" {
   ]
 }
 
-test "an id that was never requested can't be cancelled" {
+test "an id that was never requested can't be cancelled or moved" {
   var agent = confirmed_agent()
   expect agent.cancel("ZZ9") fails UnknownFlight {}
+  expect agent.move_slot("ZZ9", delay()) fails :unknown_flight
   expect agent.save() == confirmed_agent().save()
 }
 
@@ -124,4 +147,165 @@ test "a cancelled flight is restored as cancelled, and its release is still owed
   agent = restarted(before)
   expect agent.state(id) == :cancelled and agent.history(id) == before.history(id)
   expect agent.unsent() == [message(3, :release, 0)]
+}
+
+test "a move fails for a bad window, or a flight that isn't confirmed, and changes nothing" {
+  var agent = confirmed_agent()
+  bad = each(times(49, 50, 90), times(91, 50, 90), times(60, 90, 50))
+  expect agent.move_slot(id, bad) fails :bad_window
+  expect agent.save() == confirmed_agent().save()
+
+  agent = each(queued_agent(), confirming_agent(), moving_agent())
+  save = agent.save()
+  expect agent.move_slot(id, delay()) fails :not_confirmed
+  expect agent.move_slot(id, bad) fails :bad_window
+  expect agent.request(sample_flight(id)) fails :already_negotiating
+  expect agent.save() == save
+}
+
+test "a moving flight holds its slot until it accepts another" {
+  var agent = confirmed_agent()
+  agent.move_slot(id, delay())
+  expect agent.state(id) == :moving(slot(0)) and agent.unsent().is_empty()
+  expect agent.move_slot(id, delay()) fails :not_confirmed
+  expect agent.request(sample_flight(id)) fails :already_negotiating
+
+  expect agent.tick() == Backlog { flights: 1, messages: 1 }
+  agent.answer(3, :offer(slot(80)))
+  agent.answer(2, :confirmation(slot(0)))
+  expect agent.state(id) == :moving(slot(0))
+  agent.answer(4, :offer(slot(70)))
+  expect agent.state(id) == :awaiting_confirmation(slot(70))
+  agent.answer(6, :confirmation(slot(70)))
+  agent.answer(2, :confirmation(slot(0)))
+  expect agent.state(id) == :confirmed(slot(70))
+  expect agent.events_after(4) == [
+    :move_started(delay()),
+    sent(3, :request, 60),
+    :offered(slot(80)),
+    sent(4, :counter_offer, 70),
+    :ignored(reply(2, :confirmation(slot(0)))),
+    :offered(slot(70)),
+    sent(5, :release, 0),
+    sent(6, :confirm, 70),
+    :confirmed(slot(70)),
+    :refused(slot(0)),
+    sent(7, :release, 0),
+  ]
+}
+
+test "cancelling a moving flight withholds its request, and releases its slot" {
+  var agent = moving_agent()
+  agent.cancel(id)
+  expect agent.state(id) == :cancelled and agent.unsent() == [message(4, :release, 0)]
+}
+
+test "a move that finds nothing keeps the slot, and the flight can be moved again" {
+  var agent = moving_agent()
+  var events: List<Event> = [:move_started(delay()), sent(3, :request, 60)]
+  match each(0..3) {
+    0 => {
+      for number in 3..=5 { agent.answer(number, :offer(slot(120))) }
+      offer = Event.offered(slot(120))
+      events.extend([offer, sent(4, :counter_offer, 70), offer, sent(5, :counter_offer, 50), offer])
+    }
+    1 => {
+      agent.answer(3, :decline)
+      events.push(:declined)
+    }
+    else => {
+      for _ in 0..2 { agent.lapse() }
+      events.extend([:lapsed, sent(4, :request, 60), :lapsed])
+    }
+  }
+
+  if each(false, true) { agent = restarted(agent) }
+  expect agent.state(id) == :confirmed(slot(0)) and agent.unsent().is_empty()
+  expect agent.events_after(4) == events + [:kept(slot(0))]
+
+  // It has all its retries again.
+  agent.move_slot(id, delay())
+  _ = agent.tick()
+  agent.lapse()
+  expect restarted(agent).state(id) == :moving(slot(0))
+}
+
+test "a move can end with no slot, once it has accepted another" {
+  var agent = moving_agent()
+  agent.answer(3, :offer(slot(60)))
+  agent.answer(5, :decline)
+  agent.answer(7, :decline)
+  expect agent.state(id) == :gave_up(:declined)
+  expect agent.events_after(6) == [
+    :offered(slot(60)),
+    sent(4, :release, 0),
+    sent(5, :confirm, 60),
+    :declined,
+    sent(6, :release, 60),
+    sent(7, :request, 60),
+    :declined,
+    :gave_up(:declined),
+  ]
+}
+
+test "a held slot inside the new window is kept unless an offer is strictly nearer" {
+  var agent = moving_agent(times(-20, -45, 15))
+  minute = each(10, 0, -40, 60)
+  agent.answer(3, :offer(slot(minute)))
+  expect agent.state(id) == :confirmed(slot(0))
+  expect agent.events_after(6) == [:offered(slot(minute)), :kept(slot(0))]
+}
+
+test "a held slot inside the new window counts in a retry too" {
+  var agent = moving_agent(times(-20, -45, 15))
+  if each(false, true) { agent = restarted(agent) }
+  agent.lapse()
+  agent.answer(4, :offer(slot(10)))
+  expect agent.events_after(6)
+    == [:lapsed, sent(4, :request, -20), :offered(slot(10)), :kept(slot(0))]
+}
+
+test "a nearer offer replaces a held slot that's inside the new window" {
+  var agent = moving_agent(times(-20, -45, 15))
+  agent.answer(3, :offer(slot(-10)))
+  expect agent.unsent() == [message(4, :counter_offer, -15)]
+  agent.answer(4, each(:offer(slot(-10)), :offer(slot(0)), :decline))
+  expect agent.unsent() == [message(5, :release, 0), message(6, :confirm, -10)]
+}
+
+test "a move ends at once if the held slot is inside the window and within the tolerance" {
+  var agent = confirmed_agent()
+  agent.move_slot(id, times(5, 0, 30))
+  expect agent.state(id) == :confirmed(slot(0))
+  expect agent.tick() == Backlog { flights: 0, messages: 0 }
+  expect agent.events_after(4) == [:move_started(times(5, 0, 30)), :kept(slot(0))]
+
+  agent.move_slot(id, each(times(6, 0, 30), times(5, 1, 30)))
+  expect agent.state(id) == :moving(slot(0))
+}
+
+test "a move that's restored before its first tick has no lapse" {
+  var before = confirmed_agent()
+  before.move_slot(id, delay())
+  var agent = restarted(before)
+  _ = agent.tick()
+  expect agent.events_after(4) == [:move_started(delay()), sent(3, :request, 60)]
+}
+
+test "a move that's restored with its request open still holds its slot, and uses a retry" {
+  var agent = restarted(moving_agent())
+  expect agent.state(id) == :moving(slot(0)) and agent.unsent().is_empty()
+  _ = agent.tick()
+  expect agent.state(id) == :moving(slot(0))
+  expect agent.events_after(6) == [:lapsed, sent(4, :request, 60)]
+}
+
+test "a move that's restored with its release and confirm unsent sends only the release" {
+  var before = moving_agent()
+  before.answer(3, :offer(slot(60)))
+  var agent = restarted(before)
+  expect agent.unsent() == [message(4, :release, 0)]
+  _ = agent.tick()
+  expect agent.unsent()
+    == [message(4, :release, 0), message(6, :release, 60), message(7, :request, 60)]
 }

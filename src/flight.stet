@@ -18,6 +18,9 @@ pub data Flight {
   latest: Moment,
 } where earliest <= preferred <= latest, "the preferred time has to be inside the window"
 
+// A preferred time and the window around it, as in a Flight.
+pub data Times { preferred: Moment, earliest: Moment, latest: Moment }
+
 pub type RoundTime = Duration where it > 0s
 pub type Tolerance = Duration where it >= 0s
 
@@ -36,6 +39,16 @@ pub data Policy {
 
 pub fn Flight.slot_at(self, time: Moment) -> Slot {
   Slot { airport: @airport, movement: @movement, time }
+}
+
+pub fn Flight.times(self) -> Times {
+  Times { preferred: @preferred, earliest: @earliest, latest: @latest }
+}
+
+// Returns none unless the preferred time is inside the window.
+pub fn Flight.with_times(self, times: Times) -> Flight? {
+  if not times.earliest <= times.preferred <= times.latest { return none }
+  Flight { ..self, preferred: times.preferred, earliest: times.earliest, latest: times.latest }
 }
 
 pub fn Flight.is_in_window(self, time: Moment) -> Bool { @earliest <= time <= @latest }

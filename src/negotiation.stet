@@ -1,8 +1,8 @@
 // One flight's negotiation. It uses no port: the time comes in as an argument, and messages go out
 // through an Outbox.
 
-import ./bargaining { Bargaining, can_accept, weigh }
-import ./flight { Flight, Policy, Slot }
+import ./bargaining { Bargaining, can_accept, is_near_enough, weigh }
+import ./flight { Flight, Policy, Slot, Times }
 import ./outbox { FlightStart, Outbox }
 import ./protocol { Message, MessageKind, Reply }
 
@@ -27,6 +27,8 @@ pub type State =
   | confirmed(Slot)
   | gave_up(Reason)
   | cancelled
+  // The flight still holds this slot, while it bargains for another.
+  | moving(Slot)
 
 // One entry in a flight's history.
 pub type Event =
@@ -46,6 +48,10 @@ pub type Event =
   | gave_up(Reason)
   // The caller cancelled the flight. A release follows if it held a slot, or had accepted one.
   | cancelled
+  // The caller asked to move the flight to these times.
+  | move_started(Times)
+  // A move ended, and the flight is confirmed in the slot that it already held.
+  | kept(Slot)
 
 // Why a flight can't be requested.
 pub type RequestError = already_negotiating | already_confirmed(Slot)
@@ -55,6 +61,19 @@ RequestError is Shown {
     match self {
       :already_negotiating => "the flight is already being negotiated"
       :already_confirmed(slot) => "the flight already holds a slot at {slot.time}"
+    }
+  }
+}
+
+// Why a flight can't be moved.
+pub type MoveError = unknown_flight | bad_window | not_confirmed
+
+MoveError is Shown {
+  fn text(self) -> Text {
+    match self {
+      :unknown_flight => "the flight was never requested"
+      :bad_window => "the preferred time has to be inside the window"
+      :not_confirmed => "only a confirmed flight can be moved"
     }
   }
 }
@@ -75,28 +94,42 @@ pub type Negotiation {
   pub readonly history: List<Event> = [],
   pub readonly policy: Policy,
   phase: Phase = :queued,
+  // The time of the slot that the flight holds while it's moving.
+  moving_from: Moment? = none,
+  // The flight's times when it accepted its slot. A move may have given it others since.
+  accepted_in: Times,
   retries: u32 = 0,
-  // How many rounds there had been when the flight was last requested or restored.
+  // How many rounds there had been when the flight was last requested, moved or restored.
   earlier_rounds: ProofOnly<Int> = proof_only(0),
 }
   // **One slot.** Every slot that a history confirms has been released since, except the one that
-  // the flight holds. It takes a cancel for there to be any other.
-  claim slots_held(@history) == if @phase is :confirmed(slot) { [slot] } else { [] }
+  // the flight holds. It takes a cancel or a move for there to be any other.
+  claim slots_held(@history) == if @held() is some(slot) { [slot] } else { [] }
   claim @history.count(event => event is :confirmed(_))
-    <= @history.count(event => event is :cancelled) + if @phase is :confirmed(_) { 1 } else { 0 }
+    <= @history.count(event => event is :cancelled | :move_started(_))
+      + if @phase is :confirmed(_) { 1 } else { 0 }
+  claim if @moving_from is not none { @phase is :queued | :bargaining(_, _) }
 
   // **Inside the window.**
   claim match @phase {
     :bargaining(_, so_far) => so_far.fits(@flight)
-    :confirming(_, slot) | :confirmed(slot) => suits(@flight, slot)
-    :queued | :gave_up(_) | :cancelled => true
+    :confirming(_, slot) => suits(@flight, slot) and @accepted_in == @flight.times()
+    :queued | :confirmed(_) | :gave_up(_) | :cancelled => true
   }
+
+  // A held slot is inside the window in which it was accepted. Only a move can make that another
+  // than the flight's.
+  claim if @held() is some(slot) {
+    slot == @flight.slot_at(slot.time) and @accepted_in.earliest <= slot.time <= @accepted_in.latest
+  }
+
+  claim @accepted_in == @flight.times() or @history.any(event => event is :move_started(_))
 
   // The policy's limits are never passed.
   claim @retries <= @policy.max_retries
   claim if @phase is :bargaining(_, so_far) { so_far.counter_offers <= @policy.max_counter_offers }
   claim every method { @policy == old @policy }
-  claim every method except [reopen] { @earlier_rounds == old @earlier_rounds }
+  claim every method except [reopen, move_slot] { @earlier_rounds == old @earlier_rounds }
 
   // **History.** Nothing in a history is ever changed or removed.
   claim every method { (old @history).is_prefix_of(@history) }
@@ -130,7 +163,7 @@ pub spec fn Negotiation.is_waiting_for_another(self, reply: Reply, now: Monotoni
 
 // Whether the open round, the bargaining so far and the retries are as they were.
 pub spec fn Negotiation.stands_as(self, before: Negotiation) -> Bool {
-  @phase == before.phase and @retries == before.retries
+  @phase == before.phase and @moving_from == before.moving_from and @retries == before.retries
 }
 
 // The deadline of the round that a message opened, or none if that round has been closed.
@@ -143,7 +176,7 @@ pub spec fn Negotiation.deadline_of(self, message: Message) -> MonotonicTime? {
 }
 
 pub spec fn Negotiation.held(self) -> Slot? {
-  if @state() is :confirmed(slot) { slot } else { none }
+  if @state() is :confirmed(slot) | :moving(slot) { slot } else { none }
 }
 
 // Whether the messages so far leave the flight booked in its accepted slot, and no other.
@@ -184,7 +217,14 @@ pub spec fn Negotiation.has_recorded(self, outbox: Outbox) -> Bool {
 
 // How many replies a history records, whatever became of them.
 pub spec fn reply_count(history: [Event]) -> Int {
-  history.count(event => event is not (:sent(_) | :lapsed | :gave_up(_) | :cancelled))
+  history.count(
+    event => event is not (:sent(_)
+      | :lapsed
+      | :gave_up(_)
+      | :cancelled
+      | :move_started(_)
+      | :kept(_))
+  )
 }
 
 // Whether a history has gained one reply, and it's this one.
@@ -225,7 +265,7 @@ spec fn Negotiation.has_fair_deadline(self, before: Negotiation, now: MonotonicT
   }
 }
 
-// How many rounds there have been since the flight was last requested or restored.
+// How many rounds there have been since the flight was last requested, moved or restored.
 pub spec fn Negotiation.rounds_used(self) -> Int { proposals_in(@history).size - @earlier_rounds }
 
 // The most rounds that could still be opened.
@@ -274,14 +314,30 @@ pub spec fn Negotiation.resumes(self, before: Negotiation) -> Bool {
 }
 
 pub fn Negotiation.new(flight: Flight, policy: Policy) -> Negotiation {
-  Negotiation { flight, policy }
+  Negotiation { flight, policy, accepted_in: flight.times() }
 }
 
 // An open round isn't saved. Its deadline would mean nothing to another process's clock.
-pub data SavedNegotiation { flight: Flight, state: State, history: List<Event>, retries: u32 }
+pub data SavedNegotiation {
+  flight: Flight,
+  state: State,
+  history: List<Event>,
+  retries: u32,
+  // This is none if they're the flight's own times.
+  accepted_in: Times? = none,
+  // Whether the flight is moving and has a round open, which its state doesn't say.
+  has_move_round: Bool = false,
+}
 
 pub fn Negotiation.saved(self) -> SavedNegotiation {
-  SavedNegotiation { flight: @flight, state: @state(), history: @history, retries: @retries }
+  SavedNegotiation {
+    flight: @flight,
+    state: @state(),
+    history: @history,
+    retries: @retries,
+    accepted_in: if @accepted_in == @flight.times() { none } else { @accepted_in },
+    has_move_round: @moving_from is not none and @phase is :bargaining(_, _),
+  }
 }
 
 // Returns none if the result would break a negotiation's rules.
@@ -297,7 +353,12 @@ pub fn Negotiation.from_saved(saved: SavedNegotiation, policy: Policy) -> Negoti
 
   // A round that was open can only lapse, so its number and its bargaining no longer matter.
   overdue = Round { number: 0, deadline: MonotonicTime.distant_past() }
-  spent = Bargaining { asked: saved.flight.preferred, counter_offers: policy.max_counter_offers }
+  moving_from: Moment? = if saved.state is :moving(slot) { slot.time } else { none }
+  spent = Bargaining {
+    ..Bargaining.opening(saved.flight, moving_from),
+    counter_offers: policy.max_counter_offers,
+  }
+
   phase: Phase = match saved.state {
     :queued => :queued
     :awaiting_offer => :bargaining(overdue, spent)
@@ -305,6 +366,7 @@ pub fn Negotiation.from_saved(saved: SavedNegotiation, policy: Policy) -> Negoti
     :confirmed(slot) => :confirmed(slot)
     :gave_up(reason) => :gave_up(reason)
     :cancelled => :cancelled
+    :moving(_) => if saved.has_move_round { :bargaining(overdue, spent) } else { :queued }
   }
 
   Negotiation {
@@ -312,6 +374,8 @@ pub fn Negotiation.from_saved(saved: SavedNegotiation, policy: Policy) -> Negoti
     history: saved.history,
     policy,
     phase,
+    moving_from,
+    accepted_in: saved.accepted_in else saved.flight.times(),
     retries: saved.retries,
     earlier_rounds: proof_only(proposals_in(saved.history).size),
   }
@@ -319,15 +383,23 @@ pub fn Negotiation.from_saved(saved: SavedNegotiation, policy: Policy) -> Negoti
 
 fn SavedNegotiation.is_possible(self, policy: Policy) -> Bool {
   if @retries > policy.max_retries { return false }
-  if @state is :awaiting_confirmation(slot) | :confirmed(slot)
-      and not (slot == @flight.slot_at(slot.time) and @flight.is_in_window(slot.time)) {
+  if @accepted_in is not none
+      and (@state is :awaiting_confirmation(_)
+        or not @history.any(event => event is :move_started(_))) {
+    return false
+  }
+
+  window = @accepted_in else @flight.times()
+  if @state is :awaiting_confirmation(slot) | :confirmed(slot) | :moving(slot)
+      and not (slot == @flight.slot_at(slot.time)
+        and window.earliest <= slot.time <= window.latest) {
     return false
   }
 
   confirmations = @history.count(event => event is :confirmed(_))
-  changes = @history.count(event => event is :cancelled)
+  changes = @history.count(event => event is :cancelled | :move_started(_))
   held = unreleased_slots(@history)
-  (if @state is :confirmed(slot) { held == [slot] } else { held.is_empty() })
+  (if @state is :confirmed(slot) | :moving(slot) { held == [slot] } else { held.is_empty() })
     and confirmations - changes <= if @state is :confirmed(_) { 1 } else { 0 }
 }
 
@@ -361,11 +433,26 @@ pub fn Negotiation.reopen(edit self, flight: Flight) fails RequestError {
     :confirmed(slot) => fail :already_confirmed(slot)
     :gave_up(_) | :cancelled => {
       @flight = flight
+      @accepted_in = flight.times()
       @retries = 0
       @earlier_rounds = proof_only(proposals_in(@history).size)
       @phase = :queued
     }
   }
+}
+
+// Looks for a slot at other times, and keeps the one that it holds meanwhile.
+pub fn Negotiation.move_slot(edit self, times: Times) fails MoveError {
+  flight = @flight.with_times(times) else fail :bad_window
+  :confirmed(held) = copy @phase else fail :not_confirmed
+
+  @history.push(:move_started(times))
+  @flight = flight
+  @moving_from = held.time
+  @retries = 0
+  @earlier_rounds = proof_only(proposals_in(@history).size)
+  @phase = :queued
+  if is_near_enough(@flight, @policy, held.time) { @keep(held.time) }
 }
 
 // Ends any open round, and gives back the slot that the flight holds or has accepted.
@@ -383,6 +470,7 @@ pub fn Negotiation.cancel(edit self, edit outbox: Outbox) {
     @history.push(:sent(outbox.post(@flight.id, :release, slot)))
   }
 
+  @moving_from = none
   @phase = :cancelled
 }
 
@@ -394,6 +482,7 @@ pub fn Negotiation.is_open_for(self, number: Int, now: MonotonicTime) -> Bool {
 }
 
 pub fn Negotiation.state(self) -> State {
+  if @moving_from is some(time) { return :moving(@flight.slot_at(time)) }
   match @phase {
     :queued => :queued
     :bargaining(_, _) => :awaiting_offer
@@ -421,9 +510,9 @@ pub fn Negotiation.tick(edit self, now: MonotonicTime, edit outbox: Outbox) {
     if now < round.deadline {
       identical(self, old self)
     } else if old @retries < @policy.max_retries {
-      @state() == :awaiting_offer and @retries == old @retries + 1
+      @phase is :bargaining(_, _) and @retries == old @retries + 1
     } else {
-      @state() == :gave_up(:no_answer)
+      @state() == if @held() is some(slot) { :confirmed(slot) } else { :gave_up(:no_answer) }
     }
   }
 
@@ -435,11 +524,13 @@ pub fn Negotiation.hear(edit self, reply: Reply, now: MonotonicTime, edit outbox
   claim @agrees_with(outbox) and speaks_only_for(@flight, old outbox, outbox)
   claim if (old self).has_recorded(old outbox) { @has_recorded(outbox) }
 
-  // **Only what was accepted, and in time.** Nothing else gives a flight a slot, or changes it.
+  // **Only what was accepted, and in time.** Nothing else gives a flight a slot, and only a move
+  // takes one away.
   claim if (old self).is_confirmed_by(reply, now) {
     @held() == (old self).accepted_slot()
   } else {
     @held() == (old self).held()
+      or ((old self).state() is :moving(_) and @state() is :awaiting_confirmation(_))
   }
 
   claim @has_fair_deadline(old self, now)
@@ -487,14 +578,14 @@ fn Negotiation.act_on(edit self, reply: Reply, now: MonotonicTime, edit outbox: 
         if answers_open_round and slot == @flight.slot_at(slot.time) => {
       @history.push(:offered(slot))
       match weigh(@flight, @policy, so_far, slot.time) {
-        :accept(time) => @confirm(time, now, edit outbox)
+        :accept(time) => @accept(time, now, edit outbox)
         :counter(next) => @propose(:counter_offer, next, now, edit outbox)
         :walk_away => @give_up(:no_acceptable_offer)
       }
     }
     (:bargaining(_, so_far), :decline) if answers_open_round => {
       @history.push(:declined)
-      if so_far.best is some(time) { @confirm(time, now, edit outbox) } else { @give_up(:declined) }
+      if so_far.best is some(time) { @accept(time, now, edit outbox) } else { @give_up(:declined) }
     }
     (:confirming(_, accepted), :confirmation(slot)) if answers_open_round and slot == accepted => {
       @history.push(:confirmed(slot))
@@ -517,10 +608,11 @@ fn Negotiation.act_on(edit self, reply: Reply, now: MonotonicTime, edit outbox: 
 // The slot that the coordinator has been asked to book, and that hasn't been given back.
 fn Negotiation.accepted_slot(self) -> Slot? {
   claim match @state() {
-    :awaiting_confirmation(slot) | :confirmed(slot) => result == slot
+    :awaiting_confirmation(slot) | :confirmed(slot) | :moving(slot) => result == slot
     :queued | :awaiting_offer | :gave_up(_) | :cancelled => result is none
   }
 
+  if @moving_from is some(time) { return @flight.slot_at(time) }
   match @phase {
     :confirming(_, slot) | :confirmed(slot) => slot
     :queued | :bargaining(_, _) | :gave_up(_) | :cancelled => none
@@ -528,7 +620,12 @@ fn Negotiation.accepted_slot(self) -> Slot? {
 }
 
 fn Negotiation.open_round(self) -> Round? {
-  claim (result is not none) == (@state() is :awaiting_offer | :awaiting_confirmation(_))
+  // A moving flight has no round until its first tick.
+  claim (result is not none) == match @state() {
+    :awaiting_offer | :awaiting_confirmation(_) => true
+    :moving(_) => @phase is not :queued
+    :queued | :confirmed(_) | :gave_up(_) | :cancelled => false
+  }
 
   match @phase {
     :bargaining(round, _) | :confirming(round, _) => round
@@ -539,9 +636,9 @@ fn Negotiation.open_round(self) -> Round? {
 fn Negotiation.awaits_answer_to(self, number: Int) -> Bool { @open_round()?.number == number }
 
 fn Negotiation.request(edit self, now: MonotonicTime, edit outbox: Outbox) {
-  proved require @accepted_slot() is none
+  proved require @phase is :queued | :bargaining(_, _)
 
-  @propose(:request, Bargaining { asked: @flight.preferred }, now, edit outbox)
+  @propose(:request, Bargaining.opening(@flight, @moving_from), now, edit outbox)
 }
 
 fn Negotiation.propose(
@@ -552,7 +649,7 @@ fn Negotiation.propose(
   edit outbox: Outbox,
 ) {
   proved require kind is :request | :counter_offer
-  proved require @accepted_slot() is none and bargaining.fits(@flight)
+  proved require @phase is :queued | :bargaining(_, _) and bargaining.fits(@flight)
   proved require bargaining.counter_offers <= @policy.max_counter_offers
   claim outbox.unsent.last() is some(sent) and @awaits_answer_to(sent.number)
   claim @rounds_used() == (old self).rounds_used() + 1
@@ -563,6 +660,19 @@ fn Negotiation.propose(
   @phase = :bargaining(@round_for(message, now), bargaining)
 }
 
+// Takes the best offer. A moving flight gives its slot back first, unless that's the best.
+fn Negotiation.accept(edit self, time: Moment, now: MonotonicTime, edit outbox: Outbox) {
+  proved require @phase is :bargaining(_, _) and @agrees_with(outbox) and can_accept(@flight, time)
+
+  if @moving_from is some(held) {
+    if held == time { return @keep(held) }
+    @history.push(:sent(outbox.post(@flight.id, :release, @flight.slot_at(held))))
+    @moving_from = none
+  }
+
+  @confirm(time, now, edit outbox)
+}
+
 fn Negotiation.confirm(edit self, time: Moment, now: MonotonicTime, edit outbox: Outbox) {
   proved require @accepted_slot() is none and @agrees_with(outbox) and can_accept(@flight, time)
   claim outbox.unsent.last() is some(sent) and @awaits_answer_to(sent.number)
@@ -571,6 +681,7 @@ fn Negotiation.confirm(edit self, time: Moment, now: MonotonicTime, edit outbox:
 
   message = outbox.post(@flight.id, :confirm, @flight.slot_at(time))
   @history.push(:sent(message))
+  @accepted_in = @flight.times()
   @phase = :confirming(@round_for(message, now), message.slot)
 }
 
@@ -617,9 +728,21 @@ fn Negotiation.retry_or_give_up(
   }
 }
 
+// Ends the search. A moving flight still has its slot.
 fn Negotiation.give_up(edit self, reason: Reason) {
-  proved require @accepted_slot() is none
+  proved require @phase is :queued | :bargaining(_, _)
 
+  if @moving_from is some(held) { return @keep(held) }
   @history.push(:gave_up(reason))
   @phase = :gave_up(reason)
+}
+
+// Ends a move. The coordinator still has the slot booked, so it needs no message.
+fn Negotiation.keep(edit self, held: Moment) {
+  proved require @moving_from == held
+
+  slot = @flight.slot_at(held)
+  @history.push(:kept(slot))
+  @moving_from = none
+  @phase = :confirmed(slot)
 }

@@ -2,9 +2,10 @@
 
 import codec
 import ./agent { Agent }
+import ./flight { Times }
 import ./negotiation { Event }
-import ./protocol { Message, MessageKind }
-import ./samples { slot }
+import ./protocol { Message, MessageKind, Reply }
+import ./samples { at, slot }
 
 // An agent with the sample policy wrote this. Don't make it again with a later build.
 const old_save_hex = """
@@ -65,4 +66,14 @@ test "an old save is restored, with a flight in each state and an unsent release
     message(11, "AF1081", :request, 0),
     message(12, "KL1008", :request, 0),
   ]
+}
+
+test "an old save's confirmed flight can be moved" {
+  var agent = old_agent()
+  agent.move_slot("BA117", Times { preferred: at(60), earliest: at(50), latest: at(90) })
+  _ = agent.tick()
+  expect agent.state("BA117") == :moving(slot(0))
+  agent.hear(Reply { flight: "BA117", in_reply_to: 10, answer: :offer(slot(60)) })
+  expect agent.unsent().last_items(2)
+    == [message(14, "BA117", :release, 0), message(15, "BA117", :confirm, 60)]
 }

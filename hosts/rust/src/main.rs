@@ -94,15 +94,17 @@ fn airport(times: Vec<SystemTime>) -> impl FnMut(&Message) -> Vec<(Duration, Rep
 
 fn describe(event: &Event) -> String {
     match event {
-        Event::Sent(message) => format!("-> {:?} {}", message.kind, clock(&message.slot)),
-        Event::Offered(slot) => format!("<- offered {}", clock(slot)),
+        Event::Sent(message) => format!("-> {:?} {}", message.kind, clock(message.slot.time)),
+        Event::Offered(slot) => format!("<- offered {}", clock(slot.time)),
         Event::Declined => "<- declined".into(),
-        Event::Confirmed(slot) => format!("<- confirmed {}", clock(slot)),
-        Event::Refused(slot) => format!("refused a confirmation for {}", clock(slot)),
+        Event::Confirmed(slot) => format!("<- confirmed {}", clock(slot.time)),
+        Event::Refused(slot) => format!("refused a confirmation for {}", clock(slot.time)),
         Event::Lapsed => "the round lapsed".into(),
         Event::Ignored(reply) => format!("ignored a reply to message {}", reply.in_reply_to),
         Event::GaveUp(reason) => format!("gave up: {reason:?}"),
         Event::Cancelled => "cancelled".into(),
+        Event::MoveStarted(times) => format!("moving to {}", clock(times.preferred)),
+        Event::Kept(slot) => format!("kept {}", clock(slot.time)),
     }
 }
 
@@ -115,6 +117,6 @@ fn minutes(time: SystemTime) -> u64 {
     time.duration_since(UNIX_EPOCH).expect("the demo's times are after 1970").as_secs() / 60
 }
 
-fn clock(slot: &Slot) -> String {
-    format!("{:02}:{:02}", minutes(slot.time) / 60 % 24, minutes(slot.time) % 60)
+fn clock(time: SystemTime) -> String {
+    format!("{:02}:{:02}", minutes(time) / 60 % 24, minutes(time) % 60)
 }
