@@ -128,3 +128,29 @@ test "a save of a state that no agent could be in is refused, though its checksu
 
   expect Agent.restore(seal(bytes.encode(saved))) fails BadSave {}
 }
+
+test "a save of a move that no agent could be in is refused, though its checksum is right" {
+  var agent = agent_with(["BA1", "AF2"])
+  agent.answer("BA1", 1, :offer(slot(0)))
+  agent.answer("BA1", 3, :confirmation(slot(0)))
+  delay = Times { preferred: at(60), earliest: at(50), latest: at(90) }
+  agent.move_slot("BA1", delay)
+  var saved = bytes.try_decode<SavedAgent>(agent.save()[4..]) else panic("the save is whole")
+  expect Agent.restore(seal(bytes.encode(saved))) succeeds
+
+  match each(0..6) {
+    0 => saved.flights[0].accepted_in = none
+    1 => saved.flights[0].state = :moving(slot(1))
+    2 => saved.flights[0].history.push(:confirmed(slot(60)))
+    3 => saved.flights[0].history.push(:sent(Message {
+      number: 4,
+      flight: "BA1",
+      kind: :release,
+      slot: slot(0),
+    }))
+    4 => saved.flights[1].state = :moving(slot(0))
+    else => saved.flights[1].accepted_in = delay
+  }
+
+  expect Agent.restore(seal(bytes.encode(saved))) fails BadSave {}
+}

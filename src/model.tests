@@ -4,8 +4,8 @@ import random
 import sim
 import tasks
 import ./agent { Agent, Backlog }
-import ./flight { Flight, Policy, Slot }
-import ./negotiation { Event, Reason, State }
+import ./flight { Flight, Policy, Slot, Times }
+import ./negotiation { Event, MoveError, Reason, State }
 import ./protocol { Answer, Message, MessageKind, Reply }
 import ./samples { at, restarted }
 
@@ -18,7 +18,7 @@ data Entry {
   latest: (Message, MonotonicTime)? = none,
   // Whether there has been a restart since then.
   is_interrupted: Bool = false,
-  // The offers inside the window since the last request.
+  // The offers inside the window since the last request. A moving flight's slot counts as one.
   offers: List<Moment> = [],
   counter_offers: Int = 0,
   retries: Int = 0,
@@ -33,10 +33,12 @@ data Model {
 }
 
 fn Entry.open_message(self) -> Message? {
-  if @state is :awaiting_offer | :awaiting_confirmation(_) { @latest?.0 } else { none }
+  if @state is :awaiting_offer | :awaiting_confirmation(_) | :moving(_) { @latest?.0 } else { none }
 }
 
 fn Entry.distance(self, time: Moment) -> Int { (time.micros() - @flight.preferred.micros()).abs() }
+
+fn Entry.is_inside(self, time: Moment) -> Bool { @flight.earliest <= time <= @flight.latest }
 
 fn Entry.best_offer(self) -> Moment? { @offers.min_by(time => @distance(time)) }
 
@@ -62,15 +64,32 @@ fn Model.open_round(edit self, id: Str, kind: MessageKind, time: Moment) {
   entry.history.push(:sent(message))
   entry.latest = (message, @now)
   entry.is_interrupted = false
-  entry.state = if kind is :confirm { :awaiting_confirmation(slot) } else { :awaiting_offer }
+  if entry.state is not :moving(_) { entry.state = :awaiting_offer }
+  if kind is :confirm { entry.state = :awaiting_confirmation(slot) }
   if kind is :counter_offer { entry.counter_offers += 1 }
   if kind is :request {
     entry.offers = []
+    if entry.state is :moving(held) and entry.is_inside(held.time) { entry.offers = [held.time] }
     entry.counter_offers = 0
   }
 }
 
+fn Model.keep(edit self, id: Str, slot: Slot) {
+  @record(id, :kept(slot))
+  @entries[id].state = :confirmed(slot)
+}
+
+fn Model.accept(edit self, id: Str, time: Moment) {
+  if copy @entries[id].state is :moving(held) {
+    if held.time == time { return @keep(id, held) }
+    @release(id, held)
+  }
+
+  @open_round(id, :confirm, time)
+}
+
 fn Model.give_up(edit self, id: Str, reason: Reason) {
+  if copy @entries[id].state is :moving(held) { return @keep(id, held) }
   @record(id, :gave_up(reason))
   @entries[id].state = :gave_up(reason)
 }
@@ -88,13 +107,13 @@ fn Model.answer_offer(edit self, id: Str, asked: Moment, offer: Moment) {
   before = copy @entries[id]
   flight = before.flight
   may_counter = before.counter_offers < @policy.max_counter_offers
-  is_inside = flight.earliest <= offer <= flight.latest
+  is_inside = before.is_inside(offer)
   if is_inside { @entries[id].offers.push(offer) }
 
   if is_inside and (offer == asked or before.distance(offer) <= @policy.tolerance.micros()) {
-    @open_round(id, :confirm, offer)
+    @accept(id, offer)
   } else if @entries[id].best_offer() is some(best) {
-    if best == before.best_offer() or not may_counter { return @open_round(id, :confirm, best) }
+    if best == before.best_offer() or not may_counter { return @accept(id, best) }
     half = 1m * (before.distance(offer) / 2 / 60_000_000)
     time = if offer > flight.preferred { flight.preferred + half } else { flight.preferred - half }
     @open_round(id, :counter_offer, time)
@@ -125,14 +144,38 @@ fn Model.cancel(edit self, id: Str) -> Bool {
   state = copy @entries.get(id)?.state else return false
   if state is :gave_up(_) | :cancelled { return true }
   @record(id, :cancelled)
-  if state is :awaiting_confirmation(slot) | :confirmed(slot) { @release(id, slot) }
+  if state is :awaiting_confirmation(slot) | :confirmed(slot) | :moving(slot) { @release(id, slot) }
   @entries[id].state = :cancelled
   true
 }
 
+// Returns why the move is refused, if it is.
+fn Model.move_slot(edit self, id: Str, times: Times) -> MoveError? {
+  before = copy @entries.get(id) else return :unknown_flight
+  Times { preferred, earliest, latest } = times
+  if preferred < earliest or latest < preferred { return :bad_window }
+  :confirmed(held) = before.state else return :not_confirmed
+
+  entry = Entry {
+    flight: Flight { ..before.flight, preferred, earliest, latest },
+    state: :moving(held),
+    history: before.history + [:move_started(times)],
+  }
+
+  @entries[id] = entry
+  if entry.is_inside(held.time) and entry.distance(held.time) <= @policy.tolerance.micros() {
+    @keep(id, held)
+  }
+
+  none
+}
+
 fn Model.tick(edit self) -> Backlog {
   for id, entry in copy @entries {
-    if entry.state is :queued { @open_round(id, :request, entry.flight.preferred) }
+    if entry.state is :queued | :moving(_) and entry.latest is none {
+      @open_round(id, :request, entry.flight.preferred)
+    }
+
     if @is_overdue(entry) { @end_try(id, :lapsed, :no_answer) }
   }
 
@@ -153,7 +196,8 @@ fn Model.hear(edit self, reply: Reply) {
   entry = copy @entries[id]
   if reply.answer is :confirmation(slot)
       and entry.state != :awaiting_confirmation(slot)
-      and entry.state != :confirmed(slot) {
+      and entry.state != :confirmed(slot)
+      and entry.state != :moving(slot) {
     @record(id, :refused(slot))
     return @release(id, slot)
   }
@@ -169,7 +213,7 @@ fn Model.hear(edit self, reply: Reply) {
     (_, :decline) => {
       @record(id, :declined)
       best = entry.best_offer() else return @give_up(id, :declined)
-      @open_round(id, :confirm, best)
+      @accept(id, best)
     }
     (:request | :counter_offer, :offer(slot))
         if slot == Slot { ..question.slot, time: slot.time } => {
@@ -211,18 +255,31 @@ fn any_flight(edit rng: random.Rng, id: Str) -> Flight {
   }
 }
 
+// Now and then, the window is a bad one.
+fn any_times(edit rng: random.Rng) -> Times {
+  Flight { preferred, earliest, latest, .. } = any_flight(edit rng, "")
+  Times {
+    preferred: preferred + if rng.below(8) == 0 { any_span(edit rng) } else { 0s },
+    earliest,
+    latest,
+  }
+}
+
 // Mostly answers the latest round, but may quote any message, even one that is yet to be made.
 fn any_reply(edit rng: random.Rng, model: Model, id: Str) -> Reply {
   var question = pick(edit rng, model.messages)
   if rng.below(5) > 0 and model.entries.get(id)?.latest is some((latest, _)) { question = latest }
   time = question.slot.time + any_span(edit rng) - any_span(edit rng)
   moved = Slot { ..question.slot, time }
-  answer: Answer = match rng.below(10) {
+  var answer: Answer = match rng.below(10) {
     0 | 1 => :decline
     2 => :confirmation(question.slot)
     3 => :confirmation(moved)
     else => :offer(moved)
   }
+
+  // Confirms often succeed, so that there are flights to move.
+  if question.kind is :confirm and rng.below(3) == 0 { answer = :confirmation(question.slot) }
 
   is_stray = rng.below(10) == 0
   in_reply_to = if is_stray { rng.below(model.messages.size + 4) - 1 } else { question.number }
@@ -242,7 +299,8 @@ test "the agent agrees with a plain model after every call" (seed: u64) {
 
   var agent = Agent(policy), model = Model { policy, now: Clock.monotonic() }
   restarts_in_100 = pick(edit rng, [0, 3, 15])
-  changes_in_100 = pick(edit rng, [0, 2, 10])
+  cancels_in_100 = pick(edit rng, [0, 2, 10])
+  moves_in_100 = pick(edit rng, [0, 10, 50])
   for _ in 0..150 {
     if rng.below(100) < restarts_in_100 {
       agent = restarted(agent)
@@ -251,9 +309,20 @@ test "the agent agrees with a plain model after every call" (seed: u64) {
     }
 
     id = ids[rng.below(ids.size)]
-    if rng.below(100) < changes_in_100 {
+    if rng.below(100) < cancels_in_100 {
       if model.cancel(id) { agent.cancel(id) } else { expect agent.cancel(id) fails _ }
       expect agent.unsent() == model.unsent()
+    }
+
+    if rng.below(100) < moves_in_100 {
+      times = any_times(edit rng)
+      if model.move_slot(id, times) is some(error) {
+        expect agent.move_slot(id, times) fails error
+      } else {
+        agent.move_slot(id, times)
+      }
+
+      expect agent.state(id) == model.entries.get(id)?.state
     }
 
     match rng.below(16) {
