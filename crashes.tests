@@ -7,9 +7,9 @@ import tasks
 import ./scripted { Airport, Booking, SharedAgent, Tower, receive_from_tower, send_to_tower }
 import ./slots { Coordinator, Desk, negotiate }
 import ./src/agent { Agent }
-import ./src/flight { Policy }
+import ./src/flight { Policy, Slot, Times }
 import ./src/protocol { Message }
-import ./src/samples { sample_flight, sample_policy, slot }
+import ./src/samples { at, sample_flight, sample_policy, slot }
 
 const ids: List<Text> = ["A", "B", "C", "D", "E", "F"]
 const policy = Policy { ..sample_policy(2, 6), round_time: 100ms }
@@ -87,10 +87,8 @@ test "no crash gives a flight two slots, whatever the link loses or delays" {
   })
 }
 
-test "no run of restarts gives a flight two slots, however each is timed" (seed: u64) {
-  set_time_limit(120s)
-  var rng = random.new(seed)
-  for _ in 0..60 {
+fn upset_replies(edit rng: random.Rng, count: Int) {
+  for _ in 0..count {
     delay = 1ms * rng.below(150)
     Tower.script.push(match rng.below(6) {
       0 => :lost
@@ -99,7 +97,12 @@ test "no run of restarts gives a flight two slots, however each is timed" (seed:
       else => :prompt
     })
   }
+}
 
+test "no run of restarts gives a flight two slots, however each is timed" (seed: u64) {
+  set_time_limit(120s)
+  var rng = random.new(seed)
+  upset_replies(edit rng, 60)
   always(slots_are_single_and_kept, () => {
     for _ in 0..6 {
       start_up()
@@ -111,5 +114,112 @@ test "no run of restarts gives a flight two slots, however each is timed" (seed:
     Tower.is_broken = false
     start_up()
     expect_agreement()
+  })
+}
+
+// Neither side has two slots for a flight, and the one that the agent holds is booked. A history
+// gives a slot up only in a cancel, or in a move that goes straight on to confirm another.
+fn slots_are_single_through_changes() -> Bool {
+  ids.all(id => {
+    history = Desk.agent.history(id) else []
+    var held: Slot? = none
+    for index, event in history {
+      if event is :confirmed(slot) {
+        if held is not none { return false }
+        held = slot
+      } else if event is :sent(release) and release.kind is :release and release.slot == held {
+        is_replaced = history.get(index + 1) is some(:sent(next))
+          and next.kind is :confirm
+          and next.slot != held
+        if history[index - 1] is not :cancelled and not is_replaced { return false }
+        held = none
+      }
+    }
+
+    booked = Tower.bookings.filter(booking => booking.flight == id).map(booking => booking.slot)
+    if Desk.agent.state(id) is some(:confirmed(slot) | :moving(slot)) {
+      held == slot and booked == [slot]
+    } else {
+      held is none and booked.size <= 1
+    }
+  })
+}
+
+// Moves, cancels or requests a flight, whatever state it's in.
+fn change_a_flight(edit rng: random.Rng) {
+  id = ids[rng.below(ids.size)]
+  preferred = at(rng.below(70) - 20)
+  times = Times {
+    preferred,
+    earliest: preferred - 1m * rng.below(30),
+    latest: preferred + 1m * rng.below(30),
+  }
+
+  match rng.below(6) {
+    0 => Desk.agent.cancel(id) catch _ {}
+    1 | 2 => Desk.agent.request(sample_flight(id)) catch _ {}
+    else => Desk.agent.move_slot(id, times) catch _ {}
+  }
+}
+
+test "moves and cancels at any moment give no flight two slots, through crashes and breaks" (
+  seed: u64,
+) {
+  set_time_limit(120s)
+  var rng = random.new(seed)
+  upset_replies(edit rng, rng.below(100))
+  always(slots_are_single_through_changes, () => {
+    for _ in 0..4 {
+      start_up()
+
+      // The agent crashes soon after the caller's last change.
+      _ = tasks.race(
+        () => for _ in 0..rng.below(25) {
+          Tower.is_broken = rng.below(8) == 0
+          change_a_flight(edit rng)
+          _ = tasks.sleep(100us * rng.below(200))
+        },
+        () => while not tasks.is_canceled() {
+          negotiate(100ms) catch :canceled | :unsent(_) {}
+          _ = tasks.sleep(5ms)
+        },
+      )
+    }
+
+    Tower.is_broken = false
+    if rng.below(2) == 0 { start_up() }
+    expect_agreement()
+  })
+}
+
+test "a move and a cancel give no flight two slots, whatever fails" {
+  set_time_limit(120s)
+  for id in ids[..2] { Desk.agent.request(sample_flight(id)) }
+  negotiate(1s)
+  Storage.store(Desk.agent)
+
+  always(slots_are_single_through_changes, () => {
+    simulate(() => sim.with_crashes(() => {
+      Desk.agent = Agent.restore(Storage.save) catch e { panic("{e}") }
+      _ = tasks.all(
+        () => negotiate(100ms) catch :unsent(_) {},
+        () => {
+          for id in ids[..2] {
+            Desk.agent.move_slot(id, Times {
+              preferred: at(30),
+              earliest: at(15),
+              latest: at(45),
+            }) catch _ {}
+          }
+
+          _ = tasks.sleep(10ms * Sim.below(4))
+          Desk.agent.cancel("B") catch e { panic("{e}") }
+          negotiate(100ms) catch :unsent(_) {}
+        },
+      )
+    }))
+
+    expect_agreement()
+    expect Desk.agent.state("B") == :cancelled
   })
 }

@@ -5,9 +5,9 @@ import tasks
 import ./scripted { Airport, Link, SharedAgent, Tower }
 import ./slots { Coordinator, Desk, negotiate }
 import ./src/agent { Agent }
-import ./src/flight { Policy }
+import ./src/flight { Policy, Times }
 import ./src/protocol { Message, MessageKind, Reply }
-import ./src/samples { sample_flight, sample_policy, slot }
+import ./src/samples { at, sample_flight, sample_policy, slot }
 
 const round_time = 200ms
 
@@ -48,6 +48,34 @@ test "a new flight and its deadline are each noticed within about 10 ms" {
       expect Desk.agent.state("A") == :gave_up(:no_answer)
       sleep_until(arrival + round_time + notice_time * 2)
       expect Desk.agent.state("B") == :gave_up(:no_answer)
+    },
+  )
+}
+
+test "a move and a cancel each reach the coordinator within about 10 ms" {
+  _ = begin()
+  negotiate(1s)
+
+  // B's request is never answered, which keeps the call going.
+  request("B")
+  Tower.script = [:lost, :lost]
+  _ = tasks.all(
+    () => negotiate(1s),
+    () => {
+      _ = tasks.sleep(50ms + 1ms * each(0..12))
+      Desk.agent.move_slot("A", Times {
+        preferred: at(5),
+        earliest: at(5),
+        latest: at(5),
+      }) catch e {
+        panic("{e}")
+      }
+
+      _ = tasks.sleep(notice_time)
+      expect Tower.last_number == 4 and Tower.bookings.size == 1
+      Desk.agent.cancel("A") catch e { panic("{e}") }
+      _ = tasks.sleep(notice_time)
+      expect Tower.bookings.is_empty()
     },
   )
 }
