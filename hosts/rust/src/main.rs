@@ -1,5 +1,6 @@
-//! Negotiates three takeoffs with an airport that has two usable slots, and prints what happened.
-//! If it's given a file, it keeps its save there, and the next run goes on from that.
+//! Negotiates three takeoffs with an airport that has two usable slots. It then moves one flight
+//! and cancels another, and prints what happened. If it's given a file, it keeps its save there,
+//! and the next run goes on from that.
 
 use flight_ops::{reply_to, SaveFile, SavingLink, ScriptedCoordinator, SharedAgent};
 use std::io::{stdout, Write};
@@ -8,7 +9,7 @@ use std::time::{Duration, SystemTime, UNIX_EPOCH};
 use std::{env, fs, process};
 use stet_slots::stet::{block_on, BoxError, Micros};
 use stet_slots::{negotiate, Agent, Answer, Event, Flight, Message, MessageKind, Movement};
-use stet_slots::{Policy, Reply, Slot};
+use stet_slots::{Policy, Reply, Slot, State, Times};
 
 const SECOND: i64 = 1_000_000;
 
@@ -50,11 +51,26 @@ fn run(path: &Path) -> Result<(), BoxError> {
 
     let coordinator = ScriptedCoordinator::new(airport(vec![at(10, 0), at(10, 20), at(11, 0)]));
     let link = SavingLink { link: &coordinator, agent: &agent, file: &file };
-    let outcome = block_on(negotiate(Micros(5 * SECOND), &link, &mut &agent));
+    let settle = || -> Result<(), BoxError> {
+        let outcome = block_on(negotiate(Micros(5 * SECOND), &link, &mut &agent));
 
-    // No send follows the last confirmations, so they aren't in a save yet.
+        // No send follows the last confirmations, so they aren't in a save yet.
+        file.store(&agent)?;
+        Ok(outcome?)
+    };
+    settle()?;
+
+    // BA117 is delayed, unless an earlier run has already moved it.
+    let delay = Times { preferred: at(11, 0), earliest: at(10, 50), latest: at(11, 30) };
+    let state = agent.lock().state("BA117")?;
+    if matches!(state, Some(State::Confirmed(slot)) if slot.time < delay.earliest) {
+        agent.lock().move_slot("BA117", &delay)?;
+    }
+    agent.lock().cancel("AF1081")?;
+
+    // A crash would lose a move or a cancel that no save has.
     file.store(&agent)?;
-    outcome?;
+    settle()?;
 
     let agent = agent.lock();
     for id in agent.flight_ids()? {

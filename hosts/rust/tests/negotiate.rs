@@ -28,6 +28,10 @@ fn flight(id: &str) -> Flight {
     Flight { id, airport, movement: Movement::Landing, preferred, earliest, latest }
 }
 
+fn delay() -> Times {
+    Times { preferred: slot(60).time, earliest: slot(50).time, latest: slot(90).time }
+}
+
 fn policy(round_time: Micros, max_retries: u32) -> Policy {
     Policy { round_time, tolerance: Micros(300_000_000), max_counter_offers: 2, max_retries }
 }
@@ -85,6 +89,60 @@ fn another_thread_can_ask_and_add_flights_while_a_round_waits() {
     });
     assert_eq!(state(&agent, "A"), State::Confirmed(slot(10)));
     assert_eq!(state(&agent, "B"), State::Confirmed(slot(10)));
+}
+
+#[test]
+fn another_thread_can_move_and_cancel_flights_while_a_round_waits() {
+    let agent = agent_with(&["A"], policy(LONG, 0));
+    block_on(negotiate(LONG, &ScriptedCoordinator::new(agree), &mut &agent)).unwrap();
+    agent.lock().request(&flight("B")).unwrap();
+
+    // B's confirm is never answered, so only the cancel can end its round.
+    let (seen, received) = mpsc::channel();
+    let coordinator = ScriptedCoordinator::new(move |message: &Message| {
+        seen.send((message.flight.clone(), message.kind.clone(), message.slot.clone())).unwrap();
+        match message.kind {
+            MessageKind::Confirm if message.flight == "B" => vec![],
+            _ => agree(message),
+        }
+    });
+    let expect_next = |id: &str, kind, minute| {
+        let next = received.recv_timeout(Duration::from_secs(30)).unwrap();
+        assert_eq!(next, (id.into(), kind, slot(minute)));
+    };
+
+    let mut desk = &agent;
+    let call = negotiate(LONG, &coordinator, &mut desk);
+    thread::scope(|scope| {
+        scope.spawn(|| block_on(call).unwrap());
+        expect_next("B", MessageKind::Request, 10);
+        expect_next("B", MessageKind::Confirm, 10);
+        agent.lock().move_slot("A", &delay()).unwrap();
+        expect_next("A", MessageKind::Request, 60);
+        expect_next("A", MessageKind::Release, 10);
+        expect_next("A", MessageKind::Confirm, 60);
+        agent.lock().cancel("B").unwrap();
+        expect_next("B", MessageKind::Release, 10);
+    });
+    assert_eq!(state(&agent, "A"), State::Confirmed(slot(60)));
+    assert_eq!(state(&agent, "B"), State::Cancelled);
+}
+
+#[test]
+fn the_failures_of_a_move_and_a_cancel_can_be_told_apart() {
+    let agent = agent_with(&["A"], policy(LONG, 0));
+    let mut agent = agent.lock();
+    let bad = Times { preferred: slot(91).time, ..delay() };
+    assert!(matches!(agent.cancel("B"), Err(Error::Failed(UnknownFlight {}))));
+    for (id, times, expected) in [
+        ("B", delay(), MoveError::UnknownFlight),
+        ("A", bad, MoveError::BadWindow),
+        ("A", delay(), MoveError::NotConfirmed),
+    ] {
+        let result = agent.move_slot(id, &times);
+        assert!(matches!(result, Err(Error::Failed(error)) if error == expected));
+    }
+    assert_eq!(agent.state("A").unwrap(), Some(State::Queued));
 }
 
 #[test]
@@ -280,6 +338,25 @@ fn fifty_thousand_flights_are_negotiated_at_once_and_survive_a_restart() {
     assert!(start.elapsed() < Duration::from_secs(10));
     assert_eq!(restored.lock().flight_ids().unwrap(), ids);
     assert!(ids.iter().all(|id| state(&restored, id) == State::Confirmed(slot(15))));
+}
+
+#[test]
+fn fifty_thousand_flights_are_moved_and_then_cancelled() {
+    let ids: Vec<String> = (0..50_000).map(|n| format!("F{n}")).collect();
+    let agent = agent_with(&ids.iter().map(String::as_str).collect::<Vec<_>>(), policy(LONG, 0));
+    let coordinator = ScriptedCoordinator::new(agree);
+    block_on(negotiate(LONG, &coordinator, &mut &agent)).unwrap();
+
+    ids.iter().for_each(|id| agent.lock().move_slot(id, &delay()).unwrap());
+    let agent = SharedAgent::new(Agent::restore(&agent.lock().save().unwrap()).unwrap());
+    assert!(ids.iter().all(|id| state(&agent, id) == State::Moving(slot(10))));
+    block_on(negotiate(LONG, &coordinator, &mut &agent)).unwrap();
+    assert!(ids.iter().all(|id| state(&agent, id) == State::Confirmed(slot(60))));
+
+    ids.iter().for_each(|id| agent.lock().cancel(id).unwrap());
+    assert_eq!(agent.lock().unsent().unwrap().len(), ids.len());
+    block_on(negotiate(LONG, &coordinator, &mut &agent)).unwrap();
+    assert!(ids.iter().all(|id| state(&agent, id) == State::Cancelled));
 }
 
 #[test]
