@@ -25,6 +25,13 @@ pub type Agent { policy: Policy, flights: Map<Text, Negotiation>, outbox: Outbox
     }
   }
 
+  // **No slot is lost,** except to a cancel, or to a move that accepts another.
+  claim every method except [cancel] {
+    every id, before in old @flights {
+      @flights.get(id) is some(after) and after.keeps_or_trades_slot_of(before)
+    }
+  }
+
   // Only a reply can confirm a slot that wasn't already held.
   claim every method except [hear] {
     every id: Text {
@@ -233,6 +240,43 @@ export fn Agent.request(edit self, flight: Flight) fails RequestError {
 // Has a confirmed flight bargain for a slot at other times, from the next tick. It keeps its slot
 // until it accepts another, and may then end with none.
 export fn Agent.move_slot(edit self, flight: Str, times: Times) fails MoveError {
+  spec before = (old @flights).get(flight)
+  spec is_good_window = times.earliest <= times.preferred and times.preferred <= times.latest
+  claim if before is none {
+    fails MoveError.unknown_flight
+  } else if not is_good_window {
+    fails MoveError.bad_window
+  } else if (old self).state(flight) is not some(:confirmed(_)) {
+    fails MoveError.not_confirmed
+  } else {
+    succeeds
+  }
+
+  claim if fails { identical(self, old self) }
+
+  // The flight still holds its slot, and has the times that were asked for. It has all its rounds,
+  // unless its slot is already good enough.
+  claim if succeeds and before is some(was) and was.held() is some(held) {
+    spec after = @flights[flight]
+    spec is_good_enough = times.earliest <= held.time <= times.latest
+      and (held.time - times.preferred).abs() <= @policy.tolerance
+    after.flight.times() == times
+      and if is_good_enough {
+        after.state() == :confirmed(held)
+          and after.history == was.history + [:move_started(times), :kept(held)]
+      } else {
+        after.state() == :moving(held)
+          and after.history == was.history + [:move_started(times)]
+          and after.rounds_left() == round_limit(@policy)
+      }
+  }
+
+  // No message is made, and no other flight is touched.
+  claim identical(@outbox, old @outbox)
+  claim every id: Text {
+    id == flight or identical(@flights.get(id), (old @flights).get(id))
+  }
+
   edit negotiation = @flights.get(flight) else fail :unknown_flight
   negotiation.move_slot(times)
 }
@@ -247,6 +291,29 @@ UnknownFlight is Shown {
 // Ends a flight's negotiation at once, and releases any slot that it holds or has accepted. It does
 // nothing to a flight that has given up, or is already cancelled.
 export fn Agent.cancel(edit self, flight: Str) fails UnknownFlight {
+  spec before = (old self).state(flight)
+  claim fails == (before is none)
+  claim if before is none | some(:gave_up(_) | :cancelled) {
+    identical(self, old self)
+  } else {
+    @state(flight) == State.cancelled
+  }
+
+  // The only message is the release of that slot, and no other flight is touched.
+  claim if before is some(:awaiting_confirmation(slot) | :confirmed(slot) | :moving(slot)) {
+    @outbox.unsent.last() is some(message)
+      and @outbox.unsent == old @outbox.unsent + [message]
+      and message.flight == flight
+      and message.kind == :release
+      and message.slot == slot
+  } else {
+    @outbox.unsent == old @outbox.unsent
+  }
+
+  claim every id: Text {
+    id == flight or identical(@flights.get(id), (old @flights).get(id))
+  }
+
   edit negotiation = @flights.get(flight) else fail UnknownFlight {}
   negotiation.cancel(edit @outbox)
 }

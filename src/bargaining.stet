@@ -23,6 +23,11 @@ pub spec fn can_accept(flight: Flight, time: Moment) -> Bool {
   flight.earliest <= time and time <= flight.latest
 }
 
+// Whether one time is strictly nearer to the preferred time than another, in the spec's words.
+pub spec fn beats(flight: Flight, time: Moment, other: Moment) -> Bool {
+  (time - flight.preferred).abs() < (other - flight.preferred).abs()
+}
+
 pub spec fn Bargaining.fits(self, flight: Flight) -> Bool {
   can_accept(flight, @asked) and (if @best is some(time) { can_accept(flight, time) })
 }
@@ -41,6 +46,9 @@ pub fn weigh(flight: Flight, policy: Policy, so_far: Bargaining, offer: Moment) 
 
   // What's kept to fall back on is a time that was offered.
   claim if result is :counter(next) { next.best == so_far.best or next.best == offer }
+
+  // Only a strictly nearer offer replaces the best so far.
+  claim if so_far.best is some(best) and not beats(flight, offer, best) { result == :accept(best) }
 
   // Bargaining has an end.
   claim if result is :counter(next) {

@@ -1,7 +1,7 @@
 // One flight's negotiation. It uses no port: the time comes in as an argument, and messages go out
 // through an Outbox.
 
-import ./bargaining { Bargaining, can_accept, is_near_enough, weigh }
+import ./bargaining { Bargaining, beats, can_accept, is_near_enough, weigh }
 import ./flight { Flight, Policy, Slot, Times }
 import ./outbox { FlightStart, Outbox }
 import ./protocol { Message, MessageKind, Reply }
@@ -125,6 +125,13 @@ pub type Negotiation {
 
   claim @accepted_in == @flight.times() or @history.any(event => event is :move_started(_))
 
+  claim every method {
+    if @held() is not none and @held() == (old self).held() { @accepted_in == old @accepted_in }
+  }
+
+  // **Only what was offered.**
+  claim if @phase is :bargaining(_, so_far) { @may_fall_back_on(so_far.best) }
+
   // The policy's limits are never passed.
   claim @retries <= @policy.max_retries
   claim if @phase is :bargaining(_, so_far) { so_far.counter_offers <= @policy.max_counter_offers }
@@ -136,6 +143,19 @@ pub type Negotiation {
 
   // It records no reply that wasn't heard.
   claim every method except [hear, act_on] { reply_count(@history) == reply_count(old @history) }
+
+// **Never moved or cancelled.** Such a flight's history has at most one confirmation, and that's
+// the slot that it holds, which is inside its window.
+pub proof fn unchanged_flight_is_confirmed_once(negotiation: Negotiation) {
+  require not negotiation.history.any(event => event is :cancelled | :move_started(_))
+
+  spec confirmations = negotiation.history.filter(event => event is :confirmed(_))
+  claim if negotiation.state() is :confirmed(slot) {
+    confirmations == [Event.confirmed(slot)] and suits(negotiation.flight, slot)
+  } else {
+    confirmations.is_empty() and negotiation.held() is none
+  }
+}
 
 pub spec fn suits(flight: Flight, slot: Slot) -> Bool {
   slot.airport == flight.airport
@@ -179,6 +199,36 @@ pub spec fn Negotiation.held(self) -> Slot? {
   if @state() is :confirmed(slot) | :moving(slot) { slot } else { none }
 }
 
+// Whether a time could be the best of this try. It has to be the held slot's or an offer's, and a
+// held slot that's inside the window is only replaced by one that's strictly nearer.
+spec fn Negotiation.may_fall_back_on(self, best: Moment?) -> Bool {
+  if best is some(time) and @moving_from == time { return true }
+  (if best is some(time) { is_on_offer(@history, @flight.slot_at(time)) })
+    and if @moving_from is some(held) and can_accept(@flight, held) {
+      best is some(time) and beats(@flight, time, held)
+    }
+}
+
+// Whether a slot has been offered since the last request.
+spec fn is_on_offer(history: [Event], slot: Slot) -> Bool {
+  last = history.last() else return false
+  if last is :sent(message) and message.kind == :request { return false }
+  last == :offered(slot) or is_on_offer(history[..history.size - 1], slot)
+}
+
+// Whether the flight still holds any slot that it did, or else was moving and has accepted another
+// that was offered inside the new window. If the old one is inside too, the new one is nearer.
+pub spec fn Negotiation.keeps_or_trades_slot_of(self, before: Negotiation) -> Bool {
+  held = before.held() else return true
+  @held() == held
+    or (before.state() is :moving(_)
+      and @state() is :awaiting_confirmation(slot)
+      and slot != held
+      and suits(before.flight, slot)
+      and is_on_offer(@history, slot)
+      and if suits(before.flight, held) { beats(before.flight, slot.time, held.time) })
+}
+
 // Whether the messages so far leave the flight booked in its accepted slot, and no other.
 pub spec fn Negotiation.agrees_with(self, outbox: Outbox) -> Bool {
   outbox.booked(@flight.id) == if @accepted_slot() is some(slot) { [slot] } else { [] }
@@ -191,6 +241,8 @@ pub spec fn Negotiation.start(self) -> FlightStart {
 
 // The slots that a history has confirmed, and hasn't released since.
 spec fn slots_held(history: [Event]) -> [Slot] {
+  claim every slot in result { history.has(:confirmed(slot)) }
+
   last = history.last() else return []
   before = slots_held(history[..history.size - 1])
   match last {
@@ -308,7 +360,9 @@ pub spec fn Negotiation.resumes(self, before: Negotiation) -> Bool {
     and @policy == before.policy
     and @state() == before.state()
     and @history == before.history
+    and @accepted_in == before.accepted_in
     and @retries == before.retries
+    and (@open_round() is none) == (before.open_round() is none)
     and @rounds_used() + @rounds_left() <= before.rounds_left()
     and (if @open_round() is some(round) { round.deadline == MonotonicTime.distant_past() })
 }
@@ -527,11 +581,12 @@ pub fn Negotiation.hear(edit self, reply: Reply, now: MonotonicTime, edit outbox
   // **Only what was accepted, and in time.** Nothing else gives a flight a slot, and only a move
   // takes one away.
   claim if (old self).is_confirmed_by(reply, now) {
-    @held() == (old self).accepted_slot()
+    @state() is :confirmed(slot) and slot == (old self).accepted_slot()
   } else {
-    @held() == (old self).held()
-      or ((old self).state() is :moving(_) and @state() is :awaiting_confirmation(_))
+    @held() is none or @held() == (old self).held()
   }
+
+  claim @keeps_or_trades_slot_of(old self)
 
   claim @has_fair_deadline(old self, now)
   claim @is_running_down_from(old self)
@@ -569,6 +624,11 @@ fn Negotiation.act_on(edit self, reply: Reply, now: MonotonicTime, edit outbox: 
   claim if (old self).has_recorded(old outbox) { @has_recorded(outbox) }
   claim @has_fair_deadline(old self, now)
   claim @is_running_down_from(old self)
+  claim @keeps_or_trades_slot_of(old self)
+  claim if (old self).is_confirmed_by(reply, now) {
+    @state() is :confirmed(slot) and slot == (old self).accepted_slot()
+  }
+
   claim reply_count(@history) == reply_count(old @history) + 1
   claim @history.get((old @history).size) is some(event) and is_record_of(event, reply)
 
@@ -651,23 +711,32 @@ fn Negotiation.propose(
   proved require kind is :request | :counter_offer
   proved require @phase is :queued | :bargaining(_, _) and bargaining.fits(@flight)
   proved require bargaining.counter_offers <= @policy.max_counter_offers
+  proved require @may_fall_back_on(bargaining.best)
+  proved require if kind is :request { bargaining.best is none or bargaining.best == @moving_from }
   claim outbox.unsent.last() is some(sent) and @awaits_answer_to(sent.number)
   claim @rounds_used() == (old self).rounds_used() + 1
   claim if (old self).has_recorded(old outbox) { @has_recorded(outbox) }
 
   message = outbox.post(@flight.id, kind, @flight.slot_at(bargaining.asked))
-  @history.push(:sent(message))
   @phase = :bargaining(@round_for(message, now), bargaining)
+  @history.push(:sent(message))
 }
 
 // Takes the best offer. A moving flight gives its slot back first, unless that's the best.
 fn Negotiation.accept(edit self, time: Moment, now: MonotonicTime, edit outbox: Outbox) {
   proved require @phase is :bargaining(_, _) and @agrees_with(outbox) and can_accept(@flight, time)
+  proved require @may_fall_back_on(time)
+  claim @agrees_with(outbox) and speaks_only_for(@flight, old outbox, outbox)
+  claim if (old self).has_recorded(old outbox) { @has_recorded(outbox) }
+  claim @has_fair_deadline(old self, now)
+  claim @is_running_down_from(old self)
+  claim @keeps_or_trades_slot_of(old self)
 
   if @moving_from is some(held) {
     if held == time { return @keep(held) }
     @history.push(:sent(outbox.post(@flight.id, :release, @flight.slot_at(held))))
     @moving_from = none
+    @phase = :queued
   }
 
   @confirm(time, now, edit outbox)
@@ -731,6 +800,8 @@ fn Negotiation.retry_or_give_up(
 // Ends the search. A moving flight still has its slot.
 fn Negotiation.give_up(edit self, reason: Reason) {
   proved require @phase is :queued | :bargaining(_, _)
+  claim @is_settled() and @held() == (old self).held()
+  claim proposals_in(@history) == proposals_in(old @history)
 
   if @moving_from is some(held) { return @keep(held) }
   @history.push(:gave_up(reason))
