@@ -1,9 +1,9 @@
 # slots
 
-A library, called from Rust, that negotiates takeoff and landing slots with a slot coordinator, for many flights at once. It sends requests, weighs offers, makes counter-offers inside each flight's window, and confirms what it accepts. Each round has a deadline, and a flight never holds two slots.
+A library, called from Rust, that negotiates takeoff and landing slots with a slot coordinator, for many flights at once. It sends requests, weighs offers, makes counter-offers inside each flight's window, and confirms what it accepts. Each round has a deadline, and a flight never holds two slots. A flight can be [moved or cancelled](#moves-and-cancels) at any time.
 
 ## Try it
-This builds the crate `stet_slots`, and runs a demo in which three flights want the same slot. It needs cargo and cc.
+This builds the crate `stet_slots`, and runs a demo in which three flights want the same slot, and then one is moved and another is cancelled. It needs cargo and cc.
 ```sh
 stet release slots.stet --lib rust -o dist/rust
 cargo run --manifest-path hosts/rust/Cargo.toml
@@ -51,9 +51,42 @@ fn main() -> Result<(), Box<dyn std::error::Error>> {
     Ok(())
 }
 ```
-`negotiate` returns when every flight is confirmed or has given up. It doesn't keep the lock while it waits, so any thread or task can call `state`, `history`, `flight_ids`, `request` and `save` at any time. A flight that's requested just as the call ends stays `Queued`, so call it again if you've requested one meanwhile. If it fails or you drop it, the agent keeps everything, and the next call goes on from there. It fails with `Unfinished::Unsent` if it couldn't give slots back, so call it again until it succeeds. A slow link may need several calls, and the timeout has to be enough for one message.
+`negotiate` returns when every flight is confirmed, has given up or is cancelled. It doesn't keep the lock while it waits, so any thread or task can call `state`, `history`, `flight_ids`, `request`, `move_slot`, `cancel` and `save` at any time. A flight that's requested just as the call ends stays `Queued`, so call it again if you've requested one meanwhile. If it fails or you drop it, the agent keeps everything, and the next call goes on from there. It fails with `Unfinished::Unsent` if it couldn't give slots back, so call it again until it succeeds. A slow link may need several calls, and the timeout has to be enough for one message.
 
 This example stores nothing, so after a crash it could book its flight again. A real caller needs [saves](#restarts).
+
+**Flights that want the same time need more retries.** They're all offered the same slot, one gets it, and each of the others uses a retry on its declined confirm. Of n such flights, the last may need n − 1 retries, even if there are slots for them all.
+
+## Moves and cancels
+```rust
+use flight_ops::SharedAgent;
+use std::time::{Duration, SystemTime};
+use stet_slots::stet::{block_on, BoxError, Micros};
+use stet_slots::*;
+
+fn replan(agent: &SharedAgent, link: &impl Coordinator, later: SystemTime) -> Result<(), BoxError> {
+    agent.lock().move_slot("BA117", &Times {
+        preferred: later,
+        earliest: later - Duration::from_secs(10 * 60),
+        latest: later + Duration::from_secs(30 * 60),
+    })?;
+    agent.lock().cancel("AF1081")?;
+
+    // The coordinator hears of neither until `negotiate` runs.
+    block_on(negotiate(Micros(5_000_000), link, &mut &*agent))?;
+
+    // BA117 may have a new slot, its old one, or none.
+    println!("{:?}", agent.lock().state("BA117")?);
+    Ok(())
+}
+```
+`cancel` makes a flight `Cancelled` at once, ends its open round, and releases any slot that it holds or has accepted. The flight can be requested again. Cancelling one that has given up or is already cancelled changes nothing.
+
+`move_slot` gives a confirmed flight a new preferred time and window, at the same airport and for the same movement. The flight is `Moving`, and holds its slot while it bargains, with all its retries. If that slot is inside the new window, only a nearer offer replaces it, and if it's within the tolerance too, the move ends at once. A move that finds nothing better ends with `Event::Kept`, and the flight is `Confirmed` in its old slot, even if that's outside the new window. So check the slot's time.
+
+**A move can lose the slot.** A flight never has two, so when it accepts another, it releases the old one before it confirms the new one. If that confirm is declined, or lapses in an outage or a restart, the flight goes on as an ordinary negotiation in the new window, and may give up with no slot.
+
+`cancel` fails with `UnknownFlight`. `move_slot` fails with a `MoveError`, which is `UnknownFlight`, `BadWindow` or `NotConfirmed`. Requesting a moving flight fails with `AlreadyNegotiating`. No failure changes anything. As with a request, call `negotiate` again if you've moved or cancelled a flight just as it ended.
 
 ## The messages
 Each `Message` has a number, a flight and a slot, and each `Reply` quotes the number that it answers.
@@ -65,7 +98,7 @@ Each `Message` has a number, a flight and a slot, and each `Reply` quotes the nu
 | `Confirm`, to accept an offer | `Confirmation`, once it has booked the slot, or `Decline` |
 | `Release`, to give a slot back or refuse a confirmation | Nothing. It frees that flight's booking of the slot, if there is one |
 
-With whole-minute times and at least two counter-offers, the agent finds a slot that stays free in a flight's window if the coordinator answers in time and always offers the nearest free slot, or always the next at or after the time asked. A coordinator that picks its offers in other ways, or that declines when it has nothing later, may have a slot that the agent never finds.
+With whole-minute times and at least two counter-offers, the agent finds a slot that stays free in a flight's window if the coordinator answers in time and always offers the nearest free slot, or always the next at or after the time asked. A coordinator that picks its offers in other ways, or that declines when it has nothing later, may have a slot that the agent never finds. A move whose held slot is inside its new window doesn't search like that, and stops at the first offer that isn't nearer.
 
 Replies may be late, repeated, out of order or lost, and the agent still holds at most one slot for a flight. For the coordinator's own records to match the agent's, three things are up to you:
 - `send` answers `Sent` only if the messages will arrive, in order. That has to hold even if your process then crashes, and none may be overtaken by a restored agent's. After `Broken` or a timeout, the agent sends them again.
@@ -77,9 +110,11 @@ Replies may be late, repeated, out of order or lost, and the agent still holds a
 A new agent numbers its messages from 1, and they don't name the agent. So the coordinator has to start counting again for a new one, but not for one that's restored.
 
 ## Restarts
-`save` returns the agent as bytes, at any time, and changes nothing. `Agent::restore` makes an agent from them, in any process, and fails with `BadSave` if they're empty, cut short or damaged. That agent has the same policy, flights, states, histories and retries used. It owes the same releases, and its message numbers go on. A round that was open is past its deadline, so its message isn't sent, and it lapses and uses a retry.
+`save` returns the agent as bytes, at any time, and changes nothing. `Agent::restore` makes an agent from them, in any process, and fails with `BadSave` if they're empty, cut short or damaged. That agent has the same policy, flights, states, histories and retries used. It owes the same releases, and its message numbers go on. A round that was open is past its deadline, so its message isn't sent, and it lapses and uses a retry. Saves from before there were moves and cancels still restore, but a build from then can't restore today's.
 
 **A save is only safe to restore if the old agent has stopped, and gave the link no message that it made after that save.** Nothing can tell that a save is older than that, and restoring one can book a flight twice. Even with a safe save, a confirmation that was heard after it is lost, and its slot is given back. A flight that was requested after it is lost too.
+
+**A crash loses a move or a cancel that no save has,** and the flight is back as it was in the save. So store a save after each, as the demo does, or make the call again after a restart.
 
 To be safe in a crash, store a save before each send. Copy [SaveFile and SavingLink](hosts/rust/src/save_file.rs), which do that, and use them as the demo does:
 ```rust
@@ -107,7 +142,7 @@ fn run(policy: &Policy, flights: &[Flight], link: &(impl Coordinator + Sync)) ->
     Ok(outcome?)
 }
 ```
-**What that costs.** A save is the whole agent, at about 220 bytes for a flight that needed no counter-offer, and it grows for as long as flights are added. Each send waits while one is taken, written and synced, which blocks the call's thread, and deadlines run meanwhile. So allow for it in the send timeout and the round time. On one machine, with a coordinator that agrees at once:
+**What that costs.** A save is the whole agent, at about 220 bytes for a flight that needed no counter-offer, and as much again for such a move. It grows for as long as flights are added or moved. Each send waits while one is taken, written and synced, which blocks the call's thread, and deadlines run meanwhile. So allow for it in the send timeout and the round time. On one machine, with a coordinator that agrees at once:
 
 | Flights at once | One save | Taking it | Restoring it | Sends | `negotiate`, with saves | Without |
 |-|-|-|-|-|-|-|
@@ -120,24 +155,26 @@ So the time grows with the square of the number of flights. A slower coordinator
 ## What's proved
 Times are cut to whole microseconds on the way in, and the proofs are about the cut times. So don't use a finer one, such as `SystemTime::now()`, for a window or an offer.
 
-For any replies, in any order and at any times:
-- A flight holds at most one slot, its history has at most that one confirmation, and no later call changes that slot.
-- Every request, counter-offer and confirm is inside the window that its flight has when it's made, and a slot that's held is inside its flight's window.
-- A flight gets a slot exactly when a confirmation names the slot that the agent accepted, answers that round, and is heard before its deadline. Time passing never confirms a slot.
+For any replies, moves and cancels, in any order and at any times:
+- A flight holds at most one slot, and every other slot that its history confirms has been released since. One that's never moved or cancelled has at most that one confirmation, and no later call changes its slot.
+- A flight loses a slot only when it's cancelled, or when its move accepts a different slot that was offered since its last request, inside the new window. If the old slot is inside that window too, the new one is strictly nearer to the preferred time.
+- Every request, counter-offer and confirm is inside the window that its flight has when it's made, and a slot that's held is inside the window in which it was accepted.
+- A flight gets a slot exactly when a confirmation names the slot that the agent accepted, answers that round, and is heard before its deadline. Time passing never confirms a slot that wasn't already held, and never takes one away.
 - A confirmation of any slot but the one that the flight holds or is waiting for is answered with a release.
 - A reply to any other message doesn't end or prolong a round that still has time to run, and a reply never touches another flight.
 - Taken in the order that they're made, the agent's confirms and releases never leave a flight booked in two slots. After each call they leave it booked in just the slot that it holds or is waiting for.
 - A coordinator that gets only some of those messages has no flight in two slots either, as long as it takes them in order and skips no release.
 - Message numbers only rise, and a message stays in the outbox until it's marked as sent. `unsent` gives out, in order, every release there, and just those other messages whose round is open and has time to run.
-- Each time that you request a flight, it gets all its retries, and has at most (`max_retries` + 1) × (`max_counter_offers` + 2) rounds. No round's deadline is ever put off. A `tick` starts every queued flight and ends every round whose deadline has come, and reports no flights left only when all are settled.
+- Each time that you request or move a flight, it gets all its retries, and has at most (`max_retries` + 1) × (`max_counter_offers` + 2) rounds. No round's deadline is ever put off. A `tick` starts every queued flight and new move, ends every round whose deadline has come, and reports no flights left only when all are settled.
+- `cancel` and `move_slot` fail in just the cases above, and then change nothing. Neither touches another flight. A cancel's only message is the release of the slot that the flight held or had accepted. A move is recorded with its times, makes no message in the call, and ends there exactly when the held slot is inside the window and within the tolerance.
 - A history only grows. It has each of its flight's requests, counter-offers and confirms once, in order, and gains one record of each reply that names the flight.
 
 Across restarts:
-- Any agent's save is restored. The new agent has the same policy, flights in the same order, states, histories, retries used and outbox, and its numbers go on. So a slot that's confirmed in the save is kept.
+- Any agent's save is restored. The new agent has the same policy, flights in the same order, states, histories, retries used and outbox, and its numbers go on. So a slot that's held in the save is still held.
 - A round that was open is past its deadline on any clock, and no flight gains a round.
 - A restored agent keeps every rule above. Over any number of restarts, a coordinator that takes the messages in order and skips no release has no flight in two slots. That assumes that each save was safe.
 
-With whole-minute times, at least two counter-offers and a coordinator of either kind above, the rule that picks counter-offers gets an offer inside the window by the third, if a slot stays free there. That a whole negotiation follows that rule is only tested.
+With whole-minute times, at least two counter-offers and a coordinator of either kind above, the rule that picks counter-offers gets an offer inside the window by the third, if a slot stays free there and the flight holds none there. That a whole negotiation follows that rule is only tested.
 
 Of `negotiate`, these are proved:
 - Each send is what `unsent` last gave it, or the first part of that. It marks messages as sent only after the link has answered `Sent` for them.
@@ -148,9 +185,10 @@ The proofs stop at your `Desk` and your `Coordinator`. They don't show that the 
 
 ## What's only tested
 - The rest of `negotiate`: that it ticks about every 10 ms, gives up on a send that hangs, tries a broken link again, gets a backlog through a slow one, and returns when every flight is settled and not before. So the limit on rounds is proved, but that they run out in real time is tested.
-- That the messages which reach the coordinator, over many sends that fail partway or overlap, are in order with no release skipped. Simulations lose, delay, repeat and reorder traffic, break the link, cancel the call and run two calls at once. They check at every step that neither side has two slots for a flight. [Others](crashes.tests) crash the agent and restore it too, with a save before each send.
+- That the messages which reach the coordinator, over many sends that fail partway or overlap, are in order with no release skipped. Simulations lose, delay, repeat and reorder traffic, break the link, cancel the call and run two calls at once. They check at every step that neither side has two slots for a flight. [Others](crashes.tests) crash the agent and restore it too, with a save before each send, while flights are moved, cancelled and requested again. They end by checking that the coordinator's bookings are exactly the agent's confirmed slots.
+- That a save from before moves and cancels is restored, by [the bytes of one](src/old_save.tests).
 - That a save which is empty, cut short or damaged is refused. It has a CRC-32, which guards against accidents and not against forgery.
-- Which time a counter-offer proposes, which offer is accepted (and that it was offered at all), why a flight gives up, and the history's exact entries. The agent is compared with a [plain model](src/model.tests) of the rules in NOTES.md, after each call of many random runs, some with restarts.
-- The Rust side, by test/hosts.sh, which includes negotiating, saving and restoring 50,000 flights, and a process that dies during a send. Nothing tests `SaveFile` against a power cut.
+- Which time a counter-offer proposes, which offer is accepted (and, unless it replaces a held slot, that it was offered at all), why a flight gives up, when a move that has begun to bargain keeps its slot, and the history's exact entries. The agent is compared with a [plain model](src/model.tests) of the rules in NOTES.md, after each call of many random runs, some with moves, cancels and restarts.
+- The Rust side, by test/hosts.sh, which includes negotiating, moving, cancelling, saving and restoring 50,000 flights, and a process that dies during a send. Nothing tests `SaveFile` against a power cut.
 
 A flight's window and the policy's ranges are checked on each call from Rust. NOTES.md has the open questions and the finer rules.
