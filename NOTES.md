@@ -48,7 +48,7 @@ None.
 - An agent outlives a thread that panics while it has `SharedAgent`'s lock.
 
 **Cancels**
-- A cancel ends the open round at once, and records no lapse even if that round's deadline has passed. Its release follows it in the history.
+- A cancel ends the open round at once, and records no lapse even if that round's deadline has passed. A message that the link already has isn't called back, but any release follows it.
 - A cancelled flight refuses and releases any confirmation, and ignores other replies.
 - Cancelling a flight that's already cancelled or has given up succeeds, and isn't recorded.
 

@@ -461,9 +461,7 @@ fn unreleased_slots(history: [Event]) -> List<Slot> {
   claim result == slots_held(history)
 
   var slots = List<Slot>()
-  for at, event in history {
-    invariant slots == slots_held(history[..at])
-
+  for event in history {
     if event is :confirmed(slot) { slots.push(slot) }
     if event is :sent(message) and message.kind is :release {
       slots.retain(slot => slot != message.slot)
@@ -614,6 +612,12 @@ pub fn Negotiation.hear(edit self, reply: Reply, now: MonotonicTime, edit outbox
 
   // A late reply is late whether or not a tick has noticed the deadline.
   @lapse_if_due(now, edit outbox)
+
+  // A confirmation that's in time finds its round still open.
+  prove if (old self).is_confirmed_by(reply, now) {
+    @is_confirmed_by(reply, now) and @accepted_slot() == (old self).accepted_slot()
+  }
+
   @act_on(reply, now, edit outbox)
 }
 
@@ -764,6 +768,9 @@ fn Negotiation.lapse_if_due(edit self, now: MonotonicTime, edit outbox: Outbox) 
   claim if (old self).has_recorded(old outbox) { @has_recorded(outbox) }
   claim @has_fair_deadline(old self, now)
   claim @is_running_down_from(old self)
+  claim if (old self).open_round() is some(round) and now < round.deadline {
+    identical(self, old self)
+  }
 
   if @open_round() is some(round) and now >= round.deadline {
     @history.push(:lapsed)
