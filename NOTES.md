@@ -1,20 +1,22 @@
 # Notes
 
 ## Open questions
-None.
+- Should a flight be forgotten while its slot is still to come? A move to an earlier window can fail and keep the old slot, so the window can be over when the slot isn't. The ticket on forgetting goes by the window alone, but the coordinator still counts that slot, so the flight would lose it, and a new request could book its id twice (rules 1, 10 and 11). For now, such a flight stays until its slot is past too, or it's cancelled.
 
 ## Rules that always hold
 1. A flight never holds two confirmed slots, even when a late confirmation crosses a new request.
 2. The agent never proposes or accepts a time outside the window that the flight has then. A held slot is inside the window in which it was accepted.
 3. A confirmation for a slot that the agent never accepted is refused, and is never recorded as held.
 4. A round whose deadline passes without an answer never confirms a slot that wasn't already held.
-5. The agent releases each slot that a flight gives up, or accepted and didn't get, before it confirms another. It never releases a slot that the flight goes on holding.
+5. The agent releases each slot that a flight gives up, or accepted and didn't get, before it confirms another. It never releases a slot that the flight goes on holding. A forgotten flight's slot is past, so it needs no release, and the coordinator no longer counts it.
 6. Every negotiation and every move ends, with a slot or a reason, whatever the coordinator does. The first try and each retry have at most a request, the policy's counter-offers and a confirm.
 7. Messages go out in the order of their numbers, and a release is kept until it is sent. No backlog jams a link that can carry one message within the send timeout.
-8. A flight's history only grows, and has every offer and counter-offer, each cancel, each move with its new times, and each move that ends with the slot kept.
+8. A flight's history only grows, and has every offer and counter-offer, each cancel, each move with its new times, and each move that ends with the slot kept. It leaves the agent only by being handed to the caller, whole, when the flight is forgotten.
 9. Given whole-minute times and two counter-offers, a flight that holds no slot inside its window is offered one if one stays free there, and the coordinator answers in time and always offers the nearest free slot, or always the next at or after the time asked.
-10. Through any moves, cancels and restarts from safe saves, no flight has two slots, in the agent or at the coordinator, and a slot that's held in the save is still held after the restore. A restored agent keeps every rule that a new one does.
-11. A flight loses a slot only when it's cancelled, or when its move accepts a different slot that was offered inside the new window.
+10. Through any moves, cancels, forgetting and restarts from safe saves, no flight has two slots, in the agent or at the coordinator, and a slot that's held in the save is still held after the restore. A restored agent keeps every rule that a new one does.
+11. A flight loses a slot only when it's cancelled, when its move accepts a different slot that was offered inside the new window, or when it's forgotten at a time after that slot.
+12. Forgetting leaves every other flight as it was, with its state, history, open round and place in the list.
+13. An agent that's cleared each day doesn't grow from day to day, in memory or in its saves, apart from any releases that it still owes.
 
 ## Other rules
 **Bargaining**
@@ -44,7 +46,7 @@ None.
 **Flights**
 - A flight is one movement at one airport. A journey that needs a takeoff and a landing is two flights with two ids, and nothing ties their times together.
 - A flight that gave up or was cancelled can be requested again, with any window or airport. It gets all its retries back, and its history goes on.
-- An agent keeps every flight and its whole history, including ignored replies. So a confirmed flight's id can't be used again unless it's cancelled, a daily flight needs the date in its id, and each tick looks at every flight, which takes about 1 ms for 200,000.
+- An agent keeps each flight and its whole history, including ignored replies, until it's forgotten. So a confirmed flight's id can't be used again unless it's cancelled or forgotten, and each tick looks at every flight, which takes about 1 ms for 200,000.
 - An agent outlives a thread that panics while it has `SharedAgent`'s lock.
 
 **Cancels**
@@ -59,7 +61,14 @@ None.
 - If, before that, the agent would give up or would accept the held slot, the flight is confirmed in that slot, even if it's outside the new window. No confirm or release is made, and the history doesn't say that it gave up.
 - A move that's wrong in several ways fails for the first of these: an unknown flight, a bad window, a flight that isn't confirmed.
 
+**Forgetting**
+- A flight is forgotten if it's confirmed, has given up or is cancelled, and both the window of its last request or move and any slot that it holds are before the time given. One that's exactly at that time isn't before it.
+- Forgetting reads no clock and notices no deadline. So a flight whose last round has run out stays until a tick or a reply has made it give up.
+- The time isn't remembered. A flight can still be requested for an earlier one, and a flight that settles later waits for the next call.
+- A release that a forgotten flight still owed is sent, even if its slot is past. Its other unsent messages are dropped, since their rounds are over.
+- A late reply to a forgotten flight is one for an unknown flight, so a confirmation is released. If the id has been requested again, it's a stray reply in the new flight's history.
+
 **Saves**
 - A round that was open in a save still shows as open after the restore, until a tick or a reply for that flight makes it lapse. With no retry left, the flight then gives up, or keeps its slot if it's moving.
 - A save is refused if anything follows its end, or if its checksum is right but a flight in it has a confirmation that it neither holds nor released, a slot outside the window in which it was accepted, or more retries than the policy allows.
-- A save that was made before there were moves and cancels still restores.
+- A save that was made before there were moves and cancels, or before flights could be forgotten, still restores.
