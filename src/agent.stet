@@ -18,15 +18,15 @@ pub type Agent { policy: Policy, flights: Map<Text, Negotiation>, outbox: Outbox
   }
   claim every id: Text { @flights.has(id) or @outbox.booked(id).is_empty() }
 
-  // **One slot.** A confirmed flight stays so, whatever is called next but a cancel or a move.
-  claim every method except [cancel, move_slot] {
+  // **One slot.** A confirmed flight stays so until it's cancelled, moved or forgotten.
+  claim every method except [cancel, move_slot, forget_before] {
     every id: Text {
       if (old self).state(id) is some(:confirmed(slot)) { @state(id) == State.confirmed(slot) }
     }
   }
 
-  // **No slot is lost,** except to a cancel, or to a move that accepts another.
-  claim every method except [cancel] {
+  // **No slot is lost,** except to a cancel, to a move that accepts another, or once it's past.
+  claim every method except [cancel, forget_before] {
     every id, before in old @flights {
       @flights.get(id) is some(after) and after.keeps_or_trades_slot_of(before)
     }
@@ -47,8 +47,9 @@ pub type Agent { policy: Policy, flights: Map<Text, Negotiation>, outbox: Outbox
   // **Nothing is lost.** A message keeps its place in the outbox until it's marked as sent.
   claim every method except [mark_sent] { (old @outbox.unsent).is_prefix_of(@outbox.unsent) }
 
-  // **History.** It only grows, and it has every request, counter-offer and confirm.
-  claim every method {
+  // **History.** It only grows until it's handed to the caller, and it has every request,
+  // counter-offer and confirm.
+  claim every method except [forget_before] {
     every id: Text {
       if (old self).history(id) is some(before) {
         @history(id) is some(after) and before.is_prefix_of(after)
@@ -67,7 +68,7 @@ pub type Agent { policy: Policy, flights: Map<Text, Negotiation>, outbox: Outbox
   }
 
   // Only the caller's request or move gives a flight more rounds, or another window.
-  claim every method except [request, move_slot] {
+  claim every method except [request, move_slot, forget_before] {
     every id, before in old @flights {
       @flights.get(id) is some(after)
         and after.flight == before.flight
@@ -213,7 +214,7 @@ fn Agent.from_saved(saved: SavedAgent) -> Agent? {
 }
 
 // Queues a flight. Its first round begins when `negotiate` picks it up. An id can be used again
-// only if its flight has given up or been cancelled.
+// only if its flight has given up, been cancelled or been forgotten.
 export fn Agent.request(edit self, flight: Flight) fails RequestError {
   claim succeeds == ((old self).state(flight.id) is none | some(:gave_up(_) | :cancelled))
   claim if succeeds { @state(flight.id) == State.queued } else { identical(self, old self) }
@@ -281,7 +282,7 @@ export fn Agent.move_slot(edit self, flight: Str, times: Times) fails MoveError 
   negotiation.move_slot(times)
 }
 
-// No flight with that id was ever requested.
+// No flight with that id was ever requested, or it has been forgotten.
 pub data UnknownFlight {}
 
 UnknownFlight is Shown {
@@ -318,13 +319,36 @@ export fn Agent.cancel(edit self, flight: Str) fails UnknownFlight {
   negotiation.cancel(edit @outbox)
 }
 
+// All that the agent knew of a flight when it forgot it.
+pub data ForgottenFlight { id: Text, state: State, history: List<Event> }
+
+// Forgets the settled flights whose windows ended before this time, and returns them in the order
+// of `flight_ids`. One that holds a slot at or after the time is kept.
+//
+// The time must really have passed, since a forgotten flight's slot isn't released.
+export fn Agent.forget_before(edit self, time: Moment) -> List<ForgottenFlight> {
+  var forgotten = List<ForgottenFlight>()
+  for id, negotiation in @flights {
+    if negotiation.is_over_at(time) {
+      forgotten.push(ForgottenFlight {
+        id,
+        state: negotiation.state(),
+        history: negotiation.history,
+      })
+    }
+  }
+
+  @flights.retain((_, negotiation) => not negotiation.is_over_at(time))
+  forgotten
+}
+
 // Returns every flight's id, in the order of their first requests.
 export fn Agent.flight_ids(self) -> List<Text> { @flights.keys() }
 
-// Returns where a flight stands, or none if it was never requested.
+// Returns where a flight stands, or none if it was never requested or has been forgotten.
 export fn Agent.state(self, flight: Str) -> State? { @flights.get(flight)?.state() }
 
-// Returns all that has happened to a flight, oldest first, or none if it was never requested.
+// Returns all that has happened to a flight, oldest first, or none if it has no state.
 export fn Agent.history(self, flight: Str) -> List<Event>? {
   // The claims on histories go through this, and would all hold if it returned none.
   claim (result is not none) == @flights.has(flight)

@@ -528,6 +528,13 @@ pub fn Negotiation.cancel(edit self, edit outbox: Outbox) {
 
 pub fn Negotiation.is_settled(self) -> Bool { @phase is :confirmed(_) | :gave_up(_) | :cancelled }
 
+// Whether the flight is settled, and its window and any slot that it holds are before this time.
+pub fn Negotiation.is_over_at(self, time: Moment) -> Bool {
+  // A move that fails can keep a slot that's after its window, and the coordinator still counts it.
+  if @phase is :confirmed(slot) and slot.time >= time { return false }
+  @is_settled() and @flight.latest < time
+}
+
 // Whether an answer to this message would be in time.
 pub fn Negotiation.is_open_for(self, number: Int, now: MonotonicTime) -> Bool {
   @open_round() is some(round) and round.number == number and now < round.deadline

@@ -1,0 +1,272 @@
+// Forgets the flights that are over. Minute 0 is 10:00.
+
+import codec
+import sim
+import tasks
+import ./agent { Agent, Backlog, ForgottenFlight, UnknownFlight }
+import ./flight { Flight, Policy, Times }
+import ./negotiation { Event }
+import ./protocol { Answer, Message, MessageKind, Reply }
+import ./samples { at, restarted, sample_flight, sample_policy, slot }
+
+const id = "BA117"
+const noon = 120
+const day = 24 * 60
+
+fn new_agent() -> Agent {
+  sim.set_max_delay(0ms)
+  Agent(Policy { ..sample_policy(), round_time: 30s })
+}
+
+// Returns an agent whose flight holds minute 0, after request 1 and confirm 2.
+fn confirmed_agent() -> Agent {
+  var agent = new_agent()
+  agent.request(sample_flight(id)) catch e { panic("{e}") }
+  agent.agree_to_all()
+  agent
+}
+
+fn Agent.answer(edit self, in_reply_to: Int, answer: Answer, flight: Str = id) {
+  @hear(Reply { flight, in_reply_to, answer })
+}
+
+// Ticks, and then sends all that's waiting and returns it.
+fn Agent.send(edit self) -> List<Message> {
+  _ = @tick()
+  messages = @unsent()
+  if messages.last() is some(last) { @mark_sent(last.number) }
+  messages
+}
+
+// Gets each flight that's queued or moving its preferred slot.
+fn Agent.agree_to_all(edit self) {
+  for request in @send() {
+    @answer(request.number, :offer(request.slot), request.flight)
+  }
+
+  for sent in @send() {
+    if sent.kind is :confirm { @answer(sent.number, :confirmation(sent.slot), sent.flight) }
+  }
+}
+
+// Returns a flight as it should be handed over.
+fn Agent.record_of(self, flight: Str) -> ForgottenFlight {
+  ForgottenFlight {
+    id: flight,
+    state: @state(flight) else panic("the flight is known"),
+    history: @history(flight) else panic("the flight is known"),
+  }
+}
+
+fn times(preferred: Int, earliest: Int, latest: Int) -> Times {
+  Times { preferred: at(preferred), earliest: at(earliest), latest: at(latest) }
+}
+
+fn flight_on(day_number: Int, flight: Str = id) -> Flight {
+  ten = day_number * day
+  Flight {
+    ..sample_flight(flight),
+    preferred: at(ten),
+    earliest: at(ten - 15),
+    latest: at(ten + 30),
+  }
+}
+
+fn message(number: Int, kind: MessageKind, minute: Int) -> Message {
+  Message { number, flight: id, kind, slot: slot(minute) }
+}
+
+// The history of a flight that's given the slot it asks for, from its request and its confirm.
+fn agreement(request: Int, confirm: Int, minute: Int) -> List<Event> {
+  [
+    :sent(message(request, :request, minute)),
+    :offered(slot(minute)),
+    :sent(message(confirm, :confirm, minute)),
+    :confirmed(slot(minute)),
+  ]
+}
+
+fn first_flight() -> ForgottenFlight {
+  ForgottenFlight { id, state: :confirmed(slot(0)), history: agreement(1, 2, 0) }
+}
+
+test "a flight isn't over until its window has ended" {
+  var agent = confirmed_agent()
+  expect agent.forget_before(at(each(15, 30))).is_empty()
+  expect agent.save() == confirmed_agent().save()
+}
+
+test "a flight that's over is handed back whole, and is then unknown" {
+  var agent = confirmed_agent()
+  time = each(at(30) + 1us, at(31))
+  expect agent.forget_before(time) == [first_flight()]
+  expect agent.tick() == Backlog { flights: 0, messages: 0 } and agent.unsent().is_empty()
+  expect agent.state(id) is none and agent.history(id) is none and agent.flight_ids().is_empty()
+  expect agent.move_slot(id, times(60, 50, 90)) fails :unknown_flight
+  expect agent.cancel(id) fails UnknownFlight {}
+  expect agent.forget_before(time).is_empty()
+}
+
+test "only settled flights are forgotten, and the others go on as they were" {
+  var agent = new_agent()
+  for flight in ["A", "B", "C", "D", "E", "F"] { agent.request(sample_flight(flight)) }
+  _ = agent.send()
+  agent.answer(1, :offer(slot(0)), "A")
+  agent.answer(3, :decline, "C")
+  agent.answer(4, :offer(slot(1)), "D")
+  agent.cancel("E")
+  agent.answer(6, :offer(slot(2)), "F")
+  _ = agent.send()
+  agent.answer(7, :confirmation(slot(0)), "A")
+  agent.answer(9, :confirmation(slot(2)), "F")
+  agent.move_slot("F", times(20, -15, 30))
+  if each(false, true) { _ = agent.send() }
+  agent.request(sample_flight("G"))
+  expect agent.flight_ids().filter_map(flight => agent.state(flight)) == [
+    :confirmed(slot(0)),
+    :awaiting_offer,
+    :gave_up(:declined),
+    :awaiting_confirmation(slot(1)),
+    :cancelled,
+    :moving(slot(2)),
+    :queued,
+  ]
+
+  before = copy agent
+  expect agent.forget_before(at(noon)) == ["A", "C", "E"].map(flight => before.record_of(flight))
+  expect agent.flight_ids() == ["B", "D", "F", "G"]
+  for flight in agent.flight_ids() { expect agent.record_of(flight) == before.record_of(flight) }
+
+  _ = tasks.sleep(29s)
+  agent.answer(8, :confirmation(slot(1)), "D")
+  expect agent.state("D") == :confirmed(slot(1))
+  expect agent.forget_before(at(noon)).map(flight => flight.id) == ["D"]
+}
+
+test "a moved flight is over when its new window is" {
+  var agent = confirmed_agent()
+  agent.move_slot(id, times(60, 50, 90))
+  agent.agree_to_all()
+  expect agent.forget_before(at(45)).is_empty()
+
+  history = agreement(1, 2, 0) + [
+    :move_started(times(60, 50, 90)),
+    :sent(message(3, :request, 60)),
+    :offered(slot(60)),
+    :sent(message(4, :release, 0)),
+    :sent(message(5, :confirm, 60)),
+    :confirmed(slot(60)),
+  ]
+
+  expect agent.forget_before(at(91))
+    == [ForgottenFlight { id, state: :confirmed(slot(60)), history }]
+}
+
+// Returns an agent that has kept minute 0, after a move that found nothing.
+fn kept_agent(to: Times) -> Agent {
+  var agent = confirmed_agent()
+  agent.move_slot(id, to) catch e { panic("{e}") }
+  _ = agent.send()
+  agent.answer(3, :decline)
+  if each(false, true) { restarted(agent) } else { agent }
+}
+
+test "a flight that kept a slot before its window stays until the window is over" {
+  var agent = kept_agent(times(60, 50, 90))
+  expect agent.forget_before(at(90)).is_empty()
+  expect agent.forget_before(at(91)).map(flight => flight.state) == [:confirmed(slot(0))]
+}
+
+test "a flight that kept a slot after its window stays until the slot is past" {
+  var agent = kept_agent(times(-120, -130, -90))
+  expect agent.forget_before(at(each(-89, 0))).is_empty()
+  expect agent.request(sample_flight(id)) fails :already_confirmed(_)
+  expect agent.forget_before(at(0) + 1us).map(flight => flight.state) == [:confirmed(slot(0))]
+}
+
+test "a forgotten flight's release is still sent, before any message of its id's next flight" {
+  var agent = kept_agent(times(-120, -130, -90))
+  agent.cancel(id)
+  expect agent.forget_before(at(each(-89, noon))).map(flight => flight.state) == [:cancelled]
+  if each(false, true) { agent = restarted(agent) }
+  agent.request(sample_flight(id))
+  expect agent.send() == [message(4, :release, 0), message(5, :request, 0)]
+}
+
+test "forgetting doesn't notice a deadline" {
+  var agent = new_agent()
+  agent.request(sample_flight(id))
+  for _ in 0..2 {
+    _ = agent.send()
+    _ = tasks.sleep(30s)
+  }
+
+  expect agent.forget_before(at(noon)).is_empty()
+  _ = agent.tick()
+  expect agent.forget_before(at(noon)).map(flight => flight.state) == [:gave_up(:no_answer)]
+}
+
+test "a reply to a forgotten flight is one to an unknown flight" {
+  var agent = confirmed_agent()
+  _ = agent.forget_before(at(noon))
+  agent.answer(1, :offer(slot(0)))
+  agent.answer(2, :decline)
+  agent.answer(2, :confirmation(slot(0)))
+  expect agent.unsent() == [message(3, :release, 0)] and agent.flight_ids().is_empty()
+}
+
+test "a forgotten id starts a new flight, and message numbers go on" {
+  var agent = confirmed_agent()
+  _ = agent.forget_before(at(noon))
+  agent.request(flight_on(1))
+  expect agent.record_of(id) == ForgottenFlight { id, state: :queued, history: [] }
+  expect agent.send() == [message(3, :request, day)]
+
+  agent.answer(1, :offer(slot(0)))
+  expect agent.state(id) == :awaiting_offer and agent.unsent().is_empty()
+  agent.answer(3, :offer(slot(day)))
+  expect agent.send() == [message(4, :confirm, day)]
+  agent.answer(4, :confirmation(slot(day)))
+
+  var history = agreement(3, 4, day)
+  history.insert(1, :ignored(Reply { flight: id, in_reply_to: 1, answer: :offer(slot(0)) }))
+  expect agent.record_of(id) == ForgottenFlight { id, state: :confirmed(slot(day)), history }
+}
+
+test "a forgotten id that's requested again is at the end of the list" {
+  var agent = confirmed_agent()
+  agent.request(flight_on(1, "AF1081"))
+  _ = agent.forget_before(at(noon))
+  agent.request(flight_on(1))
+  expect agent.flight_ids() == ["AF1081", id]
+}
+
+test "a save from after a flight was forgotten doesn't have it" {
+  var before = confirmed_agent()
+  _ = before.forget_before(at(noon))
+  var agent = restarted(before)
+  expect agent.state(id) is none and agent.flight_ids().is_empty()
+  agent.request(flight_on(1))
+  expect agent.send() == [message(3, :request, day)]
+}
+
+// The build before `forget_before` saved `confirmed_agent` as this. Don't make it again.
+const old_save_hex = """
+  c5518cf383bf34189de1f6847d333a5ed5801bea021b00a3e111011b80c3c9018223097f106002a10689020c46c74a55
+  8ffdbfaecb8636030e2b8239d85de1a127ba1e007ae57fa26806c06faf1e00a89b14a268064542413131371e00bff6de
+  a16806434c485200c1ae57830e2b27bad8c6c06faf434c48521e00a89b14a2680600e064c11ecd848902e437503b766b
+  454241313137830e2b27bad8c6c06faf434c48521e00a89b14a26806c0183701c1c1f6830e2b27bad8c6c06faf434c48
+  521e00a89b14a26806c11ecd848902e437503b766b454241313137830e2b27bad8c6c06faf434c48521e00a89b14a268
+  06c0959e02c1ae57830e2b27bad8c6c06faf434c48521e00a89b14a26806
+  """
+
+test "a save from before a flight was forgotten brings it back, even an older build's" {
+  var before = confirmed_agent()
+  old_save = codec.from_hex(old_save_hex.replace("\n", "")) else panic("the save is in hex")
+  save = each(before.save(), old_save)
+  _ = before.forget_before(at(noon))
+
+  var agent = Agent.restore(save)
+  expect agent.state(id) == :confirmed(slot(0))
+  expect agent.forget_before(at(noon)) == [first_flight()] and agent.flight_ids().is_empty()
+}
