@@ -44,8 +44,11 @@ pub type Agent { policy: Policy, flights: Map<Text, Negotiation>, outbox: Outbox
     every message in @outbox.unsent { (old @outbox.unsent).has(message) or @may_send(message) }
   }
 
-  // **Nothing is lost.** A message keeps its place in the outbox until it's marked as sent.
-  claim every method except [mark_sent] { (old @outbox.unsent).is_prefix_of(@outbox.unsent) }
+  // **Nothing is lost.** A message keeps its place in the outbox until it's marked as sent, or its
+  // flight is forgotten. A release outlasts that too.
+  claim every method except [mark_sent, forget_before] {
+    (old @outbox.unsent).is_prefix_of(@outbox.unsent)
+  }
 
   // **History.** It only grows until it's handed to the caller, and it has every request,
   // counter-offer and confirm.
@@ -339,6 +342,7 @@ export fn Agent.forget_before(edit self, time: Moment) -> List<ForgottenFlight> 
   }
 
   @flights.retain((_, negotiation) => not negotiation.is_over_at(time))
+  @outbox.forget(id => @flights.has(id))
   forgotten
 }
 

@@ -111,7 +111,7 @@ test "a save of a state that no agent could be in is refused, though its checksu
   var saved = bytes.try_decode<SavedAgent>(agent.save()[4..]) else panic("the save is whole")
   expect Agent.restore(seal(bytes.encode(saved))) succeeds
 
-  match each(0..12) {
+  match each(0..15) {
     0 => saved.flights[1].flight.id = "BA1"
     1 => saved.flights[0].history.push(:confirmed(slot(0)))
     2 => saved.flights[0].state = :confirmed(slot(1))
@@ -123,6 +123,9 @@ test "a save of a state that no agent could be in is refused, though its checksu
     8 => saved.outbox.unsent.swap(1, 2)
     9 => saved.flights[0].state = :cancelled
     10 => saved.flights[1].history.extend([:confirmed(slot(0)), :cancelled])
+    11 => saved.outbox.unsent[1].number = 1
+    12 => saved.outbox.unsent[0].number = 0
+    13 => saved.outbox.last_number = 3
     else => saved.outbox.last_number = -1
   }
 

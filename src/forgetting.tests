@@ -270,3 +270,63 @@ test "a save from before a flight was forgotten brings it back, even an older bu
   expect agent.state(id) == :confirmed(slot(0))
   expect agent.forget_before(at(noon)) == [first_flight()] and agent.flight_ids().is_empty()
 }
+
+// Requests the same flights on each day, and forgets them at midnight. Returns the size of the save
+// from just before each midnight.
+fn daily_save_sizes(
+  take agent: Agent,
+  days: Int,
+  flights: Int,
+  settle: fn(edit Agent),
+) -> List<Int> {
+  var sizes = List<Int>()
+  for day_number in 0..days {
+    for number in 0..flights {
+      agent.request(flight_on(day_number, "F{number}")) catch e { panic("{e}") }
+    }
+
+    settle(edit agent)
+    sizes.push(agent.save().size)
+    _ = agent.forget_before(at(day_number * day + 14 * 60))
+  }
+
+  sizes
+}
+
+// The Rust tests do this with 1,000 flights a day.
+test "an agent that's cleared each day has saves of the same size all season" {
+  sizes = daily_save_sizes(new_agent(), 210, 20, (edit agent) => agent.agree_to_all())
+  expect sizes.all(size => (size - sizes[0]).abs() * 10 <= sizes[0])
+}
+
+test "an agent that's cleared each day doesn't grow while its link is down" {
+  var stranded = confirmed_agent()
+  if each(false, true) { stranded.cancel(id) }
+  _ = stranded.forget_before(at(noon))
+  sizes = daily_save_sizes(stranded, 210, 20, (edit agent) => {
+    while agent.tick().flights > 0 { _ = tasks.sleep(30s) }
+  })
+
+  expect sizes.all(size => (size - sizes[0]).abs() * 10 <= sizes[0])
+}
+
+test "the other flights' unsent messages outlast a forgotten flight's, and a restart" {
+  var agent = confirmed_agent()
+  agent.cancel(id)
+  for flight in ["A", "B", "C"] { agent.request(sample_flight(flight)) }
+  _ = agent.tick()
+  agent.answer(4, :offer(slot(5)), "A")
+  agent.cancel("A")
+  agent.cancel("C")
+  unsent = agent.unsent()
+  expect unsent.map(each => each.number) == [3, 5, 8]
+
+  _ = agent.forget_before(at(noon))
+  expect agent.flight_ids() == ["B"] and agent.unsent() == unsent
+  var restored = restarted(agent)
+  expect restored.unsent() == [unsent[0], unsent[2]]
+  expect restored.send().last()?.number == 9
+
+  agent.mark_sent(4)
+  expect agent.unsent() == unsent[1..]
+}

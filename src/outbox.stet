@@ -22,18 +22,24 @@ pub type Outbox {
     }
   }
 
-  // **In order.** The numbers go on from the start, and the unsent messages are the latest, with no
-  // gaps.
+  // **In order.** The numbers go on from the start, and the unsent messages are in their order.
   claim 0 <= @start.last_number and @last_number == @start.last_number + @posted.size
   claim every i, message in @posted { message.number == @start.last_number + i + 1 }
-  claim @unsent.size <= @last_number
-  claim every i, message in @unsent { message.number == @last_number - @unsent.size + i + 1 }
+  claim is_in_order(@unsent, @last_number)
   claim every message in @unsent {
     message.number <= @start.last_number
       or @posted.get(message.number - @start.last_number - 1) == message
   }
 
   claim every method { identical(@start, old @start) }
+
+// Whether the messages' numbers rise, and are all from 1 to `last_number`.
+spec fn is_in_order(messages: [Message], last_number: Int) -> Bool {
+  (every message in messages { 1 <= message.number <= last_number })
+    and (every j in 0..messages.size {
+      every i in 0..j { messages[i].number < messages[j].number }
+    })
+}
 
 // What the messages before a restore had come to. A save doesn't have all of them.
 pub spec data Start { last_number: Int, flights: SpecMap<Text, FlightStart> }
@@ -129,8 +135,8 @@ pub fn Outbox.saved(self) -> SavedOutbox {
   SavedOutbox { unsent: @unsent, last_number: @last_number }
 }
 
-// Returns none unless the unsent messages are the latest, with no gaps. `flights` says what the
-// earlier ones had come to.
+// Returns none unless the unsent messages are in order, and have numbers that were used. `flights`
+// says what the messages so far had come to.
 pub fn Outbox.from_saved(
   saved: SavedOutbox,
   flights: ProofOnly<SpecMap<Text, FlightStart>>,
@@ -147,11 +153,13 @@ pub fn Outbox.from_saved(
       and identical(outbox.start.flights, flights)
   }
 
-  if saved.last_number < saved.unsent.size { return none }
-  last_sent = saved.last_number - saved.unsent.size
-  for i, message in saved.unsent {
-    if message.number != last_sent + i + 1 { return none }
+  var latest = 0
+  for message in saved.unsent {
+    if message.number <= latest { return none }
+    latest = message.number
   }
+
+  if saved.last_number < latest { return none }
 
   start: ProofOnly<Start> = proof_only(Start { last_number: saved.last_number, flights })
   Outbox { unsent: saved.unsent, last_number: saved.last_number, start }
@@ -189,6 +197,11 @@ pub fn Outbox.mark_sent(edit self, last_sent: Int) {
   claim @posted == old @posted
   claim @unsent == (old @unsent).filter(message => message.number > last_sent)
 
-  proof later_messages_are_a_suffix(@unsent, @last_number - @unsent.size, last_sent)
   @unsent.retain(message => message.number > last_sent)
+}
+
+// Drops the unsent messages of the flights that are no longer known, apart from their releases.
+// They'd never be sent, so while the link is down they would pile up.
+pub fn Outbox.forget(edit self, is_known: pure fn(Str) -> Bool) {
+  @unsent.retain(message => message.kind is :release or is_known(message.flight))
 }

@@ -2,13 +2,6 @@
 
 part of outbox
 
-proof fn later_messages_are_a_suffix(messages: [Message], number_before: Int, last_sent: Int) {
-  require every i, message in messages { message.number == number_before + i + 1 }
-
-  spec sent = min(max(last_sent - number_before, 0), messages.size)
-  claim messages.filter(message => message.number > last_sent) == messages[sent..]
-}
-
 // Whether messages are numbered from 1, and at no point leave a flight booked twice.
 spec fn is_sound(messages: [Message], flight: Text) -> Bool {
   (every i, message in messages { message.number == i + 1 })
