@@ -7,7 +7,7 @@ import tasks
 import ./scripted { Airport, Booking, SharedAgent, Tower, receive_from_tower, send_to_tower }
 import ./slots { Coordinator, Desk, negotiate }
 import ./src/agent { Agent }
-import ./src/flight { Policy, Slot, Times }
+import ./src/flight { Flight, Policy, Slot, Times }
 import ./src/protocol { Message }
 import ./src/samples { at, sample_flight, sample_policy, slot }
 
@@ -222,4 +222,83 @@ test "a move and a cancel give no flight two slots, whatever fails" {
     expect_agreement()
     expect Desk.agent.state("B") == :cancelled
   })
+}
+
+// The coordinator no longer counts a slot once the caller has said that its time has passed. Of the
+// slots that are still to come, no flight has two, and one that the agent holds is booked.
+fn coming_slots_are_single(now: Moment) -> Bool {
+  ids.all(id => {
+    booked = Tower.bookings
+      .filter(booking => booking.flight == id and booking.slot.time >= now)
+      .map(booking => booking.slot)
+    if Desk.agent.state(id) is some(:confirmed(slot) | :moving(slot)) and slot.time >= now {
+      booked == [slot]
+    } else {
+      booked.size <= 1
+    }
+  })
+}
+
+// Moves, cancels or requests a flight, for a short window that may already be over.
+fn change_a_flight_near(edit rng: random.Rng, now: Moment) {
+  id = ids[rng.below(ids.size)]
+  preferred = now + 1m * (rng.below(90) - 30)
+  flight = Flight {
+    ..sample_flight(id),
+    preferred,
+    earliest: preferred - 8m,
+    latest: preferred + 8m,
+  }
+
+  match rng.below(8) {
+    0 => Desk.agent.cancel(id) catch _ {}
+    1 | 2 | 3 => Desk.agent.move_slot(id, flight.times()) catch _ {}
+    else => Desk.agent.request(flight) catch _ {}
+  }
+}
+
+shared type Calendar { now: Moment = at(0) }
+
+port Today {
+  pass(span: Duration)
+}
+
+Calendar is Today {
+  fn pass(edit self, span: Duration) { @now += span }
+}
+
+test "forgetting at any moment gives no flight two slots, through crashes and breaks" (seed: u64)
+    with Today = Calendar {} {
+  set_time_limit(120s)
+  var rng = random.new(seed)
+  upset_replies(edit rng, rng.below(60))
+  Tower.free_minutes = List.filled_by(16, index => index * 20)
+  always(
+    () => coming_slots_are_single(Today.now),
+    () => {
+      for _ in 0..3 {
+        Desk.agent = Agent.restore(Storage.save) catch e { panic("{e}") }
+        _ = tasks.race(
+          () => for _ in 0..rng.below(40) {
+            Tower.is_broken = rng.below(8) == 0
+            change_a_flight_near(edit rng, Today.now)
+            Today.pass(1m * rng.below(4))
+            _ = Desk.agent.forget_before(Today.now)
+            _ = tasks.sleep(100us * rng.below(200))
+          },
+          () => while not tasks.is_canceled() {
+            negotiate(100ms) catch :canceled | :unsent(_) {}
+            _ = tasks.sleep(5ms)
+          },
+        )
+      }
+
+      Tower.is_broken = false
+      if rng.below(2) == 0 { Desk.agent = Agent.restore(Storage.save) }
+      negotiate(1s)
+      now = Today.now
+      expect Tower.bookings.filter(each => each.slot.time >= now).sorted_by(each => each.flight)
+        == confirmed_slots(Desk.agent).filter(each => each.slot.time >= now)
+    },
+  )
 }

@@ -3,7 +3,7 @@
 import random
 import sim
 import tasks
-import ./agent { Agent, Backlog }
+import ./agent { Agent, Backlog, ForgottenFlight }
 import ./flight { Flight, Policy, Slot, Times }
 import ./negotiation { Event, MoveError, Reason, State }
 import ./protocol { Answer, Message, MessageKind, Reply }
@@ -170,6 +170,26 @@ fn Model.move_slot(edit self, id: Str, times: Times) -> MoveError? {
   none
 }
 
+fn Model.forget_before(edit self, time: Moment) -> List<ForgottenFlight> {
+  var forgotten = List<ForgottenFlight>(), kept = Map<Text, Entry>()
+  for id, entry in @entries {
+    is_over = match entry.state {
+      :confirmed(slot) => max(entry.flight.latest, slot.time) < time
+      :gave_up(_) | :cancelled => entry.flight.latest < time
+      :queued | :awaiting_offer | :awaiting_confirmation(_) | :moving(_) => false
+    }
+
+    if is_over {
+      forgotten.push(ForgottenFlight { id, state: entry.state, history: entry.history })
+    } else {
+      kept[id] = entry
+    }
+  }
+
+  @entries = kept
+  forgotten
+}
+
 fn Model.tick(edit self) -> Backlog {
   for id, entry in copy @entries {
     if entry.state is :queued | :moving(_) and entry.latest is none {
@@ -231,7 +251,7 @@ fn Model.restart(edit self) {
 fn Model.unsent(self) -> List<Message> {
   @messages[@last_sent..].filter(message => {
     if message.kind is :release { return true }
-    entry = @entries[message.flight]
+    entry = @entries.get(message.flight) else return false
     entry.open_message() == message and not @is_overdue(entry)
   })
 }
@@ -301,6 +321,7 @@ test "the agent agrees with a plain model after every call" (seed: u64) {
   restarts_in_100 = pick(edit rng, [0, 3, 15])
   cancels_in_100 = pick(edit rng, [0, 2, 10])
   moves_in_100 = pick(edit rng, [0, 10, 50])
+  forgets_in_100 = pick(edit rng, [0, 5, 30])
   for _ in 0..150 {
     if rng.below(100) < restarts_in_100 {
       agent = restarted(agent)
@@ -323,6 +344,12 @@ test "the agent agrees with a plain model after every call" (seed: u64) {
       }
 
       expect agent.state(id) == model.entries.get(id)?.state
+    }
+
+    if rng.below(100) < forgets_in_100 {
+      time = at(0) + any_span(edit rng) + any_span(edit rng)
+      expect agent.forget_before(time) == model.forget_before(time)
+      expect agent.unsent() == model.unsent()
     }
 
     match rng.below(16) {
