@@ -17,13 +17,20 @@ use stet_slots::*;
 const SHORT: Micros = Micros(100_000);
 const LONG: Micros = Micros(60_000_000);
 
+/// In minutes, as `slot` counts them.
+const DAY: u64 = 24 * 60;
+
 fn slot(minute: u64) -> Slot {
     let time = UNIX_EPOCH + Duration::from_secs(1_803_895_200 + minute * 60);
     Slot { airport: "LHR".into(), movement: Movement::Landing, time }
 }
 
 fn flight(id: &str) -> Flight {
-    let (earliest, preferred, latest) = (slot(0).time, slot(10).time, slot(30).time);
+    flight_on(0, id)
+}
+
+fn flight_on(day: u64, id: &str) -> Flight {
+    let [earliest, preferred, latest] = [0, 10, 30].map(|minute| slot(day * DAY + minute).time);
     let (id, airport) = (id.into(), "LHR".into());
     Flight { id, airport, movement: Movement::Landing, preferred, earliest, latest }
 }
@@ -126,6 +133,42 @@ fn another_thread_can_move_and_cancel_flights_while_a_round_waits() {
     });
     assert_eq!(state(&agent, "A"), State::Confirmed(slot(60)));
     assert_eq!(state(&agent, "B"), State::Cancelled);
+}
+
+#[test]
+fn another_thread_can_forget_a_flight_and_reuse_its_id_while_a_round_waits() {
+    let agent = agent_with(&["A"], policy(LONG, 0));
+    block_on(negotiate(LONG, &ScriptedCoordinator::new(agree), &mut &agent)).unwrap();
+    let (state_then, history_then) = (state(&agent, "A"), history(&agent, "A"));
+    agent.lock().request(&flight("B")).unwrap();
+
+    // B's confirmation is kept back until the new A's.
+    let (confirm_seen, wait_for_confirm) = mpsc::channel();
+    let mut kept_back = vec![];
+    let coordinator = ScriptedCoordinator::new(move |message: &Message| match message.kind {
+        MessageKind::Confirm if message.flight == "B" => {
+            kept_back = agree(message);
+            confirm_seen.send(()).unwrap();
+            vec![]
+        }
+        MessageKind::Confirm => [agree(message), kept_back.clone()].concat(),
+        _ => agree(message),
+    });
+
+    let mut desk = &agent;
+    let call = negotiate(LONG, &coordinator, &mut desk);
+    let forgotten = thread::scope(|scope| {
+        scope.spawn(|| block_on(call).unwrap());
+        wait_for_confirm.recv().unwrap();
+        let forgotten = agent.lock().forget_before(slot(120).time).unwrap();
+        agent.lock().request(&flight_on(1, "A")).unwrap();
+        forgotten
+    });
+    let first = ForgottenFlight { id: "A".into(), state: state_then, history: history_then };
+    assert_eq!(forgotten, [first]);
+    assert_eq!(agent.lock().flight_ids().unwrap(), ["B", "A"]);
+    assert_eq!(state(&agent, "A"), State::Confirmed(slot(DAY + 10)));
+    assert_eq!(state(&agent, "B"), State::Confirmed(slot(10)));
 }
 
 #[test]
@@ -357,6 +400,43 @@ fn fifty_thousand_flights_are_moved_and_then_cancelled() {
     assert_eq!(agent.lock().unsent().unwrap().len(), ids.len());
     block_on(negotiate(LONG, &coordinator, &mut &agent)).unwrap();
     assert!(ids.iter().all(|id| state(&agent, id) == State::Cancelled));
+}
+
+#[test]
+fn a_thousand_daily_flights_have_saves_of_the_same_size_all_season() {
+    let ids: Vec<String> = (0..1_000).map(|n| format!("F{n}")).collect();
+    let agent = agent_with(&[], policy(LONG, 0));
+    let coordinator = ScriptedCoordinator::new(agree);
+    let mut sizes = vec![];
+    for day in 0..210 {
+        ids.iter().for_each(|id| agent.lock().request(&flight_on(day, id)).unwrap());
+        block_on(negotiate(LONG, &coordinator, &mut &agent)).unwrap();
+        sizes.push(agent.lock().save().unwrap().len());
+
+        let midnight = slot(day * DAY + 14 * 60).time;
+        let forgotten = agent.lock().forget_before(midnight).unwrap();
+        assert!(forgotten.iter().map(|flight| &flight.id).eq(&ids));
+        let confirmed = State::Confirmed(slot(day * DAY + 10));
+        assert!(forgotten.iter().all(|flight| flight.state == confirmed));
+    }
+    assert!(sizes.iter().all(|size| size.abs_diff(sizes[0]) * 10 <= sizes[0]), "{sizes:?}");
+}
+
+#[test]
+fn one_call_forgets_a_hundred_thousand_flights_from_among_others() {
+    let ids: Vec<String> = (0..200_000).map(|n| format!("F{n}")).collect();
+    let agent = agent_with(&[], policy(LONG, 0));
+    for (day, id) in [0, 1].into_iter().cycle().zip(&ids) {
+        agent.lock().request(&flight_on(day, id)).unwrap();
+    }
+    block_on(negotiate(LONG, &ScriptedCoordinator::new(agree), &mut &agent)).unwrap();
+
+    let start = Instant::now();
+    let forgotten = agent.lock().forget_before(slot(120).time).unwrap();
+    assert!(start.elapsed() < Duration::from_secs(5));
+    assert!(forgotten.iter().map(|flight| &flight.id).eq(ids.iter().step_by(2)));
+    assert!(forgotten.iter().all(|flight| flight.history.len() == 4));
+    assert!(agent.lock().flight_ids().unwrap().iter().eq(ids[1..].iter().step_by(2)));
 }
 
 #[test]
