@@ -79,9 +79,8 @@ pub type Agent { policy: Policy, flights: Map<Text, Negotiation>, outbox: Outbox
     }
   }
 
-  claim every method {
-    @policy == old @policy and identical(@outbox.start, old @outbox.start)
-  }
+  claim every method { @policy == old @policy }
+  claim every method except [forget_before] { identical(@outbox.start, old @outbox.start) }
 
 // The first try and each retry have a request, the counter-offers and a confirm.
 spec fn round_limit(policy: Policy) -> Int {
@@ -322,14 +321,69 @@ export fn Agent.cancel(edit self, flight: Str) fails UnknownFlight {
   negotiation.cancel(edit @outbox)
 }
 
+// What the outbox has to start from, to agree with these flights.
+spec fn starts_of(flights: [MapEntry<Text, Negotiation>]) -> SpecMap<Text, FlightStart> {
+  claim every id: Text {
+    result.get(id) == flights.last_where(entry => entry.key == id)?.value.start()
+  }
+
+  last = flights.last() else return SpecMap()
+  starts_of(flights[..flights.size - 1]).with_entry(last.key, last.value.start())
+}
+
 // All that the agent knew of a flight when it forgot it.
 pub data ForgottenFlight { id: Text, state: State, history: List<Event> }
+
+// Whether a flight should be forgotten at a time, in the spec's words. The code doesn't use this.
+spec fn is_due_to_go(negotiation: Negotiation, time: Moment) -> Bool {
+  negotiation.flight.latest < time and match negotiation.state() {
+    :confirmed(slot) => slot.time < time
+    :gave_up(_) | :cancelled => true
+    :queued | :awaiting_offer | :awaiting_confirmation(_) | :moving(_) => false
+  }
+}
 
 // Forgets the settled flights whose windows ended before this time, and returns them in the order
 // of `flight_ids`. One that holds a slot at or after the time is kept.
 //
 // The time must really have passed, since a forgotten flight's slot isn't released.
 export fn Agent.forget_before(edit self, time: Moment) -> List<ForgottenFlight> {
+  // Just the flights that are over are handed back, and the others stay as they were, in order.
+  spec before = (old @flights).entry_list()
+  claim result
+    == before.filter(entry => is_due_to_go(entry.value, time)).map(entry => ForgottenFlight {
+      id: entry.key,
+      state: entry.value.state(),
+      history: entry.value.history,
+    })
+
+  claim identical(
+    @flights.entry_list(),
+    before.filter(entry => not is_due_to_go(entry.value, time)),
+  )
+
+  // **History.** It's either untouched, or handed over whole.
+  claim every id, negotiation in old @flights {
+    if @flights.has(id) {
+      identical(@flights[id], negotiation)
+    } else {
+      result.has(ForgottenFlight { id, state: negotiation.state(), history: negotiation.history })
+    }
+  }
+
+  // **No slot is lost** that the coordinator still counts, and so none is booked twice.
+  claim every id: Text {
+    if (old self).held(id) is some(slot) and slot.time >= time { @held(id) == slot }
+  }
+
+  claim @outbox.follows_at(old @outbox, time)
+
+  // No message is made, and no release or other flight's message is dropped.
+  claim @outbox.posted.is_empty()
+  claim @outbox.unsent == (old @outbox.unsent).filter(
+    message => message.kind == :release or @flights.has(message.flight)
+  )
+
   var forgotten = List<ForgottenFlight>()
   for id, negotiation in @flights {
     if negotiation.is_over_at(time) {
@@ -342,7 +396,7 @@ export fn Agent.forget_before(edit self, time: Moment) -> List<ForgottenFlight> 
   }
 
   @flights.retain((_, negotiation) => not negotiation.is_over_at(time))
-  @outbox.forget(id => @flights.has(id))
+  @outbox.forget(id => @flights.has(id), proof_only(starts_of(@flights.entry_list())))
   forgotten
 }
 

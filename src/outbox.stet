@@ -8,7 +8,7 @@ import ./protocol { Message, MessageKind }
 pub type Outbox {
   pub readonly unsent: List<Message> = [],
   last_number: Int = 0,
-  // Where the messages stood when this outbox was restored. A new one starts from nothing.
+  // Where the messages stood at the last restore or `forget`. A new outbox starts from nothing.
   pub readonly start: ProofOnly<Start> = proof_only(Start { last_number: 0, flights: SpecMap() }),
   // Every message since then, sent or not.
   pub readonly posted: ProofOnly<List<Message>> = proof_only([]),
@@ -31,7 +31,7 @@ pub type Outbox {
       or @posted.get(message.number - @start.last_number - 1) == message
   }
 
-  claim every method { identical(@start, old @start) }
+  claim every method except [forget] { identical(@start, old @start) }
 
 // Whether the messages' numbers rise, and are all from 1 to `last_number`.
 spec fn is_in_order(messages: [Message], last_number: Int) -> Bool {
@@ -41,7 +41,7 @@ spec fn is_in_order(messages: [Message], last_number: Int) -> Bool {
     })
 }
 
-// What the messages before a restore had come to. A save doesn't have all of them.
+// What the earlier messages had come to, for the flights that are still known.
 pub spec data Start { last_number: Int, flights: SpecMap<Text, FlightStart> }
 pub data FlightStart { booked: Slot?, proposals: List<Message> }
 
@@ -91,13 +91,28 @@ pub spec fn Outbox.follows(self, earlier: Outbox) -> Bool {
     and (every flight: Text { @start.booked(flight) == earlier.booked(flight) })
 }
 
-// Whether these are the outboxes of a new agent and of each that was restored in turn. All but the
-// last are as they were when they were saved.
-pub spec fn is_run_of_restarts(lives: [Outbox]) -> Bool {
+// The slots that the coordinator still counts, once `now` has come.
+pub spec fn still_to_come(slots: [Slot], now: Moment) -> [Slot] {
+  slots.filter(slot => slot.time >= now)
+}
+
+// Like `follows`, except that a flight may have left behind a booking from before `now`.
+pub spec fn Outbox.follows_at(self, earlier: Outbox, now: Moment) -> Bool {
+  @start.last_number == earlier.last_number
+    and (every flight: Text {
+      @start.booked(flight) == earlier.booked(flight)
+        or (@start.booked(flight).is_empty()
+          and (every slot in earlier.booked(flight) { slot.time < now }))
+    })
+}
+
+// Whether these are a new agent's outbox, as it was just before each save that was restored or each
+// call to forget flights, and then as it is. No such call was given a time after `now`.
+pub spec fn is_run_of_restarts(lives: [Outbox], now: Moment) -> Bool {
   lives.first() is some(first)
     and first.start.last_number == 0
     and (every flight: Text { first.start.booked(flight).is_empty() })
-    and (every i in 1..lives.size { lives[i].follows(lives[i - 1]) })
+    and (every i in 1..lives.size { lives[i].follows_at(lives[i - 1], now) })
 }
 
 pub spec fn posted_in(lives: [Outbox]) -> [Message] {
@@ -105,26 +120,29 @@ pub spec fn posted_in(lives: [Outbox]) -> [Message] {
   posted_in(lives[..lives.size - 1]) + last.posted
 }
 
-// **No double booking, with what the link gets,** across any number of restarts. The coordinator
-// may have only the first `count` messages, and may have missed any of those but a release. It
-// still has at most one slot for a flight, and once it has caught up, that can only be the slot
-// that the agent accepted.
+// **No double booking, with what the link gets,** across any number of restarts and calls to
+// forget. The coordinator may have only the first `count` messages, and may have missed any of
+// those but a release. It still counts at most one slot for a flight, and once it has caught up,
+// that can only be the slot that the agent accepted. If nothing was forgotten, `now` can be before
+// every slot.
 pub proof fn skipping_never_double_books(
   lives: [Outbox],
   count: Int,
   received: [Message],
   flight: Text,
+  now: Moment,
 ) {
-  require is_run_of_restarts(lives) and 0 <= count <= posted_in(lives).size
+  require is_run_of_restarts(lives, now) and 0 <= count <= posted_in(lives).size
   require is_delivery_of(received, posted_in(lives)[..count])
 
-  claim bookings([], received, flight).size <= 1
+  spec counted = still_to_come(bookings([], received, flight), now)
+  claim counted.size <= 1
   claim if count == posted_in(lives).size {
-    every slot in bookings([], received, flight) { lives[lives.size - 1].booked(flight).has(slot) }
+    every slot in counted { lives[lives.size - 1].booked(flight).has(slot) }
   }
 
-  restarts_leave_no_seam(lives, flight)
-  skipping_books_no_more(posted_in(lives), count, received, flight)
+  restarts_leave_no_seam(lives, flight, now)
+  skipping_books_no_more(posted_in(lives), count, received, flight, now)
 }
 
 pub fn Outbox.new() -> Outbox { Outbox {} }
@@ -201,7 +219,20 @@ pub fn Outbox.mark_sent(edit self, last_sent: Int) {
 }
 
 // Drops the unsent messages of the flights that are no longer known, apart from their releases.
-// They'd never be sent, so while the link is down they would pile up.
-pub fn Outbox.forget(edit self, is_known: pure fn(Str) -> Bool) {
+// They'd never be sent, so while the link is down they would pile up. `flights` says what the
+// messages so far had come to for the others.
+pub fn Outbox.forget(
+  edit self,
+  is_known: pure fn(Str) -> Bool,
+  flights: ProofOnly<SpecMap<Text, FlightStart>>,
+) {
+  claim @unsent
+    == (old @unsent).filter(message => message.kind == :release or is_known(message.flight))
+  claim @posted.is_empty()
+    and @start.last_number == old @last_number
+    and identical(@start.flights, flights)
+
   @unsent.retain(message => message.kind is :release or is_known(message.flight))
+  @start = proof_only(Start { last_number: @last_number, flights })
+  @posted = proof_only([])
 }

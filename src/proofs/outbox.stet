@@ -2,50 +2,117 @@
 
 part of outbox
 
-// Whether messages are numbered from 1, and at no point leave a flight booked twice.
-spec fn is_sound(messages: [Message], flight: Text) -> Bool {
+// Whether messages are numbered from 1, and at no point leave a flight with two slots to come.
+spec fn is_sound(messages: [Message], flight: Text, now: Moment) -> Bool {
   (every i, message in messages { message.number == i + 1 })
-    and (every count in 0..=messages.size { bookings([], messages[..count], flight).size <= 1 })
+    and (every count in 0..=messages.size {
+      still_to_come(bookings([], messages[..count], flight), now).size <= 1
+    })
+}
+
+// Bookings that are past make no difference to those that are to come.
+proof fn past_slots_stay_apart(
+  before: [Message],
+  had: [Slot],
+  after: [Message],
+  flight: Text,
+  now: Moment,
+) {
+  require still_to_come(bookings([], before, flight), now) == still_to_come(had, now)
+  decreases after.size
+  claim still_to_come(bookings([], before + after, flight), now)
+    == still_to_come(bookings(had, after, flight), now)
+
+  if after.is_empty() { return }
+  all = before + after
+  earlier = after[..after.size - 1]
+  past_slots_stay_apart(before, had, earlier, flight, now)
+  prove all[..all.size - 1] == before + earlier
+  prove all[all.size - 1] == after[after.size - 1]
+  prove still_to_come(bookings([], all[..all.size - 1], flight), now)
+    == still_to_come(bookings(had, earlier, flight), now)
+  one_more_message([], all, flight, now)
+  one_more_message(had, after, flight, now)
+}
+
+proof fn one_more_message(had: [Slot], messages: [Message], flight: Text, now: Moment) {
+  require not messages.is_empty()
+
+  spec last = messages[messages.size - 1]
+  spec before = still_to_come(bookings(had, messages[..messages.size - 1], flight), now)
+  claim still_to_come(bookings(had, messages, flight), now)
+    == if last.flight != flight {
+      before
+    } else if last.kind == :confirm and last.slot.time >= now {
+      before + [last.slot]
+    } else if last.kind == :release {
+      before.filter(slot => slot != last.slot)
+    } else {
+      before
+    }
+
+  release_ignores_time(bookings(had, messages[..messages.size - 1], flight), last.slot, now)
+}
+
+proof fn release_ignores_time(slots: [Slot], released: Slot, now: Moment) {
+  decreases slots.size
+  claim still_to_come(slots.filter(slot => slot != released), now)
+    == still_to_come(slots, now).filter(slot => slot != released)
+
+  if not slots.is_empty() { release_ignores_time(slots[..slots.size - 1], released, now) }
 }
 
 // The messages of all of an agent's lives are like those of one that never stopped.
-proof fn restarts_leave_no_seam(lives: [Outbox], flight: Text) {
-  require is_run_of_restarts(lives)
+proof fn restarts_leave_no_seam(lives: [Outbox], flight: Text, now: Moment) {
+  require is_run_of_restarts(lives, now)
   decreases lives.size
 
   spec latest = lives[lives.size - 1]
-  claim is_sound(posted_in(lives), flight)
+  claim is_sound(posted_in(lives), flight, now)
   claim posted_in(lives).size == latest.last_number
-  claim bookings([], posted_in(lives), flight) == latest.booked(flight)
+  claim still_to_come(bookings([], posted_in(lives), flight), now)
+    == still_to_come(latest.booked(flight), now)
 
   earlier = lives[..lives.size - 1]
-  if lives.size > 1 { restarts_leave_no_seam(earlier, flight) }
+  if lives.size > 1 { restarts_leave_no_seam(earlier, flight, now) }
   before = posted_in(earlier)
-  prove bookings([], before, flight) == latest.start.booked(flight)
+  had = latest.start.booked(flight)
+  prove still_to_come(bookings([], before, flight), now) == still_to_come(had, now)
+  past_slots_stay_apart(before, had, latest.posted, flight, now)
   prove every count in 0..=posted_in(lives).size {
-    bookings([], posted_in(lives)[..count], flight).size <= 1
+    still_to_come(bookings([], posted_in(lives)[..count], flight), now).size <= 1
   } by {
     if count > before.size {
       prove posted_in(lives)[..count] == before + latest.posted[..count - before.size]
+      past_slots_stay_apart(before, had, latest.posted[..count - before.size], flight, now)
     }
   }
 }
 
 // A skipped confirm leaves the flight with no booking. Otherwise it has the same one as if nothing
 // had been skipped, since every release gets through.
-proof fn skipping_books_no_more(posted: [Message], count: Int, received: [Message], flight: Text) {
-  require is_sound(posted, flight) and 0 <= count <= posted.size
+proof fn skipping_books_no_more(
+  posted: [Message],
+  count: Int,
+  received: [Message],
+  flight: Text,
+  now: Moment,
+) {
+  require is_sound(posted, flight, now) and 0 <= count <= posted.size
   require is_delivery_of(received, posted[..count])
   decreases count
-  claim bookings([], received, flight).is_empty()
-    or bookings([], received, flight) == bookings([], posted[..count], flight)
+
+  spec counted = still_to_come(bookings([], received, flight), now)
+  claim counted.is_empty() or counted == still_to_come(bookings([], posted[..count], flight), now)
 
   if count == 0 { return }
 
   latest = posted[count - 1]
+  one_more_message([], posted[..count], flight, now)
   if received.last() == latest {
-    skipping_books_no_more(posted, count - 1, received[..received.size - 1], flight)
+    one_more_message([], received, flight, now)
+    skipping_books_no_more(posted, count - 1, received[..received.size - 1], flight, now)
   } else {
-    skipping_books_no_more(posted, count - 1, received, flight)
+    skipping_books_no_more(posted, count - 1, received, flight, now)
   }
 }
