@@ -27,8 +27,6 @@ proof fn past_slots_stay_apart(
   all = before + after
   earlier = after[..after.size - 1]
   past_slots_stay_apart(before, had, earlier, flight, now)
-  prove all[..all.size - 1] == before + earlier
-  prove all[all.size - 1] == after[after.size - 1]
   prove still_to_come(bookings([], all[..all.size - 1], flight), now)
     == still_to_come(bookings(had, earlier, flight), now)
   one_more_message([], all, flight, now)
@@ -83,7 +81,6 @@ proof fn restarts_leave_no_seam(lives: [Outbox], flight: Text, now: Moment) {
     still_to_come(bookings([], posted_in(lives)[..count], flight), now).size <= 1
   } by {
     if count > before.size {
-      prove posted_in(lives)[..count] == before + latest.posted[..count - before.size]
       past_slots_stay_apart(before, had, latest.posted[..count - before.size], flight, now)
     }
   }
