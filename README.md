@@ -1,6 +1,6 @@
 # slots
 
-A library, called from Rust, that negotiates takeoff and landing slots with a slot coordinator, for many flights at once. It sends requests, weighs offers, makes counter-offers inside each flight's window, and confirms what it accepts. Each round has a deadline, and a flight never holds two slots. A flight can be [moved or cancelled](#moves-and-cancels) at any time.
+A library, called from Rust, that negotiates takeoff and landing slots with a slot coordinator, for many flights at once. It sends requests, weighs offers, makes counter-offers inside each flight's window, and confirms what it accepts. Each round has a deadline, and a flight never holds two slots. A flight can be [moved or cancelled](#moves-and-cancels) at any time, and [forgotten](#forgetting-flights) once it's over.
 
 ## Try it
 This builds the crate `stet_slots`, and runs a demo in which three flights want the same slot, and then one is moved and another is cancelled. It needs cargo and cc.
@@ -51,7 +51,7 @@ fn main() -> Result<(), Box<dyn std::error::Error>> {
     Ok(())
 }
 ```
-`negotiate` returns when every flight is confirmed, has given up or is cancelled. It doesn't keep the lock while it waits, so any thread or task can call `state`, `history`, `flight_ids`, `request`, `move_slot`, `cancel` and `save` at any time. A flight that's requested just as the call ends stays `Queued`, so call it again if you've requested one meanwhile. If it fails or you drop it, the agent keeps everything, and the next call goes on from there. It fails with `Unfinished::Unsent` if it couldn't give slots back, so call it again until it succeeds. A slow link may need several calls, and the timeout has to be enough for one message.
+`negotiate` returns when every flight is confirmed, has given up or is cancelled. It doesn't keep the lock while it waits, so any thread or task can call `state`, `history`, `flight_ids`, `request`, `move_slot`, `cancel`, `forget_before` and `save` at any time. A flight that's requested just as the call ends stays `Queued`, so call it again if you've requested one meanwhile. If it fails or you drop it, the agent keeps everything, and the next call goes on from there. It fails with `Unfinished::Unsent` if it couldn't give slots back, so call it again until it succeeds. A slow link may need several calls, and the timeout has to be enough for one message.
 
 This example stores nothing, so after a crash it could book its flight again. A real caller needs [saves](#restarts).
 
@@ -88,6 +88,38 @@ fn replan(agent: &SharedAgent, link: &impl Coordinator, later: SystemTime) -> Re
 
 `cancel` fails with `UnknownFlight`. `move_slot` fails with a `MoveError`, which is `UnknownFlight`, `BadWindow` or `NotConfirmed`. Requesting a moving flight fails with `AlreadyNegotiating`. No failure changes anything. As with a request, call `negotiate` again if you've moved or cancelled a flight just as it ended.
 
+## Forgetting flights
+An agent keeps each flight, in memory and in every save, until you clear it out. Do that each day, and it doesn't grow, and a daily flight can keep its id.
+```rust
+use flight_ops::{SaveFile, SharedAgent};
+use std::time::SystemTime;
+use stet_slots::stet::BoxError;
+use stet_slots::*;
+
+fn clear_out(
+    agent: &SharedAgent,
+    file: &SaveFile,
+    last_midnight: SystemTime,
+    archive: impl FnOnce(Vec<ForgottenFlight>),
+) -> Result<(), BoxError> {
+    // Keep the lock until they're archived, so that no save without them is stored before that.
+    let mut locked = agent.lock();
+    archive(locked.forget_before(last_midnight)?);
+    drop(locked);
+
+    file.store(agent)
+}
+```
+`forget_before` forgets each flight that's confirmed, has given up or is cancelled, if the window of its last request or move ended before the time. One that ends exactly then isn't over. A flight also stays while it holds a slot at or after the time, as it can when a move to an earlier window has found nothing. The call returns each forgotten flight's `id`, last `state` and whole `history`, in the order of `flight_ids`. The agent has no other copy, so `archive` has to keep them even if it can't write them yet. The call makes no message, and has no failure of its own. Its `Result` is there because Rust can pass a time that's over 18,000 years away.
+
+A forgotten flight is as if it had never been requested. Requesting its id starts a new flight, with an empty history, at the end of the list. Message numbers go on, and a release that the old flight still owed is sent.
+
+**The time must really have passed.** The agent takes your word for it, and doesn't release a forgotten flight's slot. With a time that's still to come, the coordinator would keep a slot that no flight holds, and requesting that id again could book it twice.
+
+**A crash brings back the flights that were forgotten after the last save.** So store one after the call, and make the call again after a restart, before you reuse their ids. Your archive may then get a flight twice.
+
+On one machine, forgetting 100,000 flights took 0.24 s. With 1,000 flights a day, the save was 217 KB on the first day and 220 KB on the 210th.
+
 ## The messages
 Each `Message` has a number, a flight and a slot, and each `Reply` quotes the number that it answers.
 
@@ -110,7 +142,7 @@ Replies may be late, repeated, out of order or lost, and the agent still holds a
 A new agent numbers its messages from 1, and they don't name the agent. So the coordinator has to start counting again for a new one, but not for one that's restored.
 
 ## Restarts
-`save` returns the agent as bytes, at any time, and changes nothing. `Agent::restore` makes an agent from them, in any process, and fails with `BadSave` if they're empty, cut short or damaged. That agent has the same policy, flights, states, histories and retries used. It owes the same releases, and its message numbers go on. A round that was open is past its deadline, so its message isn't sent, and it lapses and uses a retry. Saves from before there were moves and cancels still restore, but a build from then can't restore today's.
+`save` returns the agent as bytes, at any time, and changes nothing. `Agent::restore` makes an agent from them, in any process, and fails with `BadSave` if they're empty, cut short or damaged. That agent has the same policy, flights, states, histories and retries used. It owes the same releases, and its message numbers go on. A round that was open is past its deadline, so its message isn't sent, and it lapses and uses a retry. Saves from earlier builds still restore. A build from before moves and cancels can't restore today's, and one from before `forget_before` may refuse a save if flights were forgotten while messages were unsent.
 
 **A save is only safe to restore if the old agent has stopped, and gave the link no message that it made after that save.** Nothing can tell that a save is older than that, and restoring one can book a flight twice. Even with a safe save, a confirmation that was heard after it is lost, and its slot is given back. A flight that was requested after it is lost too.
 
@@ -128,6 +160,8 @@ fn run(policy: &Policy, flights: &[Flight], link: &(impl Coordinator + Sync)) ->
         Some(restored) => restored,
         None => Agent::new(policy)?,
     });
+
+    // A forgotten flight has no state either, so `flights` mustn't have any that are over.
     for flight in flights {
         if agent.lock().state(&flight.id)?.is_none() {
             agent.lock().request(flight)?;
@@ -142,7 +176,7 @@ fn run(policy: &Policy, flights: &[Flight], link: &(impl Coordinator + Sync)) ->
     Ok(outcome?)
 }
 ```
-**What that costs.** A save is the whole agent, at about 220 bytes for a flight that needed no counter-offer, and as much again for such a move. It grows for as long as flights are added or moved. Each send waits while one is taken, written and synced, which blocks the call's thread, and deadlines run meanwhile. So allow for it in the send timeout and the round time. On one machine, with a coordinator that agrees at once:
+**What that costs.** A save is the whole agent, at about 220 bytes for a flight that needed no counter-offer, and as much again for such a move. It grows as flights are added or moved, until they're [forgotten](#forgetting-flights). Each send waits while one is taken, written and synced, which blocks the call's thread, and deadlines run meanwhile. So allow for it in the send timeout and the round time. On one machine, with a coordinator that agrees at once:
 
 | Flights at once | One save | Taking it | Restoring it | Sends | `negotiate`, with saves | Without |
 |-|-|-|-|-|-|-|
@@ -155,24 +189,25 @@ So the time grows with the square of the number of flights. A slower coordinator
 ## What's proved
 Times are cut to whole microseconds on the way in, and the proofs are about the cut times. So don't use a finer one, such as `SystemTime::now()`, for a window or an offer.
 
-For any replies, moves and cancels, in any order and at any times:
-- A flight holds at most one slot, and every other slot that its history confirms has been released since. One that's never moved or cancelled has at most that one confirmation, and no later call changes its slot.
-- A flight loses a slot only when it's cancelled, or when its move accepts a different slot that was offered since its last request, inside the new window. If the old slot is inside that window too, the new one is strictly nearer to the preferred time.
+Here a forgotten flight's slot no longer counts as booked, and its id's next flight is a new one. For any replies, moves, cancels and calls to `forget_before`, in any order and at any times:
+- A flight holds at most one slot, and every other slot that its history confirms has been released since. One that's never moved or cancelled has at most that one confirmation, and keeps its slot until it's forgotten.
+- A flight loses a slot only when it's cancelled, when it's forgotten at a time after that slot, or when its move accepts a different slot that was offered since its last request, inside the new window. If the old slot is inside that window too, the new one is strictly nearer to the preferred time.
 - Every request, counter-offer and confirm is inside the window that its flight has when it's made, and a slot that's held is inside the window in which it was accepted.
 - A flight gets a slot exactly when a confirmation names the slot that the agent accepted, answers that round, and is heard before its deadline. Time passing never confirms a slot that wasn't already held, and never takes one away.
 - A confirmation of any slot but the one that the flight holds or is waiting for is answered with a release.
 - A reply to any other message doesn't end or prolong a round that still has time to run, and a reply never touches another flight.
 - Taken in the order that they're made, the agent's confirms and releases never leave a flight booked in two slots. After each call they leave it booked in just the slot that it holds or is waiting for.
-- A coordinator that gets only some of those messages has no flight in two slots either, as long as it takes them in order and skips no release.
-- Message numbers only rise, and a message stays in the outbox until it's marked as sent. `unsent` gives out, in order, every release there, and just those other messages whose round is open and has time to run.
+- A coordinator that gets only some of those messages has no flight in two slots either, as long as it takes them in order and skips no release. That counts the slots from the latest time given to `forget_before` on, or all of them if there was none.
+- Message numbers only rise, and a message stays in the outbox until it's marked as sent, unless its flight is forgotten and it isn't a release. `unsent` gives out, in order, every release there, and just those other messages whose round is open and has time to run.
 - Each time that you request or move a flight, it gets all its retries, and has at most (`max_retries` + 1) × (`max_counter_offers` + 2) rounds. No round's deadline is ever put off. A `tick` starts every queued flight and new move, ends every round whose deadline has come, and reports no flights left only when all are settled.
 - `cancel` and `move_slot` fail in just the cases above, and then change nothing. Neither touches another flight. A cancel's only message is the release of the slot that the flight held or had accepted. A move is recorded with its times, makes no message in the call, and ends there exactly when the held slot is inside the window and within the tolerance.
-- A history only grows. It has each of its flight's requests, counter-offers and confirms once, in order, and gains one record of each reply that names the flight.
+- `forget_before` forgets just the flights described above, and returns each one's id, state and whole history, in order. It makes no message, and every other flight is exactly as it was, in the same order and with the same unsent messages.
+- A history only grows, until `forget_before` returns it. It has each of its flight's requests, counter-offers and confirms once, in order, and gains one record of each reply that names the flight.
 
 Across restarts:
 - Any agent's save is restored. The new agent has the same policy, flights in the same order, states, histories, retries used and outbox, and its numbers go on. So a slot that's held in the save is still held.
 - A round that was open is past its deadline on any clock, and no flight gains a round.
-- A restored agent keeps every rule above. Over any number of restarts, a coordinator that takes the messages in order and skips no release has no flight in two slots. That assumes that each save was safe.
+- A restored agent keeps every rule above. Over any number of restarts, a coordinator that takes the messages in order and skips no release has no flight in two slots, counted as above. That assumes that each save was safe.
 
 With whole-minute times, at least two counter-offers and a coordinator of either kind above, the rule that picks counter-offers gets an offer inside the window by the third, if a slot stays free there and the flight holds none there. That a whole negotiation follows that rule is only tested.
 
@@ -185,10 +220,11 @@ The proofs stop at your `Desk` and your `Coordinator`. They don't show that the 
 
 ## What's only tested
 - The rest of `negotiate`: that it ticks about every 10 ms, gives up on a send that hangs, tries a broken link again, gets a backlog through a slow one, and returns when every flight is settled and not before. So the limit on rounds is proved, but that they run out in real time is tested.
-- That the messages which reach the coordinator, over many sends that fail partway or overlap, are in order with no release skipped. Simulations lose, delay, repeat and reorder traffic, break the link, cancel the call and run two calls at once. They check at every step that neither side has two slots for a flight. [Others](crashes.tests) crash the agent and restore it too, with a save before each send, while flights are moved, cancelled and requested again. They end by checking that the coordinator's bookings are exactly the agent's confirmed slots.
-- That a save from before moves and cancels is restored, by [the bytes of one](src/old_save.tests).
+- That the messages which reach the coordinator, over many sends that fail partway or overlap, are in order with no release skipped. Simulations lose, delay, repeat and reorder traffic, break the link, cancel the call and run two calls at once. They check at every step that neither side has two slots for a flight. [Others](crashes.tests) crash the agent and restore it too, with a save before each send, while flights are moved, cancelled, forgotten and requested again. They end by checking that the coordinator's bookings are exactly the agent's confirmed slots, apart from any that are past.
+- That a save from before moves and cancels is restored, by [the bytes of one](src/old_save.tests), and likewise [one from before `forget_before`](src/forgetting.tests).
+- That the saves of an agent that's cleared each day don't grow, over 210 days, even with the link down. That its memory doesn't was measured by hand.
 - That a save which is empty, cut short or damaged is refused. It has a CRC-32, which guards against accidents and not against forgery.
-- Which time a counter-offer proposes, which offer is accepted (and, unless it replaces a held slot, that it was offered at all), why a flight gives up, when a move that has begun to bargain keeps its slot, and the history's exact entries. The agent is compared with a [plain model](src/model.tests) of the rules in NOTES.md, after each call of many random runs, some with moves, cancels and restarts.
-- The Rust side, by test/hosts.sh, which includes negotiating, moving, cancelling, saving and restoring 50,000 flights, and a process that dies during a send. Nothing tests `SaveFile` against a power cut.
+- Which time a counter-offer proposes, which offer is accepted (and, unless it replaces a held slot, that it was offered at all), why a flight gives up, when a move that has begun to bargain keeps its slot, and the history's exact entries. The agent is compared with a [plain model](src/model.tests) of the rules in NOTES.md, after each call of many random runs, some with moves, cancels, forgetting and restarts.
+- The Rust side, by test/hosts.sh, which includes negotiating, moving, cancelling, saving and restoring 50,000 flights, forgetting 100,000, and a process that dies during a send. Nothing tests `SaveFile` against a power cut.
 
 A flight's window and the policy's ranges are checked on each call from Rust. NOTES.md has the open questions and the finer rules.
