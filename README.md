@@ -130,7 +130,7 @@ Each `Message` has a number, a flight and a slot, and each `Reply` quotes the nu
 | `Confirm`, to accept an offer | `Confirmation`, once it has booked the slot, or `Decline` |
 | `Release`, to give a slot back or refuse a confirmation | Nothing. It frees that flight's booking of the slot, if there is one |
 
-With whole-minute times and at least two counter-offers, the agent finds a slot that stays free in a flight's window if the coordinator answers in time and always offers the nearest free slot, or always the next at or after the time asked. A coordinator that picks its offers in other ways, or that declines when it has nothing later, may have a slot that the agent never finds. A move whose held slot is inside its new window doesn't search like that, and stops at the first offer that isn't nearer.
+With whole-minute times and at least two counter-offers, a flight is offered a slot in its window if one stays free there, and the coordinator answers in time and always offers the nearest free slot, or always the next at or after the time asked. Another flight may still take the one that was offered. A coordinator that picks its offers in other ways, or that declines when it has nothing later, may have a slot that the agent never finds. A move whose held slot is inside its new window doesn't search like that, and stops at the first offer that isn't nearer.
 
 Replies may be late, repeated, out of order or lost, and the agent still holds at most one slot for a flight. For the coordinator's own records to match the agent's, three things are up to you:
 - `send` answers `Sent` only if the messages will arrive, in order. That has to hold even if your process then crashes, and none may be overtaken by a restored agent's. After `Broken` or a timeout, the agent sends them again.
@@ -187,36 +187,49 @@ fn run(policy: &Policy, flights: &[Flight], link: &(impl Coordinator + Sync)) ->
 So the time grows with the square of the number of flights. A slower coordinator spreads its replies out, so there may be a send, and a save, for every message.
 
 ## What's proved
-Times are cut to whole microseconds on the way in, and the proofs are about the cut times. So don't use a finer one, such as `SystemTime::now()`, for a window or an offer.
+These rules hold for any replies, moves, cancels and calls to `forget_before`, in any order and at any times. A forgotten flight's slot no longer counts as booked, and its id's next flight is a new one.
 
-Here a forgotten flight's slot no longer counts as booked, and its id's next flight is a new one. For any replies, moves, cancels and calls to `forget_before`, in any order and at any times:
-- A flight holds at most one slot, and every other slot that its history confirms has been released since. One that's never moved or cancelled has at most that one confirmation, and keeps its slot until it's forgotten.
-- A flight loses a slot only when it's cancelled, when it's forgotten at a time after that slot, or when its move accepts a different slot that was offered since its last request, inside the new window. If the old slot is inside that window too, the new one is strictly nearer to the preferred time.
-- Every request, counter-offer and confirm is inside the window that its flight has when it's made, and a slot that's held is inside the window in which it was accepted.
-- A flight gets a slot exactly when a confirmation names the slot that the agent accepted, answers that round, and is heard before its deadline. Time passing never confirms a slot that wasn't already held, and never takes one away.
+Slots:
+- A flight holds at most one slot, and every other slot that its history confirms has been released since. One that's never moved or cancelled is confirmed at most once, and keeps that slot until it's forgotten.
+- A flight gets a slot exactly when a confirmation names the slot that the agent accepted, answers that round, and is heard before its deadline. Time passing never gives a flight a slot, or takes away one that it holds.
+- A flight loses its slot only when it's cancelled, when it's forgotten at a time after that slot, or when its move accepts another. That other slot was offered since the flight's last request, and is inside the new window. If the old slot is inside it too, the new one is strictly nearer to the preferred time.
+- Every request, counter-offer and confirm is inside the window that its flight has when it's made. A held slot is inside the window in which it was accepted.
+
+Messages:
 - A confirmation of any slot but the one that the flight holds or is waiting for is answered with a release.
-- A reply to any other message doesn't end or prolong a round that still has time to run, and a reply never touches another flight.
-- Taken in the order that they're made, the agent's confirms and releases never leave a flight booked in two slots. After each call they leave it booked in just the slot that it holds or is waiting for.
-- A coordinator that gets only some of those messages has no flight in two slots either, as long as it takes them in order and skips no release. That counts the slots from the latest time given to `forget_before` on, or all of them if there was none.
-- Message numbers only rise, and a message stays in the outbox until it's marked as sent, unless its flight is forgotten and it isn't a release. `unsent` gives out, in order, every release there, and just those other messages whose round is open and has time to run.
-- Each time that you request or move a flight, it gets all its retries, and has at most (`max_retries` + 1) × (`max_counter_offers` + 2) rounds. No round's deadline is ever put off. A `tick` starts every queued flight and new move, ends every round whose deadline has come, and reports no flights left only when all are settled.
-- `cancel` and `move_slot` fail in just the cases above, and then change nothing. Neither touches another flight. A cancel's only message is the release of the slot that the flight held or had accepted. A move is recorded with its times, makes no message in the call, and ends there exactly when the held slot is inside the window and within the tolerance.
-- `forget_before` forgets just the flights described above, and returns each one's id, state and whole history, in order. It makes no message, and every other flight is exactly as it was, in the same order and with the same unsent messages.
-- A history only grows, until `forget_before` returns it. It has each of its flight's requests, counter-offers and confirms once, in order, and gains one record of each reply that names the flight.
+- A reply to another message doesn't end or prolong a round that still has time to run. A reply never touches another flight.
+- A coordinator that gets all the agent's messages, in order, never has a flight in two slots. Once it has caught up, the one booking that it has been asked to keep is the slot that the flight holds or is waiting for.
+- One that misses some has no flight in two slots either, as long as it takes the rest in order and misses no release. Slots from before a time that you've given to `forget_before` aren't counted.
+- Message numbers only rise. A release is kept until it's marked as sent, and so is any other message, unless its flight is forgotten.
+- `unsent` gives out, in order, every waiting release, and just those other messages whose round is open and has time to run.
 
-Across restarts:
-- Any agent's save is restored. The new agent has the same policy, flights in the same order, states, histories, retries used and outbox, and its numbers go on. So a slot that's held in the save is still held.
+Rounds:
+- Each request or move starts with no retries used, and has at most (`max_retries` + 1) × (`max_counter_offers` + 2) rounds. No round's deadline is ever put off.
+- After a `tick`, no flight or move is waiting to start, and no round is past its deadline. It reports no flights left only when all are settled.
+- An offer inside the window comes by the third, if a slot stays free there and the flight holds none there. That needs whole-minute times, at least two counter-offers, and a coordinator that always offers the nearest free slot, or always the next at or after the time asked. It's proved of the rule that picks counter-offers, and only tested for a whole negotiation.
+
+Your calls:
+- `cancel` and `move_slot` fail in just the cases under [Moves and cancels](#moves-and-cancels), and then change nothing. Neither touches another flight.
+- A cancel's only message is the release of the slot that the flight held or had accepted.
+- A move is recorded with its times, and makes no message in the call. It ends at once exactly when the held slot is inside the new window and within the tolerance.
+- `forget_before` forgets just the flights described under [Forgetting flights](#forgetting-flights), and returns each one's id, state and whole history, in order. It makes no message, and every other flight is exactly as it was, in the same order and with the same unsent messages.
+- A history only grows, until `forget_before` returns it. It has each of its flight's requests, counter-offers and confirms once, in order, and one record of each reply that the agent has heard for the flight.
+
+Restarts:
+- Whatever `save` returns, the same build can restore. The new agent has the same policy, flights in the same order, states, histories, retries used and unsent releases, and its numbers go on. So a slot that's held in the save is still held.
 - A round that was open is past its deadline on any clock, and no flight gains a round.
-- A restored agent keeps every rule above. Over any number of restarts, a coordinator that takes the messages in order and skips no release has no flight in two slots, counted as above. That assumes that each save was safe.
+- A restored agent keeps every rule above. The rules on the coordinator's bookings hold over any number of restarts, as long as each save was [safe to restore](#restarts).
 
-With whole-minute times, at least two counter-offers and a coordinator of either kind above, the rule that picks counter-offers gets an offer inside the window by the third, if a slot stays free there and the flight holds none there. That a whole negotiation follows that rule is only tested.
-
-Of `negotiate`, these are proved:
+`negotiate`:
 - Each send is what `unsent` last gave it, or the first part of that. It marks messages as sent only after the link has answered `Sent` for them.
-- It passes the agent each reply that it receives, and no others.
+- The agent hears no reply that the link didn't give. It hears each one that the link did give, unless an `Err` ends the call just then. **A reply that arrives as a send fails with `Err` can be lost** ([REVIEWS.md](REVIEWS.md)), and its round then lapses.
 - It doesn't succeed unless its last look at `unsent` found nothing.
 
-The proofs stop at your `Desk` and your `Coordinator`. They don't show that the one passes each call on to the agent, or that the other keeps to the three rules above.
+Where the proofs stop:
+- **They don't promise a flight a slot,** even if one is free. Another flight can take the slot that was offered. That the agent makes its request, takes a good offer and tries again after a declined confirm is only tested.
+- **A reply counts from when the agent hears it, and not from when it arrives.** So a slow save, or keeping the agent's lock, can make a prompt reply late.
+- **No Rust code is proved.** That includes `SharedAgent`, `SaveFile` and `SavingLink`. So it isn't proved that your `Desk` passes each call on to the agent, that your `Coordinator` keeps to the three rules under [The messages](#the-messages), or that a stored save is safe. Don't give `SaveFile` a path that's a symbolic link. It replaces the link and leaves the old save in its target, which can book a flight twice ([REVIEWS.md](REVIEWS.md)).
+- **Times are cut to whole microseconds on the way in,** and the proofs are about the cut times. So don't use a finer one, such as `SystemTime::now()`, for a window or an offer.
 
 ## What's only tested
 - The rest of `negotiate`: that it ticks about every 10 ms, gives up on a send that hangs, tries a broken link again, gets a backlog through a slow one, and returns when every flight is settled and not before. So the limit on rounds is proved, but that they run out in real time is tested.
