@@ -1,0 +1,165 @@
+//! Runs README.md's restart example several times on one save file, against one coordinator.
+
+mod common;
+
+use common::*;
+use flight_ops::{reply_to, SaveFile, SavingLink, ScriptedCoordinator, SharedAgent};
+use std::io::{self, BufRead, BufReader, Read};
+use std::path::{Path, PathBuf};
+use std::process::{Command, Stdio};
+use std::sync::Mutex;
+use std::time::Duration;
+use std::{env, fs};
+use stet_slots::stet::{block_on, BoxError};
+use stet_slots::*;
+
+type Replies = Vec<(Duration, Reply)>;
+
+/// Has a slot every 5 minutes from 10:00, offers the nearest free one, and skips old numbers.
+#[derive(Default)]
+struct Airport(Mutex<Records>);
+
+#[derive(Default)]
+struct Records {
+    received: Vec<Message>,
+    bookings: Vec<(String, Slot)>,
+}
+
+impl Airport {
+    fn answer(&self, message: &Message) -> Replies {
+        let Records { received, bookings } = &mut *self.0.lock().unwrap();
+        let is_old = received.iter().any(|earlier| earlier.number >= message.number);
+        received.push(message.clone());
+        if is_old {
+            return vec![];
+        }
+
+        let is_free = |slot: &Slot| bookings.iter().all(|(_, booked)| booked != slot);
+        let booking = (message.flight.clone(), message.slot.clone());
+        let answer = match message.kind {
+            MessageKind::Request | MessageKind::CounterOffer => {
+                let distance = |slot: &Slot| {
+                    slot.time.duration_since(message.slot.time).unwrap_or_else(|e| e.duration())
+                };
+                let free = (0..24).map(|n| slot(10, 5 * n)).filter(is_free);
+                Answer::Offer(free.min_by_key(distance).unwrap())
+            }
+            MessageKind::Confirm if is_free(&message.slot) => {
+                bookings.push(booking);
+                Answer::Confirmation(message.slot.clone())
+            }
+            MessageKind::Confirm => Answer::Decline,
+            MessageKind::Release => {
+                bookings.retain(|booked| *booked != booking);
+                return vec![];
+            }
+        };
+        vec![(Duration::from_millis(50), reply_to(message, answer))]
+    }
+
+    fn bookings(&self) -> Vec<(String, Slot)> {
+        self.0.lock().unwrap().bookings.clone()
+    }
+}
+
+/// README.md's restart example, for one flight. Returns the state that the flight ends in.
+fn run(
+    path: &Path,
+    id: &str,
+    script: impl Fn(&Message) -> Replies + Send,
+) -> Result<State, BoxError> {
+    let file = SaveFile::new(path)?;
+    let agent = SharedAgent::new(match file.load()? {
+        Some(restored) => restored,
+        None => Agent::new(&policy(300, 3))?,
+    });
+    if agent.lock().state(id)?.is_none() {
+        agent.lock().request(&flight(id, at(10, 0)))?;
+    }
+
+    let link = SavingLink { link: &ScriptedCoordinator::new(script), agent: &agent, file: &file };
+    let outcome = block_on(negotiate(SEND_TIMEOUT, &link, &mut &agent));
+    file.store(&agent)?;
+    outcome?;
+    Ok(state(&agent, id))
+}
+
+/// The script for a run that mustn't send anything.
+fn nothing(message: &Message) -> Replies {
+    panic!("{message:?} was sent")
+}
+
+fn is_in_use(error: &BoxError) -> bool {
+    error.to_string().contains("is in use")
+}
+
+/// Runs BA117 on one path, and tries to start a run on another while that awaits its first offer.
+fn run_and_refuse_another(first: &Path, second: &Path, airport: &Airport) -> State {
+    let script = |message: &Message| {
+        let replies = airport.answer(message);
+        if message.kind == MessageKind::Request {
+            let save = fs::read(first).unwrap();
+            assert!(is_in_use(&run(second, "BA117", nothing).unwrap_err()));
+            assert_eq!(fs::read(first).unwrap(), save);
+        }
+        replies
+    };
+    run(first, "BA117", script).unwrap()
+}
+
+fn empty_folder(name: &str) -> PathBuf {
+    let folder = Path::new(env!("CARGO_TARGET_TMPDIR")).join(name);
+    let _ = fs::remove_dir_all(&folder);
+    fs::create_dir(&folder).unwrap();
+    folder
+}
+
+#[test]
+fn a_second_run_is_refused_until_the_first_has_ended() {
+    let (path, airport) = (empty_folder("second_run").join("agent.save"), Airport::default());
+    assert_eq!(run_and_refuse_another(&path, &path, &airport), State::Confirmed(slot(10, 0)));
+    assert_eq!(run(&path, "BA117", nothing).unwrap(), State::Confirmed(slot(10, 0)));
+    assert_eq!(airport.bookings(), [("BA117".into(), slot(10, 0))]);
+}
+
+#[test]
+fn a_file_is_in_use_before_anything_is_stored_in_it() {
+    let path = empty_folder("nothing_stored").join("agent.save");
+    let _open = SaveFile::new(&path).unwrap();
+    assert!(is_in_use(&run(&path, "BA117", nothing).unwrap_err()));
+    assert!(!path.exists());
+
+    // Another save in the same folder isn't.
+    SaveFile::new(path.with_extension("other")).unwrap();
+}
+
+#[test]
+fn another_process_keeps_the_file_until_it_is_killed() {
+    // The test runs itself again, as the process that's killed. That stops after its first message.
+    if let Some(path) = env::var_os("KILL_WITH_SAVE") {
+        let stop = |message: &Message| {
+            eprintln!("{:?} {}", message.kind, message.number);
+            io::stdin().read_exact(&mut [0]).unwrap();
+            vec![]
+        };
+        run(path.as_ref(), "BA117", stop).unwrap();
+        return;
+    }
+
+    let (path, airport) = (empty_folder("killed").join("agent.save"), Airport::default());
+    let mut command = Command::new(env::current_exe().unwrap());
+    command.args(["--nocapture", "another_process_keeps"]).env("KILL_WITH_SAVE", &path);
+    command.stdin(Stdio::piped()).stdout(Stdio::null()).stderr(Stdio::piped());
+    let mut child = command.spawn().unwrap();
+    let sent = BufReader::new(child.stderr.as_mut().unwrap()).lines().next();
+    assert_eq!(sent.unwrap().unwrap(), "Request 1");
+    assert!(is_in_use(&run(&path, "BA117", nothing).unwrap_err()));
+    child.kill().unwrap();
+    child.wait().unwrap();
+
+    let state = run(&path, "BA117", |message| airport.answer(message)).unwrap();
+    assert_eq!(state, State::Confirmed(slot(10, 0)));
+    assert_eq!(airport.bookings(), [("BA117".into(), slot(10, 0))]);
+    let first = &airport.0.lock().unwrap().received[0];
+    assert_eq!((&first.kind, first.number), (&MessageKind::Request, 2));
+}
