@@ -9,13 +9,14 @@ use std::path::{Path, PathBuf};
 use std::process::{Command, Stdio};
 use std::sync::Mutex;
 use std::time::Duration;
-use std::{env, fs};
+use std::{env, fs, thread};
 use stet_slots::stet::{block_on, BoxError};
 use stet_slots::*;
 
 type Replies = Vec<(Duration, Reply)>;
 
-/// Has a slot every 5 minutes from 10:00, offers the nearest free one, and skips old numbers.
+/// Has a slot every 5 minutes from 10:00, offers the nearest free one, and skips old numbers. It
+/// fails the test if a flight is booked twice.
 #[derive(Default)]
 struct Airport(Mutex<Records>);
 
@@ -45,6 +46,8 @@ impl Airport {
                 Answer::Offer(free.min_by_key(distance).unwrap())
             }
             MessageKind::Confirm if is_free(&message.slot) => {
+                let is_booked = bookings.iter().any(|(id, _)| *id == message.flight);
+                assert!(!is_booked, "{booking:?} is a second booking, after {bookings:?}");
                 bookings.push(booking);
                 Answer::Confirmation(message.slot.clone())
             }
@@ -162,4 +165,43 @@ fn another_process_keeps_the_file_until_it_is_killed() {
     assert_eq!(airport.bookings(), [("BA117".into(), slot(10, 0))]);
     let first = &airport.0.lock().unwrap().received[0];
     assert_eq!((&first.kind, first.number), (&MessageKind::Request, 2));
+}
+
+#[test]
+fn no_overlap_of_runs_books_a_flight_twice_or_loses_one() {
+    let ids = ["AF1", "BA117"];
+
+    // A run takes about 100 ms, so the others start at each stage of it, and after it.
+    for gap in [0, 1, 10, 20, 40, 60, 90, 120].map(Duration::from_millis) {
+        let (path, airport) = (empty_folder("overlap").join("agent.save"), Airport::default());
+        let run_for = |id| run(&path, id, |message| airport.answer(message));
+        thread::scope(|scope| {
+            for id in [ids, ids].concat() {
+                scope.spawn(move || {
+                    if let Err(error) = run_for(id) {
+                        assert!(is_in_use(&error), "{error}");
+                    }
+                });
+                thread::sleep(gap);
+            }
+        });
+
+        for id in ids {
+            let State::Confirmed(held) = run_for(id).unwrap() else { panic!("{id} has no slot") };
+            assert!(airport.bookings().contains(&(id.into(), held)));
+        }
+    }
+}
+
+#[test]
+fn a_run_that_panics_or_fails_leaves_the_file_free() {
+    let (path, airport) = (empty_folder("ended").join("agent.save"), Airport::default());
+    fs::write(&path, "not a save").unwrap();
+    assert!(!is_in_use(&run(&path, "BA117", nothing).unwrap_err()));
+    fs::remove_file(&path).unwrap();
+
+    thread::scope(|scope| assert!(scope.spawn(|| run(&path, "BA117", nothing)).join().is_err()));
+
+    let state = run(&path, "BA117", |message| airport.answer(message)).unwrap();
+    assert_eq!(state, State::Confirmed(slot(10, 0)));
 }
