@@ -3,7 +3,7 @@
 A library, called from Rust, that negotiates takeoff and landing slots with a slot coordinator, for many flights at once. It sends requests, weighs offers, makes counter-offers inside each flight's window, and confirms what it accepts. Each round has a deadline, and a flight never holds two slots. A flight can be [moved or cancelled](#moves-and-cancels) at any time, and [forgotten](#forgetting-flights) once it's over.
 
 ## Try it
-This builds the crate `stet_slots`, and runs a demo in which three flights want the same slot, and then one is moved and another is cancelled. It needs cargo and cc.
+This builds the crate `stet_slots`, and runs a demo in which three flights want the same slot, and then one is moved and another is cancelled. It needs cc, and cargo with Rust 1.89 or later.
 ```sh
 stet release slots.stet --lib rust -o dist/rust
 cargo run --manifest-path hosts/rust/Cargo.toml
@@ -176,6 +176,8 @@ fn run(policy: &Policy, flights: &[Flight], link: &(impl Coordinator + Sync)) ->
     Ok(outcome?)
 }
 ```
+**One run at a time has the file.** From `SaveFile::new` until that value is dropped or its process ends, any other `SaveFile::new` for the file fails at once, in this process or another. The error's kind is `ResourceBusy`, and it says that the file is in use. So keep the `SaveFile` for as long as you use its agent. The lock is the operating system's, on an empty file beside the save, such as agent.save.lock. That file stays, and needs no clearing up after a crash. Don't remove it during a run, or a second run could start.
+
 **What that costs.** A save is the whole agent, at about 220 bytes for a flight that needed no counter-offer, and as much again for such a move. It grows as flights are added or moved, until they're [forgotten](#forgetting-flights). Each send waits while one is taken, written and synced, which blocks the call's thread, and deadlines run meanwhile. So allow for it in the send timeout and the round time. On one machine, with a coordinator that agrees at once:
 
 | Flights at once | One save | Taking it | Restoring it | Sends | `negotiate`, with saves | Without |

@@ -24,9 +24,10 @@ fn main() -> Result<(), BoxError> {
     if let Some(path) = env::args_os().nth(1) {
         return run(path.as_ref());
     }
-    let path = env::temp_dir().join(format!("flight_ops-{}.save", process::id()));
-    run(&path)?;
-    Ok(fs::remove_file(path)?)
+    let folder = env::temp_dir().join(format!("flight_ops-{}", process::id()));
+    fs::create_dir_all(&folder)?;
+    run(&folder.join("agent.save"))?;
+    Ok(fs::remove_dir_all(folder)?)
 }
 
 fn run(path: &Path) -> Result<(), BoxError> {

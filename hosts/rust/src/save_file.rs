@@ -1,21 +1,35 @@
 use crate::SharedAgent;
-use std::fs::{self, File};
+use std::fs::{self, File, TryLockError};
 use std::io::{self, ErrorKind, Write};
 use std::path::{self, Path, PathBuf};
 use std::sync::Mutex;
 use stet_slots::stet::BoxError;
 use stet_slots::{Agent, Coordinator, CoordinatorReceive, CoordinatorSend, Message};
 
-/// The file that has an agent's latest save. Use one `SaveFile` for it, in one process at a time.
+/// The file that has an agent's latest save. Only one `SaveFile` can have it open, in any process.
 pub struct SaveFile {
     path: PathBuf,
+    /// The locked file beside the save. The save can't carry the lock, since it may not exist yet,
+    /// and each store replaces it. This is never removed, or two runs could lock different files.
+    lock: File,
     /// Held from taking a save until it's stored, so an older one never replaces a newer one.
     turn: Mutex<()>,
 }
 
 impl SaveFile {
+    /// Keeps the file until this is dropped or the process ends. Fails at once with `ResourceBusy`
+    /// if it's in use.
     pub fn new(path: impl AsRef<Path>) -> io::Result<Self> {
-        Ok(Self { path: path::absolute(path)?, turn: Mutex::default() })
+        let path = path::absolute(path)?;
+        let lock = File::options().append(true).create(true).open(with_suffix(&path, ".lock"))?;
+        match lock.try_lock() {
+            Ok(()) => Ok(Self { path, lock, turn: Mutex::default() }),
+            Err(TryLockError::WouldBlock) => {
+                let message = format!("the save file {} is in use", path.display());
+                Err(io::Error::new(ErrorKind::ResourceBusy, message))
+            }
+            Err(TryLockError::Error(error)) => Err(error),
+        }
     }
 
     /// Returns none only if nothing was ever stored. A save that can't be read is an error, since a
@@ -33,8 +47,7 @@ impl SaveFile {
         let _turn = self.turn.lock().unwrap();
         let save = agent.lock().save()?;
 
-        let mut draft = self.path.clone().into_os_string();
-        draft.push(".draft");
+        let draft = with_suffix(&self.path, ".draft");
         let mut file = File::create(&draft)?;
         file.write_all(&save)?;
         file.sync_all()?;
@@ -42,6 +55,19 @@ impl SaveFile {
         File::open(self.path.parent().ok_or("the save has no folder")?)?.sync_all()?;
         Ok(())
     }
+}
+
+impl Drop for SaveFile {
+    // Closing isn't enough, since a child process that's just starting has a copy of each open file.
+    fn drop(&mut self) {
+        let _ = self.lock.unlock();
+    }
+}
+
+fn with_suffix(path: &Path, suffix: &str) -> PathBuf {
+    let mut path = path.as_os_str().to_owned();
+    path.push(suffix);
+    path.into()
 }
 
 /// Stores a save before each send, so the one in the file is always safe to restore.

@@ -513,7 +513,12 @@ fn a_process_that_dies_as_its_confirm_is_booked_gives_that_slot_back() {
 #[test]
 fn nothing_is_sent_if_the_save_cannot_be_stored() {
     let agent = agent_with(&["A"], policy(LONG, 0));
-    let file = SaveFile::new(save_path("no_such_folder/agent.save")).unwrap();
+    let folder = save_path("lost_folder");
+    fs::create_dir_all(&folder).unwrap();
+    let file = SaveFile::new(folder.join("agent.save")).unwrap();
+    fs::remove_dir_all(&folder).unwrap();
+    assert!(SaveFile::new(folder.join("agent.save")).is_err());
+
     let coordinator = ScriptedCoordinator::new(|_: &Message| panic!("a message was sent"));
     let link = SavingLink { link: &coordinator, agent: &agent, file: &file };
     let result = block_on(negotiate(LONG, &link, &mut &agent));

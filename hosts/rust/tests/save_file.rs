@@ -93,7 +93,8 @@ fn nothing(message: &Message) -> Replies {
 }
 
 fn is_in_use(error: &BoxError) -> bool {
-    error.to_string().contains("is in use")
+    let kind = error.downcast_ref().map(io::Error::kind);
+    kind == Some(io::ErrorKind::ResourceBusy) && error.to_string().ends_with("is in use")
 }
 
 /// Runs BA117 on one path, and tries to start a run on another while that awaits its first offer.
