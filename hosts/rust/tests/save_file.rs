@@ -5,6 +5,7 @@ mod common;
 use common::*;
 use flight_ops::{reply_to, SaveFile, SavingLink, ScriptedCoordinator, SharedAgent};
 use std::io::{self, BufRead, BufReader, Read};
+use std::os::unix::fs::symlink;
 use std::path::{Path, PathBuf};
 use std::process::{Command, Stdio};
 use std::sync::Mutex;
@@ -205,4 +206,45 @@ fn a_run_that_panics_or_fails_leaves_the_file_free() {
 
     let state = run(&path, "BA117", |message| airport.answer(message)).unwrap();
     assert_eq!(state, State::Confirmed(slot(10, 0)));
+}
+
+/// Returns data/agent.save, which doesn't exist yet, and the links to it in v1 and v2.
+fn two_releases(name: &str) -> [PathBuf; 3] {
+    let top = empty_folder(name);
+    let [data, v1, v2] = ["data", "v1", "v2"].map(|folder| {
+        fs::create_dir(top.join(folder)).unwrap();
+        top.join(folder).join("agent.save")
+    });
+    for link in [&v1, &v2] {
+        symlink("../data/agent.save", link).unwrap();
+    }
+    [data, v1, v2]
+}
+
+/// Reads the file itself, and not through `SaveFile`.
+fn saved_state(path: &Path, id: &str) -> Option<State> {
+    Agent::restore(&fs::read(path).unwrap()).unwrap().state(id).unwrap()
+}
+
+#[test]
+fn two_links_to_one_save_share_it() {
+    let ([data, v1, v2], airport) = (two_releases("links"), Airport::default());
+    run(&data, "AF1", |message| airport.answer(message)).unwrap();
+
+    let state = run(&v1, "BA117", |message| airport.answer(message)).unwrap();
+    assert_eq!(state, State::Confirmed(slot(10, 5)));
+    assert_eq!(run(&v2, "BA117", nothing).unwrap(), state);
+    assert!(v1.is_symlink() && v2.is_symlink());
+    assert_eq!(saved_state(&data, "AF1"), Some(State::Confirmed(slot(10, 0))));
+    assert_eq!(saved_state(&data, "BA117"), Some(state));
+}
+
+#[test]
+fn two_links_share_a_save_that_does_not_exist_yet() {
+    let ([data, v1, v2], airport) = (two_releases("links_to_nothing"), Airport::default());
+    let state = run_and_refuse_another(&v1, &v2, &airport);
+    assert_eq!(state, State::Confirmed(slot(10, 0)));
+    assert_eq!(run(&v2, "BA117", nothing).unwrap(), state);
+    assert!(v1.is_symlink() && v2.is_symlink());
+    assert_eq!(saved_state(&data, "BA117"), Some(state));
 }
