@@ -248,3 +248,75 @@ fn two_links_share_a_save_that_does_not_exist_yet() {
     assert!(v1.is_symlink() && v2.is_symlink());
     assert_eq!(saved_state(&data, "BA117"), Some(state));
 }
+
+/// Returns a path of each kind that leads to one save, with the plain one first.
+fn paths_to_one_save() -> Vec<PathBuf> {
+    let [data, v1, v2] = two_releases("paths");
+    let top = data.parent().unwrap().parent().unwrap();
+    let link = |name: &str, target: &Path| {
+        symlink(target, top.join(name)).unwrap();
+        top.join(name)
+    };
+
+    // `..` after a link to a folder leads out of the target, and not back to the link's own folder.
+    let deep = link("v2/deep", "../v1".as_ref());
+    vec![
+        data.clone(),
+        v1,
+        link("absolute", &data),
+        link("chain", "absolute".as_ref()),
+        link("mixed_chain", &v2),
+        link("folder", "data".as_ref()).join("agent.save"),
+        deep.join("agent.save"),
+        deep.join("../data/agent.save"),
+        link("through_folder", "v2/deep/../folder/./agent.save".as_ref()),
+    ]
+}
+
+#[test]
+fn every_path_that_leads_to_one_file_is_the_same_save() {
+    for first in 0..paths_to_one_save().len() {
+        let paths = paths_to_one_save();
+        let links = || paths.iter().map(|path| fs::read_link(path).ok()).collect::<Vec<_>>();
+        let links_before = links();
+
+        // Each path has a turn at being the one that makes the file, and then they all add to it.
+        let mut ids = vec![];
+        for path in paths.iter().cycle().skip(first).take(paths.len()) {
+            let file = SaveFile::new(path).unwrap();
+            for other in &paths {
+                let error = SaveFile::new(other).err();
+                assert!(error.is_some_and(|error| is_in_use(&error.into())), "{path:?} {other:?}");
+            }
+
+            let mut agent = file.load().unwrap().unwrap_or(Agent::new(&policy(300, 3)).unwrap());
+            assert_eq!(agent.flight_ids().unwrap(), ids, "{path:?}");
+            let id = format!("F{}", ids.len());
+            agent.request(&flight(&id, at(10, 0))).unwrap();
+            file.store(&SharedAgent::new(agent)).unwrap();
+            assert_eq!(saved_state(&paths[0], &id), Some(State::Queued), "{path:?}");
+            assert_eq!(links(), links_before, "{path:?}");
+            ids.push(id);
+        }
+    }
+}
+
+#[test]
+fn a_link_that_leads_to_no_place_for_a_file_is_an_error_and_stays_a_link() {
+    for target in ["agent.save", "missing/agent.save", "missing/../agent.save", "missing/", "."] {
+        let path = empty_folder("bad_link").join("agent.save");
+        symlink(target, &path).unwrap();
+        assert!(!is_in_use(&run(&path, "BA117", nothing).unwrap_err()), "{target}");
+        assert!(path.is_symlink());
+    }
+}
+
+#[test]
+fn a_run_keeps_its_save_when_the_link_is_pointed_elsewhere() {
+    let [data, v1, _] = two_releases("moved_link");
+    let file = SaveFile::new(&v1).unwrap();
+    fs::remove_file(&v1).unwrap();
+    symlink("../data/other.save", &v1).unwrap();
+    file.store(&SharedAgent::new(Agent::new(&policy(300, 3)).unwrap())).unwrap();
+    assert!(data.exists() && !v1.exists());
+}
