@@ -17,7 +17,7 @@
 11. A flight loses a slot only when it's cancelled, when its move accepts a different slot that was offered inside the new window, or when it's forgotten at a time after that slot.
 12. Forgetting leaves every other flight as it was, with its state, history, open round and place in the list.
 13. An agent that's cleared each day doesn't grow from day to day, in memory or in its saves, apart from any releases that it still owes.
-14. Runs that keep their agent in one save file never book a flight twice, even if they overlap. While one has the file open, another fails at once, and sends and stores nothing.
+14. Runs that keep their agent in one save file never book a flight twice, whether they overlap or reach it by different symbolic links. While one has the file open, another fails at once, and sends and stores nothing.
 
 ## Other rules
 **Bargaining**
@@ -70,6 +70,7 @@
 - A late reply to a forgotten flight is one for an unknown flight, so a confirmation is released. If the id has been requested again, it's a stray reply in the new flight's history.
 
 **Saves**
+- Symbolic links are followed once, in `SaveFile::new`, so a run keeps its save if one is pointed elsewhere. The draft and the lock file go beside the real file.
 - `SaveFile::new` fails if the save's folder is missing, or its lock file can't be opened for writing or locked.
 - A round that was open in a save still shows as open after the restore, until a tick or a reply for that flight makes it lapse. With no retry left, the flight then gives up, or keeps its slot if it's moving.
 - A save is refused if anything follows its end, or if its checksum is right but a flight in it has a confirmation that it neither holds nor released, a slot outside the window in which it was accepted, or more retries than the policy allows.

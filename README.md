@@ -178,6 +178,8 @@ fn run(policy: &Policy, flights: &[Flight], link: &(impl Coordinator + Sync)) ->
 ```
 **One run at a time has the file.** From `SaveFile::new` until that value is dropped or its process ends, any other `SaveFile::new` for the file fails at once, in this process or another. The error's kind is `ResourceBusy`, and it says that the file is in use. So keep the `SaveFile` for as long as you use its agent. The lock is the operating system's, on an empty file beside the save, such as agent.save.lock. That file stays, and needs no clearing up after a crash. Don't remove it during a run, or a second run could start.
 
+**All paths that lead to one file by symbolic links are the same save,** even if that file doesn't exist yet, and the links stay links. **A copy or a hard link counts as another save.** Nothing ties it to the first, so running from both can book a flight twice.
+
 **What that costs.** A save is the whole agent, at about 220 bytes for a flight that needed no counter-offer, and as much again for such a move. It grows as flights are added or moved, until they're [forgotten](#forgetting-flights). Each send waits while one is taken, written and synced, which blocks the call's thread, and deadlines run meanwhile. So allow for it in the send timeout and the round time. On one machine, with a coordinator that agrees at once:
 
 | Flights at once | One save | Taking it | Restoring it | Sends | `negotiate`, with saves | Without |
@@ -230,7 +232,7 @@ Restarts:
 Where the proofs stop:
 - **They don't promise a flight a slot,** even if one is free. Another flight can take the slot that was offered. That the agent makes its request, takes a good offer and tries again after a declined confirm is only tested.
 - **A reply counts from when the agent hears it, and not from when it arrives.** So a slow save, or keeping the agent's lock, can make a prompt reply late.
-- **No Rust code is proved.** That includes `SharedAgent`, `SaveFile` and `SavingLink`. So it isn't proved that your `Desk` passes each call on to the agent, that your `Coordinator` keeps to the three rules under [The messages](#the-messages), or that a stored save is safe. Don't give `SaveFile` a path that's a symbolic link. It replaces the link and leaves the old save in its target, which can book a flight twice ([REVIEWS.md](REVIEWS.md)).
+- **No Rust code is proved.** That includes `SharedAgent`, `SaveFile` and `SavingLink`. So it isn't proved that your `Desk` passes each call on to the agent, that your `Coordinator` keeps to the three rules under [The messages](#the-messages), or that a stored save is safe.
 - **Times are cut to whole microseconds on the way in,** and the proofs are about the cut times. So don't use a finer one, such as `SystemTime::now()`, for a window or an offer.
 
 ## What's only tested

@@ -8,6 +8,7 @@ use stet_slots::{Agent, Coordinator, CoordinatorReceive, CoordinatorSend, Messag
 
 /// The file that has an agent's latest save. Only one `SaveFile` can have it open, in any process.
 pub struct SaveFile {
+    /// This has no symbolic links, so every path to the save has the same lock and draft.
     path: PathBuf,
     /// The locked file beside the save. The save can't carry the lock, since it may not exist yet,
     /// and each store replaces it. This is never removed, or two runs could lock different files.
@@ -20,7 +21,7 @@ impl SaveFile {
     /// Keeps the file until this is dropped or the process ends. Fails at once with `ResourceBusy`
     /// if it's in use.
     pub fn new(path: impl AsRef<Path>) -> io::Result<Self> {
-        let path = path::absolute(path)?;
+        let path = follow_links(&path::absolute(path)?)?;
         let lock = File::options().append(true).create(true).open(with_suffix(&path, ".lock"))?;
         match lock.try_lock() {
             Ok(()) => Ok(Self { path, lock, turn: Mutex::default() }),
@@ -61,6 +62,26 @@ impl Drop for SaveFile {
     // Closing isn't enough, since a child process that's just starting has a copy of each open file.
     fn drop(&mut self) {
         let _ = self.lock.unlock();
+    }
+}
+
+/// Like `fs::canonicalize`, except that the file at the end of the links needn't exist yet.
+fn follow_links(path: &Path) -> io::Result<PathBuf> {
+    // Links that go round in a circle are another kind of error, so the recursion ends.
+    let missing = match fs::canonicalize(path) {
+        Err(error) if error.kind() == ErrorKind::NotFound => error,
+        outcome => return outcome,
+    };
+
+    // `file_name` ignores a final slash, but a path that has one can't name a file.
+    let name = path
+        .file_name()
+        .filter(|name| path.as_os_str().as_encoded_bytes().ends_with(name.as_encoded_bytes()));
+    let (Some(folder), Some(name)) = (path.parent(), name) else { return Err(missing) };
+    if path.is_symlink() {
+        follow_links(&folder.join(fs::read_link(path)?))
+    } else {
+        Ok(fs::canonicalize(folder)?.join(name))
     }
 }
 
