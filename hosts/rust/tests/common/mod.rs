@@ -3,7 +3,7 @@
 // Each test file is a crate of its own, and uses only some of these.
 #![allow(dead_code)]
 
-use flight_ops::SharedAgent;
+use flight_ops::{reply_to, SharedAgent};
 use std::time::{Duration, SystemTime, UNIX_EPOCH};
 use stet_slots::stet::Micros;
 use stet_slots::*;
@@ -38,4 +38,25 @@ pub fn policy(round_millis: i64, max_retries: u32) -> Policy {
 
 pub fn state(agent: &SharedAgent, id: &str) -> State {
     agent.lock().state(id).unwrap().unwrap()
+}
+
+pub fn history(agent: &SharedAgent, id: &str) -> Vec<Event> {
+    agent.lock().history(id).unwrap().unwrap()
+}
+
+/// An agent with 2 s rounds and no retries, whose flights F0, F1 and so on want different minutes.
+pub fn agent_with_flights(count: u64) -> SharedAgent {
+    let mut agent = Agent::new(&policy(2_000, 0)).unwrap();
+    (0..count).for_each(|n| agent.request(&flight(&format!("F{n}"), at(10, n))).unwrap());
+    SharedAgent::new(agent)
+}
+
+/// The script of a coordinator that agrees to everything at once.
+pub fn agree(message: &Message) -> Vec<(Duration, Reply)> {
+    let answer = match message.kind {
+        MessageKind::Request | MessageKind::CounterOffer => Answer::Offer(message.slot.clone()),
+        MessageKind::Confirm => Answer::Confirmation(message.slot.clone()),
+        MessageKind::Release => return vec![],
+    };
+    vec![(Duration::ZERO, reply_to(message, answer))]
 }
