@@ -6,6 +6,7 @@ use common::*;
 use flight_ops::{ScriptedCoordinator, SharedAgent};
 use std::cell::{Cell, RefCell};
 use std::future::{poll_fn, Future};
+use std::panic::{catch_unwind, resume_unwind, AssertUnwindSafe};
 use std::pin::pin;
 use std::task::{Poll, Waker};
 use stet_slots::stet::{block_on, BoxError, Error};
@@ -141,4 +142,124 @@ fn a_thousand_flights_are_confirmed_though_the_third_send_fails() {
     block_on(negotiate(SEND_TIMEOUT, &link, &mut &agent)).unwrap();
     assert_eq!(count_heard(&agent), link.handed_over.get());
     assert!(is_all_confirmed(&agent));
+}
+
+#[derive(Clone, Copy, Debug, PartialEq)]
+enum Ending {
+    Error,
+    Panic,
+    Drop,
+}
+
+/// A link and a desk that end the call at one of their steps. A send pauses after each message, so
+/// replies arrive while it's under way.
+struct Faulty<'a, Link> {
+    link: Link,
+    agent: &'a SharedAgent,
+    ending: Ending,
+    steps_left: Cell<i32>,
+}
+
+impl<Link> Faulty<'_, Link> {
+    fn step(&self) -> Result<(), BoxError> {
+        match (self.steps_left.replace(self.steps_left.get() - 1), self.ending) {
+            (0, Ending::Error) => Err("connection reset".into()),
+            (0, Ending::Panic) => resume_unwind(Box::new(())),
+            _ => Ok(()),
+        }
+    }
+
+    fn has_ended(&self) -> bool {
+        self.steps_left.get() < 0
+    }
+}
+
+impl<Link: Coordinator> Coordinator for Faulty<'_, Link> {
+    async fn send(&self, messages: Vec<Message>) -> Result<CoordinatorSend, BoxError> {
+        self.step()?;
+        for message in messages {
+            self.link.send(vec![message]).await?;
+            pause(Waker::wake).await;
+            self.step()?;
+        }
+        Ok(CoordinatorSend::Sent)
+    }
+
+    async fn receive(&self) -> Result<CoordinatorReceive, BoxError> {
+        self.step()?;
+        self.link.receive().await
+    }
+}
+
+impl<Link> Desk for &Faulty<'_, Link> {
+    fn tick(&mut self) -> Result<Backlog, BoxError> {
+        self.step()?;
+        Ok(self.agent.lock().tick()?)
+    }
+
+    fn hear(&mut self, reply: Reply) -> Result<(), BoxError> {
+        self.agent.lock().hear(&reply)?;
+        self.step()
+    }
+
+    fn unsent(&mut self) -> Result<Vec<Message>, BoxError> {
+        self.step()?;
+        Ok(self.agent.lock().unsent()?)
+    }
+
+    fn mark_sent(&mut self, last_sent: i64) -> Result<(), BoxError> {
+        self.step()?;
+        Ok(self.agent.lock().mark_sent(last_sent)?)
+    }
+}
+
+/// Negotiates three flights with a call that ends at this step, and then with another. Returns
+/// false if the first finished before it came to the step.
+fn end_a_call_and_go_on(ending: Ending, step: i32) -> bool {
+    let (agent, coordinator) = (&agent_with_flights(3), ScriptedCoordinator::new(agree));
+    let faulty = Faulty { link: coordinator, agent, ending, steps_left: step.into() };
+    let send = async |messages| faulty.send(messages).await;
+    let link = Counting { link: &faulty, send, handed_over: 0.into() };
+
+    let outcome = catch_unwind(AssertUnwindSafe(|| {
+        let mut desk = &faulty;
+        let mut call = pin!(negotiate(SEND_TIMEOUT, &link, &mut desk));
+        block_on(poll_fn(|context| match call.as_mut().poll(context) {
+            Poll::Pending if ending == Ending::Drop && faulty.has_ended() => Poll::Ready(Ok(())),
+            poll => poll,
+        }))
+    }));
+    assert_eq!(count_heard(agent), link.handed_over.get(), "{ending:?} at step {step}");
+    match ending {
+        Ending::Error if faulty.has_ended() => assert!(is_reset(outcome.unwrap())),
+        Ending::Panic if faulty.has_ended() => assert!(outcome.is_err()),
+        _ => outcome.unwrap().unwrap(),
+    }
+
+    block_on(negotiate(SEND_TIMEOUT, &faulty.link, &mut &*agent)).unwrap();
+    assert!(is_all_confirmed(agent), "{ending:?} at step {step}");
+    faulty.has_ended()
+}
+
+#[test]
+fn every_reply_that_is_handed_over_is_heard_however_and_whenever_the_call_ends() {
+    for ending in [Ending::Error, Ending::Panic, Ending::Drop] {
+        let steps = (0..).take_while(|&step| end_a_call_and_go_on(ending, step)).count();
+        assert!(steps > 20);
+    }
+}
+
+#[test]
+fn a_call_that_returns_while_replies_are_still_coming_loses_none() {
+    for _ in 0..10 {
+        let agent = agent_with_flights(1);
+        let coordinator = ScriptedCoordinator::new(|message: &Message| match message.kind {
+            MessageKind::Confirm => vec![agree(message); 10_000].concat(),
+            _ => agree(message),
+        });
+        let send = async |messages| coordinator.send(messages).await;
+        let link = Counting { link: &coordinator, send, handed_over: 0.into() };
+        block_on(negotiate(SEND_TIMEOUT, &link, &mut &agent)).unwrap();
+        assert_eq!(count_heard(&agent), link.handed_over.get());
+    }
 }
