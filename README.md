@@ -137,7 +137,11 @@ Replies may be late, repeated, out of order or lost, and the agent still holds a
 - A send that fails or is dropped may deliver just its first few messages, but never a later one without those before it. So don't send them in parallel, or a release could be skipped and a flight booked twice.
 - The coordinator skips any message whose number isn't above the highest that it has had from this agent.
 
-`send` and `receive` may be dropped partway, so neither should lose data if it is. Report a lost connection as `Broken`, which counts as silence. An `Err` ends the call, and so does a reply whose time is over 18,000 years away. The call keeps its thread for as long as `receive` has another reply ready.
+A reply is read in two steps. `wait_for_reply` answers `Ready` once one has arrived, and leaves it with the link. `take_reply` then hands it over, or returns `None`, and mustn't block. The agent hears that reply before anything else can end the call. Replies that weren't taken have to stay with the link, for the next call.
+
+**If your link has a `receive`,** from an earlier build, replace it with those two, and give the link a queue of replies. While the queue is empty, `wait_for_reply` reads as `receive` did, and adds the reply to the queue. `take_reply` removes the first. Copy `SavingLink` again too.
+
+`send` and `wait_for_reply` may be dropped partway, so neither should lose data if it is. Report a lost connection as `Broken`, which counts as silence. An `Err` ends the call. So does a reply whose time is over 18,000 years away, which the agent can't hear. The call keeps its thread for as long as the link has another reply ready.
 
 A new agent numbers its messages from 1, and they don't name the agent. So the coordinator has to start counting again for a new one, but not for one that's restored.
 
@@ -226,7 +230,7 @@ Restarts:
 
 `negotiate`:
 - Each send is what `unsent` last gave it, or the first part of that. It marks messages as sent only after the link has answered `Sent` for them.
-- The agent hears no reply that the link didn't give. It hears each one that the link did give, unless an `Err` ends the call just then. **A reply that arrives as a send fails with `Err` can be lost** ([REVIEWS.md](REVIEWS.md)), and its round then lapses.
+- The agent hears no reply that the link didn't give. It's passed each one that the link did give, with no wait in between, so no failing send or dropped call can come between the two.
 - It doesn't succeed unless its last look at `unsent` found nothing.
 
 Where the proofs stop:
@@ -242,6 +246,7 @@ Where the proofs stop:
 - That the saves of an agent that's cleared each day don't grow, over 210 days, even with the link down. That its memory doesn't was measured by hand.
 - That a save which is empty, cut short or damaged is refused. It has a CRC-32, which guards against accidents and not against forgery.
 - Which time a counter-offer proposes, which offer is accepted (and, unless it replaces a held slot, that it was offered at all), why a flight gives up, when a move that has begun to bargain keeps its slot, and the history's exact entries. The agent is compared with a [plain model](src/model.tests) of the rules in NOTES.md, after each call of many random runs, some with moves, cancels, forgetting and restarts.
+- That no reply is lost when Rust ends a call, by an `Err`, a panic or a drop [at each step in turn](hosts/rust/tests/hearing.rs).
 - The Rust side, by test/hosts.sh, which includes negotiating, moving, cancelling, saving and restoring 50,000 flights, forgetting 100,000, and a process that dies during a send. Nothing tests `SaveFile` against a power cut.
 
 A flight's window and the policy's ranges are checked on each call from Rust. NOTES.md has the open questions and the finer rules.

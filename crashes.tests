@@ -4,11 +4,11 @@
 import random
 import sim
 import tasks
-import ./scripted { Airport, Booking, SharedAgent, Tower, receive_from_tower, send_to_tower }
+import ./scripted { Airport, Booking, SharedAgent, Tower, send_to_tower, wait_for_tower }
 import ./slots { Coordinator, Desk, negotiate }
 import ./src/agent { Agent }
 import ./src/flight { Flight, Policy, Slot, Times }
-import ./src/protocol { Message }
+import ./src/protocol { Message, Reply }
 import ./src/samples { at, sample_flight, sample_policy, slot }
 
 const ids: List<Text> = ["A", "B", "C", "D", "E", "F"]
@@ -36,7 +36,8 @@ SavingLink is Coordinator {
     send_to_tower(messages)
   }
 
-  fn receive(self) -> Coordinator.receive { receive_from_tower() }
+  fn wait_for_reply(self) -> Coordinator.wait_for_reply { wait_for_tower() }
+  fn take_reply(self) -> Reply? { Tower.next_reply() }
 }
 
 with Desk = SharedAgent { agent: Agent(policy) }, Storage = Shelf {}

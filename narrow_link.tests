@@ -2,7 +2,7 @@
 
 import sim
 import tasks
-import ./scripted { Airport, Booking, SharedAgent, Tower, receive_from_tower }
+import ./scripted { Airport, Booking, SharedAgent, Tower, wait_for_tower }
 import ./slots { Coordinator, Desk, negotiate }
 import ./src/agent { Agent }
 import ./src/protocol { Message, Reply }
@@ -30,7 +30,8 @@ NarrowLink is Coordinator {
     :sent
   }
 
-  fn receive(self) -> Coordinator.receive { receive_from_tower() }
+  fn wait_for_reply(self) -> Coordinator.wait_for_reply { wait_for_tower() }
+  fn take_reply(self) -> Reply? { Tower.next_reply() }
 }
 
 // Any link that can carry one message within the timeout, with a little time to spare.

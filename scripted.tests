@@ -41,6 +41,7 @@ pub port Tower {
   // Returns false if the link is broken.
   take_in(messages: [Message]) -> Bool
   should_hang(messages: [Message]) -> Bool
+  has_reply() -> Bool
   next_reply() -> Reply?
 }
 
@@ -64,12 +65,18 @@ pub Airport is Tower {
     true
   }
 
+  fn has_reply(self) -> Bool { @next_due() is not none }
+
   fn next_reply(edit self) -> Reply? {
-    now = Clock.monotonic()
-    if @is_broken { return none }
-    index = try @deliveries.find_where(delivery => delivery.due <= now)
+    index = try @next_due()
     @deliveries.remove(index).reply
   }
+}
+
+fn Airport.next_due(self) -> Int? {
+  now = Clock.monotonic()
+  if @is_broken { return none }
+  @deliveries.find_where(delivery => delivery.due <= now)
 }
 
 fn Airport.answer(edit self, message: Message) -> Answer? {
@@ -113,7 +120,8 @@ pub data Link {}
 
 pub Link is Coordinator {
   fn send(self, messages: [Message]) -> Coordinator.send { send_to_tower(messages) }
-  fn receive(self) -> Coordinator.receive { receive_from_tower() }
+  fn wait_for_reply(self) -> Coordinator.wait_for_reply { wait_for_tower() }
+  fn take_reply(self) -> Reply? { Tower.next_reply() }
 }
 
 pub fn send_to_tower(messages: [Message]) -> Coordinator.send {
@@ -130,10 +138,10 @@ pub fn send_to_tower(messages: [Message]) -> Coordinator.send {
   if Tower.take_in(messages) { :sent } else { :broken }
 }
 
-pub fn receive_from_tower() -> Coordinator.receive {
+pub fn wait_for_tower() -> Coordinator.wait_for_reply {
   if sim.should_fail("receive") { return :broken }
   loop {
-    if Tower.next_reply() is some(reply) { return :reply(reply) }
+    if Tower.has_reply() { return :ready }
     if tasks.sleep(5ms) is not :woke { return :canceled }
   }
 }

@@ -4,16 +4,20 @@ import tasks
 import ./src/agent { Backlog }
 import ./src/protocol { Message, Reply }
 
-// The link to the slot coordinator. One `send` and one `receive` may be under way together, and
-// either may be dropped before it finishes.
+// The link to the slot coordinator. One `send` and one `wait_for_reply` may be under way together,
+// and either may be dropped before it finishes.
 pub port Coordinator {
   // Sends messages in order. Even if it fails or is dropped, none may arrive without those before
   // it. Unless this answers `sent`, those that still matter are passed to it again later, a few at
   // a time.
   send(messages: [Message]) within forever -> sent | broken
 
-  // Waits for the next reply. After `broken`, it's called again later.
-  receive() within forever -> reply(Reply) | broken
+  // Waits until `take_reply` has a reply to give, and leaves that with the link. After `broken`,
+  // it's called again later.
+  wait_for_reply() within forever -> ready | broken
+
+  // Hands over the next reply that has arrived, or none, without waiting.
+  take_reply() -> Reply?
 }
 
 // How `negotiate` reaches the Agent: pass each call on to the Agent's method of the same name.
@@ -27,11 +31,11 @@ pub port Desk {
   mark_sent(last_sent: Int)
 }
 
-// Only these tasks use the link, so their claims cover all that passes over it.
+// Only these functions use the link, so their claims cover all that passes over it.
 claim never uses Coordinator.send except [keep_sending]
 claim never uses Desk.mark_sent except [keep_sending]
-claim never uses Coordinator.receive except [keep_listening]
-claim never uses Desk.hear except [keep_listening]
+claim never uses Coordinator.take_reply except [pass_on_reply]
+claim never uses Desk.hear except [pass_on_reply]
 
 // Why `negotiate` stopped with work left. Call it again to go on.
 pub type Unfinished =
@@ -133,19 +137,25 @@ fn keep_sending(send_timeout: Duration, may_have_posted: tasks.Notify) {
 }
 
 fn keep_listening(may_have_posted: tasks.Notify) {
-  // The agent hears every reply that the link receives, and nothing else.
-  claim after Coordinator.receive returned :reply(reply) { Desk.hear(reply) called }
-  claim before Desk.hear(heard) {
-    last Coordinator.receive returned :reply(reply) and reply == heard
-  }
-
   while tasks.yield_now() {
-    match Coordinator.receive() {
-      :reply(reply) => {
-        Desk.hear(reply)
+    match Coordinator.wait_for_reply() {
+      :ready => {
+        pass_on_reply()
         may_have_posted.wake_all()
       }
       :broken | :timed_out | :canceled | :malformed => _ = tasks.sleep(retry_pause)
     }
   }
+}
+
+// An error in another task can abort the call at any wait, even one that has just been answered.
+// So this uses nothing that waits, and a reply is always with either the link or the agent.
+fn pass_on_reply() uses Coordinator.take_reply, Desk.hear {
+  // The agent hears every reply that the link hands over, and nothing else.
+  claim after Coordinator.take_reply returned some(reply) { Desk.hear(reply) called }
+  claim before Desk.hear(heard) {
+    last Coordinator.take_reply returned some(reply) and reply == heard
+  }
+
+  if Coordinator.take_reply() is some(reply) { Desk.hear(reply) }
 }

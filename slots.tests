@@ -79,7 +79,7 @@ test "a call that leaves releases unsent says how many" with Desk = desk_with([]
 
 test "a send or a receive that fails is tried again" with Desk = desk_with(["A"], 0) {
   Coordinator.send.answer_next(each(:broken, :timed_out, :malformed))
-  Coordinator.receive.answer_next(each(:broken, :timed_out, :malformed))
+  Coordinator.wait_for_reply.answer_next(each(:broken, :timed_out, :malformed))
   negotiate(1s)
   expect Desk.agent.state("A") == :confirmed(slot(0))
 }

@@ -163,12 +163,12 @@ test "an offer is answered at once, and not at the next tick" {
 
 test "a link that can't receive isn't asked again and again" {
   _ = begin()
-  for _ in 0..3 { Coordinator.receive.answer_next(:broken) }
+  for _ in 0..3 { Coordinator.wait_for_reply.answer_next(:broken) }
   _ = tasks.all(
     () => negotiate(1s),
     () => {
       _ = tasks.sleep(notice_time)
-      expect Coordinator.receive.calls.size == 1
+      expect Coordinator.wait_for_reply.calls.size == 1
     },
   )
 }

@@ -4,7 +4,7 @@ use std::io::{self, ErrorKind, Write};
 use std::path::{self, Path, PathBuf};
 use std::sync::Mutex;
 use stet_slots::stet::BoxError;
-use stet_slots::{Agent, Coordinator, CoordinatorReceive, CoordinatorSend, Message};
+use stet_slots::{Agent, Coordinator, CoordinatorSend, CoordinatorWaitForReply, Message, Reply};
 
 /// The file that has an agent's latest save. Only one `SaveFile` can have it open, in any process.
 pub struct SaveFile {
@@ -106,7 +106,11 @@ impl<Link: Coordinator + Sync> Coordinator for SavingLink<'_, Link> {
         self.link.send(messages).await
     }
 
-    async fn receive(&self) -> Result<CoordinatorReceive, BoxError> {
-        self.link.receive().await
+    async fn wait_for_reply(&self) -> Result<CoordinatorWaitForReply, BoxError> {
+        self.link.wait_for_reply().await
+    }
+
+    fn take_reply(&self) -> Result<Option<Reply>, BoxError> {
+        self.link.take_reply()
     }
 }

@@ -5,7 +5,7 @@ use std::task::{Poll, Waker};
 use std::thread;
 use std::time::Duration;
 use stet_slots::stet::BoxError;
-use stet_slots::{Answer, Coordinator, CoordinatorReceive, CoordinatorSend, Message, Reply};
+use stet_slots::{Answer, Coordinator, CoordinatorSend, CoordinatorWaitForReply, Message, Reply};
 
 pub fn reply_to(message: &Message, answer: Answer) -> Reply {
     Reply { flight: message.flight.clone(), in_reply_to: message.number, answer }
@@ -64,19 +64,23 @@ impl<Script: FnMut(&Message) -> Vec<(Duration, Reply)>> Coordinator
         Ok(CoordinatorSend::Sent)
     }
 
-    // A reply leaves the queue only as it's returned, so dropping this future loses nothing.
-    async fn receive(&self) -> Result<CoordinatorReceive, BoxError> {
+    // The reply stays in the queue, so dropping this future loses nothing.
+    async fn wait_for_reply(&self) -> Result<CoordinatorWaitForReply, BoxError> {
         poll_fn(|context| {
             let mut wire = self.wire.lock().unwrap();
             if wire.is_broken {
-                Poll::Ready(Ok(CoordinatorReceive::Broken))
-            } else if let Some(reply) = wire.replies.pop_front() {
-                Poll::Ready(Ok(CoordinatorReceive::Reply(reply)))
+                Poll::Ready(Ok(CoordinatorWaitForReply::Broken))
+            } else if !wire.replies.is_empty() {
+                Poll::Ready(Ok(CoordinatorWaitForReply::Ready))
             } else {
                 wire.receiver = Some(context.waker().clone());
                 Poll::Pending
             }
         })
         .await
+    }
+
+    fn take_reply(&self) -> Result<Option<Reply>, BoxError> {
+        Ok(self.wire.lock().unwrap().replies.pop_front())
     }
 }

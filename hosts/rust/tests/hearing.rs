@@ -28,12 +28,12 @@ where
         (self.send)(messages).await
     }
 
-    async fn receive(&self) -> Result<CoordinatorReceive, BoxError> {
-        let received = self.link.receive().await?;
-        if matches!(received, CoordinatorReceive::Reply(_)) {
-            self.handed_over.update(|count| count + 1);
-        }
-        Ok(received)
+    async fn wait_for_reply(&self) -> Result<CoordinatorWaitForReply, BoxError> {
+        self.link.wait_for_reply().await
+    }
+
+    fn take_reply(&self) -> Result<Option<Reply>, BoxError> {
+        Ok(self.link.take_reply()?.inspect(|_| self.handed_over.update(|count| count + 1)))
     }
 }
 
@@ -185,9 +185,14 @@ impl<Link: Coordinator> Coordinator for Faulty<'_, Link> {
         Ok(CoordinatorSend::Sent)
     }
 
-    async fn receive(&self) -> Result<CoordinatorReceive, BoxError> {
+    async fn wait_for_reply(&self) -> Result<CoordinatorWaitForReply, BoxError> {
         self.step()?;
-        self.link.receive().await
+        self.link.wait_for_reply().await
+    }
+
+    fn take_reply(&self) -> Result<Option<Reply>, BoxError> {
+        self.step()?;
+        self.link.take_reply()
     }
 }
 

@@ -265,16 +265,20 @@ impl Coordinator for BadLink {
         pending().await
     }
 
-    async fn receive(&self) -> Result<CoordinatorReceive, BoxError> {
+    async fn wait_for_reply(&self) -> Result<CoordinatorWaitForReply, BoxError> {
         match self {
             BadLink::Silent => pending().await,
             BadLink::Failing => Err("connection reset".into()),
-            BadLink::Babbling => Ok(CoordinatorReceive::Reply(Reply {
-                flight: "A".into(),
-                in_reply_to: 1,
-                answer: Answer::Confirmation(slot(10)),
-            })),
+            BadLink::Babbling => Ok(CoordinatorWaitForReply::Ready),
         }
+    }
+
+    fn take_reply(&self) -> Result<Option<Reply>, BoxError> {
+        Ok(Some(Reply {
+            flight: "A".into(),
+            in_reply_to: 1,
+            answer: Answer::Confirmation(slot(10)),
+        }))
     }
 }
 
@@ -307,8 +311,12 @@ impl<Link: Coordinator + Sync> Coordinator for HangsOnce<Link> {
         self.link.send(messages).await
     }
 
-    async fn receive(&self) -> Result<CoordinatorReceive, BoxError> {
-        self.link.receive().await
+    async fn wait_for_reply(&self) -> Result<CoordinatorWaitForReply, BoxError> {
+        self.link.wait_for_reply().await
+    }
+
+    fn take_reply(&self) -> Result<Option<Reply>, BoxError> {
+        self.link.take_reply()
     }
 }
 
