@@ -137,7 +137,7 @@ Replies may be late, repeated, out of order or lost, and the agent still holds a
 - A send that fails or is dropped may deliver just its first few messages, but never a later one without those before it. So don't send them in parallel, or a release could be skipped and a flight booked twice.
 - The coordinator skips any message whose number isn't above the highest that it has had from this agent.
 
-A reply is read in two steps. `wait_for_reply` answers `Ready` once one has arrived, and leaves it with the link. `take_reply` then hands it over, or returns `None`, and mustn't block. The agent hears that reply before anything else can end the call. Replies that weren't taken have to stay with the link, for the next call.
+`take_reply` hands over the next reply that has arrived, or returns `None`, and mustn't block. The agent hears that reply before anything else can end the call. After `None`, the call uses `wait_for_reply`, which answers `Ready` once there's a reply to take, and leaves it with the link. Replies that weren't taken have to stay with the link, for the next call.
 
 **If your link has a `receive`,** from an earlier build, replace it with those two, and give the link a queue of replies. While the queue is empty, `wait_for_reply` reads as `receive` did, and adds the reply to the queue. `take_reply` removes the first. Copy `SavingLink` again too.
 

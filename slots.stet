@@ -138,24 +138,26 @@ fn keep_sending(send_timeout: Duration, may_have_posted: tasks.Notify) {
 
 fn keep_listening(may_have_posted: tasks.Notify) {
   while tasks.yield_now() {
-    match Coordinator.wait_for_reply() {
-      :ready => {
-        pass_on_reply()
-        may_have_posted.wake_all()
-      }
-      :broken | :timed_out | :canceled | :malformed => _ = tasks.sleep(retry_pause)
+    if pass_on_reply() {
+      may_have_posted.wake_all()
+    } else if Coordinator.wait_for_reply() is not :ready {
+      _ = tasks.sleep(retry_pause)
     }
   }
 }
 
+// Returns false if the link has no reply to hand over.
+//
 // An error in another task can abort the call at any wait, even one that has just been answered.
 // So this uses nothing that waits, and a reply is always with either the link or the agent.
-fn pass_on_reply() uses Coordinator.take_reply, Desk.hear {
+fn pass_on_reply() -> Bool uses Coordinator.take_reply, Desk.hear {
   // The agent hears every reply that the link hands over, and nothing else.
   claim after Coordinator.take_reply returned some(reply) { Desk.hear(reply) called }
   claim before Desk.hear(heard) {
     last Coordinator.take_reply returned some(reply) and reply == heard
   }
 
-  if Coordinator.take_reply() is some(reply) { Desk.hear(reply) }
+  reply = Coordinator.take_reply() else return false
+  Desk.hear(reply)
+  true
 }

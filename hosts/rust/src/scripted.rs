@@ -81,6 +81,7 @@ impl<Script: FnMut(&Message) -> Vec<(Duration, Reply)>> Coordinator
     }
 
     fn take_reply(&self) -> Result<Option<Reply>, BoxError> {
-        Ok(self.wire.lock().unwrap().replies.pop_front())
+        let mut wire = self.wire.lock().unwrap();
+        Ok(if wire.is_broken { None } else { wire.replies.pop_front() })
     }
 }

@@ -268,3 +268,28 @@ fn a_call_that_returns_while_replies_are_still_coming_loses_none() {
         assert_eq!(count_heard(&agent), link.handed_over.get());
     }
 }
+
+/// A link that always has another reply. If it has no real one, that's for an unknown flight.
+struct Babbling<Link>(Link);
+
+impl<Link: Coordinator> Coordinator for Babbling<Link> {
+    async fn send(&self, messages: Vec<Message>) -> Result<CoordinatorSend, BoxError> {
+        self.0.send(messages).await
+    }
+
+    async fn wait_for_reply(&self) -> Result<CoordinatorWaitForReply, BoxError> {
+        Ok(CoordinatorWaitForReply::Ready)
+    }
+
+    fn take_reply(&self) -> Result<Option<Reply>, BoxError> {
+        let stray = Reply { flight: "ZZ9".into(), in_reply_to: 0, answer: Answer::Decline };
+        Ok(self.0.take_reply()?.or(Some(stray)))
+    }
+}
+
+#[test]
+fn sends_are_still_made_while_the_link_never_stops_talking() {
+    let (agent, link) = (agent_with_flights(3), Babbling(ScriptedCoordinator::new(agree)));
+    block_on(negotiate(SEND_TIMEOUT, &link, &mut &agent)).unwrap();
+    assert!(is_all_confirmed(&agent));
+}

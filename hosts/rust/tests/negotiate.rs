@@ -274,11 +274,9 @@ impl Coordinator for BadLink {
     }
 
     fn take_reply(&self) -> Result<Option<Reply>, BoxError> {
-        Ok(Some(Reply {
-            flight: "A".into(),
-            in_reply_to: 1,
-            answer: Answer::Confirmation(slot(10)),
-        }))
+        let answer = Answer::Confirmation(slot(10));
+        let reply = Reply { flight: "A".into(), in_reply_to: 1, answer };
+        Ok(matches!(self, BadLink::Babbling).then_some(reply))
     }
 }
 
