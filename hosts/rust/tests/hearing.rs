@@ -9,6 +9,8 @@ use std::future::{poll_fn, Future};
 use std::panic::{catch_unwind, resume_unwind, AssertUnwindSafe};
 use std::pin::pin;
 use std::task::{Poll, Waker};
+use std::thread;
+use std::time::{Duration, Instant};
 use stet_slots::stet::{block_on, BoxError, Error};
 use stet_slots::*;
 
@@ -292,4 +294,26 @@ fn sends_are_still_made_while_the_link_never_stops_talking() {
     let (agent, link) = (agent_with_flights(3), Babbling(ScriptedCoordinator::new(agree)));
     block_on(negotiate(SEND_TIMEOUT, &link, &mut &agent)).unwrap();
     assert!(is_all_confirmed(&agent));
+}
+
+#[test]
+fn a_call_goes_on_hearing_when_another_is_dropped() {
+    let agent = agent_with_move();
+    let coordinator = ScriptedCoordinator::new(|message: &Message| {
+        agree(message).into_iter().map(|(_, reply)| (Duration::from_millis(200), reply)).collect()
+    });
+    thread::scope(|scope| {
+        scope.spawn(|| block_on(negotiate(SEND_TIMEOUT, &coordinator, &mut &agent)).unwrap());
+        thread::sleep(Duration::from_millis(250));
+
+        // The call's ticks wake it, so this notices the time.
+        let (start, mut desk) = (Instant::now(), &agent);
+        let mut call = pin!(negotiate(SEND_TIMEOUT, &coordinator, &mut desk));
+        block_on(poll_fn(|context| match call.as_mut().poll(context) {
+            Poll::Pending if start.elapsed() < Duration::from_millis(50) => Poll::Pending,
+            _ => Poll::Ready(()),
+        }));
+    });
+    assert_eq!(state(&agent, "A"), State::Confirmed(slot(11, 0)));
+    assert!(!history(&agent, "A").contains(&Event::Lapsed));
 }
