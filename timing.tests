@@ -2,7 +2,7 @@
 
 import sim
 import tasks
-import ./scripted { Airport, Link, SharedAgent, Tower }
+import ./scripted { Airport, Link, SharedAgent, Tower, send_to_tower }
 import ./slots { Coordinator, Desk, negotiate }
 import ./src/agent { Agent }
 import ./src/flight { Policy, Times }
@@ -169,6 +169,37 @@ test "a link that can't receive isn't asked again and again" {
     () => {
       _ = tasks.sleep(notice_time)
       expect Coordinator.wait_for_reply.calls.size == 1
+    },
+  )
+}
+
+// The worst that another call can do to a link that they share, by taking its wake-ups.
+data LinkThatNeverWakes {}
+
+LinkThatNeverWakes is Coordinator {
+  fn send(self, messages: [Message]) -> Coordinator.send { send_to_tower(messages) }
+
+  fn wait_for_reply(self) -> Coordinator.wait_for_reply {
+    _ = tasks.sleep(forever)
+    :canceled
+  }
+
+  fn take_reply(self) -> Reply? { Tower.next_reply() }
+}
+
+test "every reply is heard within about 10 ms, even if the link never wakes the call"
+    with Coordinator = LinkThatNeverWakes {} {
+  start = begin()
+  request("B")
+  delay = 50ms + 1ms * each(0..12)
+  Tower.script = [:after(delay), :after(delay), :lost, :lost]
+  _ = tasks.all(
+    () => negotiate(1s),
+    () => {
+      sleep_until(start + delay + notice_time)
+      for id in ["A", "B"] {
+        expect Desk.agent.state(id) == :awaiting_confirmation(slot(0))
+      }
     },
   )
 }

@@ -8,7 +8,9 @@ use std::cell::{Cell, RefCell};
 use std::future::{poll_fn, Future};
 use std::panic::{catch_unwind, resume_unwind, AssertUnwindSafe};
 use std::pin::pin;
-use std::task::{Poll, Waker};
+use std::sync::atomic::{AtomicBool, Ordering};
+use std::sync::Arc;
+use std::task::{Context, Poll, Wake, Waker};
 use std::thread;
 use std::time::{Duration, Instant};
 use stet_slots::stet::{block_on, BoxError, Error};
@@ -316,4 +318,44 @@ fn a_call_goes_on_hearing_when_another_is_dropped() {
     });
     assert_eq!(state(&agent, "A"), State::Confirmed(slot(11, 0)));
     assert!(!history(&agent, "A").contains(&Event::Lapsed));
+}
+
+#[derive(Default)]
+struct WasWoken(AtomicBool);
+
+impl Wake for WasWoken {
+    fn wake(self: Arc<Self>) {
+        self.0.store(true, Ordering::Relaxed);
+    }
+}
+
+#[test]
+fn a_reply_wakes_every_wait_that_is_left_whichever_were_dropped() {
+    for dropped in 0..1 << 4 {
+        let coordinator = ScriptedCoordinator::new(agree);
+        let flags: [Arc<WasWoken>; 4] = Default::default();
+        let mut waits = flags.each_ref().map(|flag| {
+            // An executor may give a future another waker at each poll.
+            let mut wait = Box::pin(coordinator.wait_for_reply());
+            for waker in [Waker::noop(), &flag.clone().into()] {
+                assert!(wait.as_mut().poll(&mut Context::from_waker(waker)).is_pending());
+            }
+            Some(wait)
+        });
+
+        for n in (0..4).filter(|n| dropped & 1 << n != 0) {
+            waits[n] = None;
+        }
+        for (wait, flag) in waits.iter().zip(&flags) {
+            let is_kept = Arc::strong_count(flag) > 1;
+            assert_eq!(is_kept, wait.is_some(), "the link keeps just the live waits' wakers");
+        }
+
+        let (flight, slot) = ("A".into(), slot(10, 0));
+        let request = Message { number: 1, flight, kind: MessageKind::Request, slot };
+        block_on(coordinator.send(vec![request])).unwrap();
+        for (wait, flag) in waits.iter().zip(&flags) {
+            assert_eq!(flag.0.load(Ordering::Relaxed), wait.is_some());
+        }
+    }
 }
