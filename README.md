@@ -139,6 +139,8 @@ Replies may be late, repeated, out of order or lost, and the agent still holds a
 
 `take_reply` hands over the next reply that has arrived, or returns `None`, and mustn't block. The agent hears that reply before anything else can end the call. After `None`, the call uses `wait_for_reply`, which answers `Ready` once there's a reply to take, and leaves it with the link. Replies that weren't taken have to stay with the link, for the next call.
 
+Several calls can share a link, so a reply should wake every `wait_for_reply` that's under way, as `ScriptedCoordinator` does. In case it doesn't, each call also tries `take_reply` about every 10 ms.
+
 **If your link has a `receive`,** from an earlier build, replace it with those two, and give the link a queue of replies. While the queue is empty, `wait_for_reply` reads as `receive` did, and adds the reply to the queue. `take_reply` removes the first. Copy `SavingLink` again too.
 
 `send` and `wait_for_reply` may be dropped partway, so neither should lose data if it is. Report a lost connection as `Broken`, which counts as silence. An `Err` ends the call. So does a reply whose time is over 18,000 years away, which the agent can't hear. The call keeps its thread for as long as the link has another reply ready.
@@ -240,13 +242,13 @@ Where the proofs stop:
 - **Times are cut to whole microseconds on the way in,** and the proofs are about the cut times. So don't use a finer one, such as `SystemTime::now()`, for a window or an offer.
 
 ## What's only tested
-- The rest of `negotiate`: that it ticks about every 10 ms, gives up on a send that hangs, tries a broken link again, gets a backlog through a slow one, and returns when every flight is settled and not before. So the limit on rounds is proved, but that they run out in real time is tested.
+- The rest of `negotiate`: that it ticks and looks for replies about every 10 ms, gives up on a send that hangs, tries a broken link again, gets a backlog through a slow one, and returns when every flight is settled and not before. So the limit on rounds is proved, but that they run out in real time is tested.
 - That the messages which reach the coordinator, over many sends that fail partway or overlap, are in order with no release skipped. Simulations lose, delay, repeat and reorder traffic, break the link, cancel the call and run two calls at once. They check at every step that neither side has two slots for a flight. [Others](crashes.tests) crash the agent and restore it too, with a save before each send, while flights are moved, cancelled, forgotten and requested again. They end by checking that the coordinator's bookings are exactly the agent's confirmed slots, apart from any that are past.
 - That a save from before moves and cancels is restored, by [the bytes of one](src/old_save.tests), and likewise [one from before `forget_before`](src/forgetting.tests).
 - That the saves of an agent that's cleared each day don't grow, over 210 days, even with the link down. That its memory doesn't was measured by hand.
 - That a save which is empty, cut short or damaged is refused. It has a CRC-32, which guards against accidents and not against forgery.
 - Which time a counter-offer proposes, which offer is accepted (and, unless it replaces a held slot, that it was offered at all), why a flight gives up, when a move that has begun to bargain keeps its slot, and the history's exact entries. The agent is compared with a [plain model](src/model.tests) of the rules in NOTES.md, after each call of many random runs, some with moves, cancels, forgetting and restarts.
-- That no reply is lost when Rust ends a call, by an `Err`, a panic or a drop [at each step in turn](hosts/rust/tests/hearing.rs).
+- That no reply is lost when Rust ends a call, by an `Err`, a panic or a drop [at each step in turn](hosts/rust/tests/hearing.rs), and that a dropped call doesn't stop another from hearing.
 - The Rust side, by test/hosts.sh, which includes negotiating, moving, cancelling, saving and restoring 50,000 flights, forgetting 100,000, and a process that dies during a send. Nothing tests `SaveFile` against a power cut.
 
 A flight's window and the policy's ranges are checked on each call from Rust. NOTES.md has the open questions and the finer rules.

@@ -76,6 +76,7 @@ export fn negotiate(send_timeout: SendTimeout) waits fails Unfinished {
     () => keep_time(send_timeout, may_have_posted),
     () => keep_sending(send_timeout, may_have_posted),
     () => keep_listening(may_have_posted),
+    () => keep_looking(may_have_posted),
   )
   if tasks.is_canceled() { fail :canceled }
 
@@ -138,12 +139,18 @@ fn keep_sending(send_timeout: Duration, may_have_posted: tasks.Notify) {
 
 fn keep_listening(may_have_posted: tasks.Notify) {
   while tasks.yield_now() {
-    if pass_on_reply() {
-      may_have_posted.wake_all()
-    } else if Coordinator.wait_for_reply() is not :ready {
-      _ = tasks.sleep(retry_pause)
-    }
+    pass_on_replies(may_have_posted)
+    if Coordinator.wait_for_reply() is not :ready { _ = tasks.sleep(retry_pause) }
   }
+}
+
+// A link may wake just one of the calls that share it, and that one may have been dropped.
+fn keep_looking(may_have_posted: tasks.Notify) {
+  while tasks.sleep(tick_interval) is :woke { pass_on_replies(may_have_posted) }
+}
+
+fn pass_on_replies(may_have_posted: tasks.Notify) {
+  while tasks.yield_now() and pass_on_reply() { may_have_posted.wake_all() }
 }
 
 // Returns false if the link has no reply to hand over.

@@ -163,6 +163,7 @@ test "an offer is answered at once, and not at the next tick" {
 
 test "a link that can't receive isn't asked again and again" {
   _ = begin()
+  Tower.script = [:lost]
   for _ in 0..3 { Coordinator.wait_for_reply.answer_next(:broken) }
   _ = tasks.all(
     () => negotiate(1s),
@@ -171,6 +172,7 @@ test "a link that can't receive isn't asked again and again" {
       expect Coordinator.wait_for_reply.calls.size == 1
     },
   )
+  expect Coordinator.wait_for_reply.calls.size == 4
 }
 
 // The worst that another call can do to a link that they share, by taking its wake-ups.

@@ -1,4 +1,4 @@
-use std::collections::VecDeque;
+use std::collections::{BTreeMap, VecDeque};
 use std::future::poll_fn;
 use std::sync::{Arc, Mutex};
 use std::task::{Poll, Waker};
@@ -21,14 +21,36 @@ pub struct ScriptedCoordinator<Script> {
 struct Wire {
     is_broken: bool,
     replies: VecDeque<Reply>,
-    receiver: Option<Waker>,
+    /// Several calls may be waiting at once, and any of them may be dropped, so a reply wakes all.
+    wakers: BTreeMap<u64, Waker>,
+    last_wait: u64,
+}
+
+/// One wait's place in `Wire::wakers`, which it gives up when it's dropped.
+struct Wait<'a> {
+    wire: &'a Mutex<Wire>,
+    number: u64,
+}
+
+impl<'a> Wait<'a> {
+    fn new(wire: &'a Mutex<Wire>) -> Self {
+        let mut locked = wire.lock().unwrap();
+        locked.last_wait += 1;
+        Self { wire, number: locked.last_wait }
+    }
+}
+
+impl Drop for Wait<'_> {
+    fn drop(&mut self) {
+        self.wire.lock().unwrap().wakers.remove(&self.number);
+    }
 }
 
 fn deliver(wire: &Mutex<Wire>, reply: Reply) {
     let mut wire = wire.lock().unwrap();
     wire.replies.push_back(reply);
-    if let Some(receiver) = wire.receiver.take() {
-        receiver.wake();
+    while let Some((_, waker)) = wire.wakers.pop_first() {
+        waker.wake();
     }
 }
 
@@ -66,6 +88,7 @@ impl<Script: FnMut(&Message) -> Vec<(Duration, Reply)>> Coordinator
 
     // The reply stays in the queue, so dropping this future loses nothing.
     async fn wait_for_reply(&self) -> Result<CoordinatorWaitForReply, BoxError> {
+        let wait = Wait::new(&self.wire);
         poll_fn(|context| {
             let mut wire = self.wire.lock().unwrap();
             if wire.is_broken {
@@ -73,7 +96,7 @@ impl<Script: FnMut(&Message) -> Vec<(Duration, Reply)>> Coordinator
             } else if !wire.replies.is_empty() {
                 Poll::Ready(Ok(CoordinatorWaitForReply::Ready))
             } else {
-                wire.receiver = Some(context.waker().clone());
+                wire.wakers.insert(wait.number, context.waker().clone());
                 Poll::Pending
             }
         })
