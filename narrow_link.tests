@@ -4,7 +4,7 @@ import sim
 import tasks
 import ./scripted { Airport, Booking, SharedAgent, Tower, wait_for_tower }
 import ./slots { Coordinator, Desk, negotiate }
-import ./src/agent { Agent }
+import ./src/agent { Agent, Backlog }
 import ./src/protocol { Message, Reply }
 import ./src/samples { sample_flight, sample_policy, slot }
 
@@ -107,6 +107,72 @@ test "each call gives back more slots, over any link that can carry one message"
   }
 
   expect Tower.bookings.is_empty()
+}
+
+// Stands in for a backlog of any size, by keeping the thread for a time in each call that goes
+// through all the flights or messages.
+data SlowDesk { tick_ms: Int, unsent_ms: Int, mark_sent_ms: Int }
+
+SlowDesk is Desk {
+  forward hear
+
+  fn tick(self) -> Backlog {
+    Sim.delay(@tick_ms)
+    Desk.tick()
+  }
+
+  fn unsent(self) -> List<Message> {
+    Sim.delay(@unsent_ms)
+    Desk.unsent()
+  }
+
+  fn mark_sent(self, last_sent: Int) {
+    Sim.delay(@mark_sent_ms)
+    Desk.mark_sent(last_sent)
+  }
+}
+
+// From no time at all to several send timeouts.
+type WorkMillis = Int where 0 <= it <= 400
+
+test "each call gives back more slots, however long the agent takes over its backlog" (
+  first: Millis,
+  second: Millis,
+  breaks_after: Count?,
+  releases: Count,
+  work: [WorkMillis; 3],
+) {
+  set_time_limit(120s)
+  sim.set_max_delay(0ms)
+  owe_releases(releases)
+  with Coordinator = any_link(first, second, breaks_after) {
+    while not Desk.unsent().is_empty() {
+      owed = Desk.unsent().size
+      with Desk = SlowDesk { tick_ms: work[0], unsent_ms: work[1], mark_sent_ms: work[2] } {
+        negotiate(send_timeout) catch :unsent(_) {}
+      }
+
+      expect Desk.unsent().size < owed
+    }
+  }
+
+  expect Tower.bookings.is_empty()
+}
+
+test "a call ends if the link hangs or is down, however long the agent takes over its backlog" (
+  work: [WorkMillis; 3],
+) {
+  set_time_limit(120s)
+  sim.set_max_delay(0ms)
+  owe_releases(3)
+  link = each(
+    NarrowLink { time_per_message: forever },
+    NarrowLink { time_per_message: 0s, breaks_after: 0 },
+  )
+  with Coordinator = link,
+      Desk = SlowDesk { tick_ms: work[0], unsent_ms: work[1], mark_sent_ms: work[2] } {
+    expect tasks.limit_waits(1m, () => negotiate(send_timeout)) fails :unsent(3)
+  }
 }
 
 test "a link that has time for all that's waiting gets it in one send"
