@@ -42,7 +42,8 @@
 - A confirmation for an unknown flight is released, and its other replies are dropped.
 - A request, counter-offer or confirm isn't given to the link once its round has ended or its deadline has passed, even if its flight's state doesn't show that yet.
 - A send has all the messages that are waiting. After one fails, the next has one message, and each after that has twice as many, until the link has caught up.
-- Once every flight is settled, `negotiate` tries the last releases for two send timeouts and 50 ms.
+- The time that the agent spends in ticks doesn't count toward a send's timeout. So with a million flights, a send that hangs lasts several times as long.
+- Once every flight is settled, `negotiate` tries the last releases for two send timeouts and 50 ms. If no send has succeeded in that time, and none with just one message has failed, it goes on until one has.
 - Replies are read only while `negotiate` runs, and it returns once every flight is settled. So a confirmation that comes after that, and that nobody asked for, isn't released until the next call.
 
 **Flights**

@@ -51,7 +51,7 @@ fn main() -> Result<(), Box<dyn std::error::Error>> {
     Ok(())
 }
 ```
-`negotiate` returns when every flight is confirmed, has given up or is cancelled. It doesn't keep the lock while it waits, so any thread or task can call `state`, `history`, `flight_ids`, `request`, `move_slot`, `cancel`, `forget_before` and `save` at any time. A flight that's requested just as the call ends stays `Queued`, so call it again if you've requested one meanwhile. If it fails or you drop it, the agent keeps everything, and the next call goes on from there. It fails with `Unfinished::Unsent` if it couldn't give slots back, so call it again until it succeeds. A slow link may need several calls, and the timeout has to be enough for one message.
+`negotiate` returns when every flight is confirmed, has given up or is cancelled. It doesn't keep the lock while it waits, so any thread or task can call `state`, `history`, `flight_ids`, `request`, `move_slot`, `cancel`, `forget_before` and `save` at any time. A flight that's requested just as the call ends stays `Queued`, so call it again if you've requested one meanwhile. If it fails or you drop it, the agent keeps everything, and the next call goes on from there. It fails with `Unfinished::Unsent` if it couldn't give slots back, so call it again until it succeeds. A slow link may need several calls. As long as the timeout is enough for one message, each gives a slot back, however many are owed.
 
 This example stores nothing, so after a crash it could book its flight again. A real caller needs [saves](#restarts).
 
@@ -242,13 +242,13 @@ Where the proofs stop:
 - **Times are cut to whole microseconds on the way in,** and the proofs are about the cut times. So don't use a finer one, such as `SystemTime::now()`, for a window or an offer.
 
 ## What's only tested
-- The rest of `negotiate`: that it ticks and looks for replies about every 10 ms, gives up on a send that hangs, tries a broken link again, gets a backlog through a slow one, and returns when every flight is settled and not before. So the limit on rounds is proved, but that they run out in real time is tested.
+- The rest of `negotiate`: that it ticks and looks for replies about every 10 ms, gives up on a send that hangs, tries a broken link again, gets a backlog through a slow one however long the agent's own work takes, and returns when every flight is settled and not before. So the limit on rounds is proved, but that they run out in real time is tested.
 - That the messages which reach the coordinator, over many sends that fail partway or overlap, are in order with no release skipped. Simulations lose, delay, repeat and reorder traffic, break the link, cancel the call and run two calls at once. They check at every step that neither side has two slots for a flight. [Others](crashes.tests) crash the agent and restore it too, with a save before each send, while flights are moved, cancelled, forgotten and requested again. They end by checking that the coordinator's bookings are exactly the agent's confirmed slots, apart from any that are past.
 - That a save from before moves and cancels is restored, by [the bytes of one](src/old_save.tests), and likewise [one from before `forget_before`](src/forgetting.tests).
 - That the saves of an agent that's cleared each day don't grow, over 210 days, even with the link down. That its memory doesn't was measured by hand.
 - That a save which is empty, cut short or damaged is refused. It has a CRC-32, which guards against accidents and not against forgery.
 - Which time a counter-offer proposes, which offer is accepted (and, unless it replaces a held slot, that it was offered at all), why a flight gives up, when a move that has begun to bargain keeps its slot, and the history's exact entries. The agent is compared with a [plain model](src/model.tests) of the rules in NOTES.md, after each call of many random runs, some with moves, cancels, forgetting and restarts.
 - That no reply is lost when Rust ends a call, by an `Err`, a panic or a drop [at each step in turn](hosts/rust/tests/hearing.rs), and that a dropped call doesn't stop another from hearing.
-- The Rust side, by test/hosts.sh, which includes negotiating, moving, cancelling, saving and restoring 50,000 flights, forgetting 100,000, and a process that dies during a send. Nothing tests `SaveFile` against a power cut.
+- The Rust side, by test/hosts.sh, which includes negotiating, moving, cancelling, saving and restoring 50,000 flights, forgetting 100,000, giving slots back over a slow link with 200,000 owed, and a process that dies during a send. It also has [runs that share a save file](hosts/rust/tests/save_file.rs), at the same time or through symbolic links. Nothing tests `SaveFile` against a power cut.
 
 A flight's window and the policy's ranges are checked on each call from Rust. NOTES.md has the open questions and the finer rules.

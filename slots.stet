@@ -2,6 +2,7 @@
 
 import tasks
 import ./src/agent { Backlog }
+import ./src/link_time { LinkTime, Tally, sleep_for_link }
 import ./src/protocol { Message, Reply }
 
 // The link to the slot coordinator. One `send` and one `wait_for_reply` may be under way together,
@@ -65,19 +66,23 @@ const retry_pause = 50ms
 // Runs the negotiations until every flight is confirmed, has given up or is cancelled, including
 // those that are requested or moved meanwhile. A broken link counts as silence.
 //
-// `send_timeout` limits each `send`, and has to be enough for one message. Once every flight is
-// settled, the last messages are tried for about twice that long.
+// `send_timeout` limits each `send`, not counting the agent's ticks, and has to be enough for one
+// message. Once every flight is settled, the last messages are tried for about twice that long, or
+// until a send has succeeded or has failed with just one, if that's later.
 export fn negotiate(send_timeout: SendTimeout) waits fails Unfinished {
   // It doesn't succeed while a release is unsent.
   claim if succeeds { last Desk.unsent returned messages and messages.is_empty() }
 
   may_have_posted = tasks.Notify.new()
-  _ = tasks.race(
-    () => keep_time(send_timeout, may_have_posted),
-    () => keep_sending(send_timeout, may_have_posted),
-    () => keep_listening(may_have_posted),
-    () => keep_looking(may_have_posted),
-  )
+  with LinkTime = Tally.new() {
+    _ = tasks.race(
+      () => keep_time(send_timeout, may_have_posted),
+      () => keep_sending(send_timeout, may_have_posted),
+      () => keep_listening(may_have_posted),
+      () => keep_looking(may_have_posted),
+    )
+  }
+
   if tasks.is_canceled() { fail :canceled }
 
   unsent = Desk.unsent()
@@ -86,15 +91,22 @@ export fn negotiate(send_timeout: SendTimeout) waits fails Unfinished {
 
 // Returns when every flight is settled, and the last messages have been sent or had their time.
 fn keep_time(send_timeout: Duration, may_have_posted: tasks.Notify) {
-  // This leaves time for a send to fail for being too large, and for a smaller one to follow it.
+  // This leaves time for a send to fail for being too large, and for a smaller one to follow it. A
+  // large backlog can use it all up between the sends, so the call waits for a fair one as well.
   closing_time = send_timeout + retry_pause + send_timeout
 
-  var stop_at: MonotonicTime? = none
+  var settled_at: MonotonicTime? = none
   loop {
+    start = Clock.monotonic()
     backlog = Desk.tick()
     now = Clock.monotonic()
-    stop_at = if backlog.flights > 0 { none } else { stop_at else now + closing_time }
-    if stop_at is some(limit) and (backlog.messages == 0 or now >= limit) { return }
+    LinkTime.add_tick(now - start)
+
+    settled_at = if backlog.flights > 0 { none } else { settled_at else now }
+    if settled_at is some(since) {
+      if backlog.messages == 0 { return }
+      if now >= since + closing_time and LinkTime.has_fair_send_since(since) { return }
+    }
 
     may_have_posted.wake_all()
     if tasks.sleep(tick_interval) is not :woke { return }
@@ -124,7 +136,10 @@ fn keep_sending(send_timeout: Duration, may_have_posted: tasks.Notify) {
       continue
     }
 
-    match tasks.limit_waits(send_timeout, () => Coordinator.send(messages)) {
+    outcome =
+      tasks.cancel_when(() => Coordinator.send(messages), () => sleep_for_link(send_timeout))
+    if outcome is :sent or messages.size == 1 { LinkTime.add_fair_send(Clock.monotonic()) }
+    match outcome {
       :sent => {
         Desk.mark_sent(last.number)
         batch_limit = if messages.size < unsent.size { messages.size * 2 } else { none }
