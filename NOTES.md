@@ -1,7 +1,7 @@
 # Notes
 
 ## Open questions
-- Should a flight be forgotten while its slot is still to come? A move to an earlier window can fail and keep the old slot, so the window can be over when the slot isn't. The ticket on forgetting goes by the window alone, but the coordinator still counts that slot, so the flight would lose it, and a new request could book its id twice (rules 1, 10 and 11). For now, such a flight stays until its slot is past too, or it's cancelled.
+None.
 
 ## Rules that always hold
 1. A flight never holds two confirmed slots, even when a late confirmation crosses a new request.
@@ -65,7 +65,7 @@
 - A move that's wrong in several ways fails for the first of these: an unknown flight, a bad window, a flight that isn't confirmed.
 
 **Forgetting**
-- A flight is forgotten if it's confirmed, has given up or is cancelled, and both the window of its last request or move and any slot that it holds are before the time given. One that's exactly at that time isn't before it.
+- A flight is forgotten if it's confirmed, has given up or is cancelled, and both the window of its last request or move and any slot that it holds are before the time given. One that's exactly at that time isn't before it. So a flight stays while it holds a slot at or after the time, whatever its window.
 - Forgetting reads no clock and notices no deadline. So a flight whose last round has run out stays until a tick or a reply has made it give up.
 - The time isn't remembered. A flight can still be requested for an earlier one, and a flight that settles later waits for the next call.
 - A release that a forgotten flight still owed is sent, even if its slot is past. Its other unsent messages are dropped, since their rounds are over.

@@ -251,4 +251,4 @@ Where the proofs stop:
 - That no reply is lost when Rust ends a call, by an `Err`, a panic or a drop [at each step in turn](hosts/rust/tests/hearing.rs), and that a dropped call doesn't stop another from hearing.
 - The Rust side, by test/hosts.sh, which includes negotiating, moving, cancelling, saving and restoring 50,000 flights, forgetting 100,000, giving slots back over a slow link with 200,000 owed, and a process that dies during a send. It also has [runs that share a save file](hosts/rust/tests/save_file.rs), at the same time or through symbolic links. Nothing tests `SaveFile` against a power cut.
 
-A flight's window and the policy's ranges are checked on each call from Rust. NOTES.md has the open questions and the finer rules.
+A flight's window and the policy's ranges are checked on each call from Rust. NOTES.md has the finer rules.
