@@ -18,7 +18,7 @@ None.
 12. Forgetting leaves every other flight as it was, with its state, history, open round and place in the list.
 13. An agent that's cleared each day doesn't grow from day to day, in memory or in its saves, apart from any releases that it still owes.
 14. Runs that keep their agent in one save file never book a flight twice, whether they overlap or reach it by different symbolic links. While one has the file open, another fails at once, and sends and stores nothing.
-15. A reply that the link hands over is always heard, however the call ends, if its time is one that the agent can hold. Dropping one call never stops another from hearing.
+15. A reply that the link hands over is always heard, however the call ends, unless its time is over 18,000 years away, which is an error. Dropping one call never stops another from hearing.
 
 ## Other rules
 **Bargaining**

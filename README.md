@@ -186,7 +186,7 @@ fn run(policy: &Policy, flights: &[Flight], link: &(impl Coordinator + Sync)) ->
 
 **All paths that lead to one file by symbolic links are the same save,** even if that file doesn't exist yet, and the links stay links. **A copy or a hard link counts as another save.** Nothing ties it to the first, so running from both can book a flight twice.
 
-**What that costs.** A save is the whole agent, at about 220 bytes for a flight that needed no counter-offer, and as much again for such a move. It grows as flights are added or moved, until they're [forgotten](#forgetting-flights). Each send waits while one is taken, written and synced, which blocks the call's thread, and deadlines run meanwhile. So allow for it in the send timeout and the round time. On one machine, with a coordinator that agrees at once:
+**What that costs.** A save is the whole agent, at about 220 bytes for a flight that needed no counter-offer, and as much again for such a move. It grows as flights are added or moved, until they're [forgotten](#forgetting-flights). Each send waits while one is taken, written and synced, which blocks the call's thread, and deadlines run meanwhile. So allow for it in the round time, and make the send timeout enough for a save and one message. On one machine, with a coordinator that agrees at once:
 
 | Flights at once | One save | Taking it | Restoring it | Sends | `negotiate`, with saves | Without |
 |-|-|-|-|-|-|-|
@@ -232,7 +232,7 @@ Restarts:
 
 `negotiate`:
 - Each send is what `unsent` last gave it, or the first part of that. It marks messages as sent only after the link has answered `Sent` for them.
-- The agent hears no reply that the link didn't give. It's passed each one that the link did give, with no wait in between, so no failing send or dropped call can come between the two.
+- The agent hears no reply that the link didn't give. Each one that `take_reply` returns is passed to the agent, with no wait in between at which a failing send or a drop could end the call.
 - It doesn't succeed unless its last look at `unsent` found nothing.
 
 Where the proofs stop:

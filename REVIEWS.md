@@ -1,4 +1,5 @@
 # Reviews
+The four bugs below have since been mended, and so has the point about two runs on one save file. The owner has chosen to leave the other points as they are.
 
 ## 2027-01-07, of commit 0414550
 Two bugs, both outside the negotiation's rules. Everything was tried through the built crate, from a Rust caller that isn't committed. Unless it says otherwise, the policy is README.md's, and a flight prefers 10:00 in a window of 09:45 to 10:30.
