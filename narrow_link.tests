@@ -46,7 +46,10 @@ fn any_link(first: Millis, second: Millis, breaks_after: Count?) -> NarrowLink {
   }
 }
 
-with Desk = SharedAgent { agent: Agent(sample_policy(max_counter_offers: 0, max_retries: 20)) }
+with Desk = SharedAgent {
+  agent: Agent(sample_policy(max_counter_offers: 0, max_retries: 20, round_time: 10s)),
+}
+
 with Tower = Airport { free_minutes: List.filled_by(20, minute => minute) }
 
 // They all want the same slot, so most confirms are declined, and each of those needs a release.

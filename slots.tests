@@ -111,7 +111,7 @@ test "a flight gets the free slot in the middle of its window" with Desk = desk_
   Tower.free_minutes = [4, 20, 31]
   Desk.agent.request(Flight { ..sample_flight(), preferred: at(10), earliest: at(5) })
   negotiate(1s)
-  expect Desk.agent.state("BA1") == :confirmed(slot(20))
+  expect Desk.agent.state("BA117") == :confirmed(slot(20))
   expect Coordinator.send.calls.flat_map(call => call.args.messages.map(message => message.slot))
     == [slot(10), slot(17), slot(15), slot(20)]
 }

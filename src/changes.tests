@@ -1,74 +1,18 @@
 // Cancels and moves flights. Minute 0 is 10:00.
 
-import sim
 import tasks
 import ./agent { Agent, Backlog, UnknownFlight }
-import ./flight { Times }
 import ./negotiation { Event }
-import ./protocol { Answer, Message, MessageKind, Reply }
-import ./samples { at, restarted, sample_flight, sample_policy, slot }
-
-const id = "BA117"
-
-fn queued_agent() -> Agent {
-  sim.set_max_delay(0ms)
-  var agent = Agent(sample_policy())
-  agent.request(sample_flight(id)) catch e { panic("{e}") }
-  agent
+import ./protocol { Answer }
+import ./sample_agents {
+  confirmed_agent, confirming_agent, lapse, moving_agent, queued_agent, restarted,
 }
-
-// Returns an agent that has sent request 1, and has made confirm 2 of minute 0.
-fn confirming_agent() -> Agent {
-  var agent = queued_agent()
-  _ = agent.tick()
-  agent.mark_sent(1)
-  agent.answer(1, :offer(slot(0)))
-  agent
-}
-
-fn confirmed_agent() -> Agent {
-  var agent = confirming_agent()
-  agent.mark_sent(2)
-  agent.answer(2, :confirmation(slot(0)))
-  agent
-}
-
-fn times(preferred: Int, earliest: Int, latest: Int) -> Times {
-  Times { preferred: at(preferred), earliest: at(earliest), latest: at(latest) }
-}
-
-// Neither the delay's window nor its tolerance has minute 0.
-fn delay() -> Times { times(60, 50, 90) }
-
-// Returns an agent that holds minute 0, and has made a move's request as message 3.
-fn moving_agent(to: Times = delay()) -> Agent {
-  var agent = confirmed_agent()
-  agent.move_slot(id, to) catch e { panic("{e}") }
-  _ = agent.tick()
-  agent
-}
-
-fn Agent.lapse(edit self) {
-  _ = tasks.sleep(10s)
-  _ = @tick()
-}
-
-fn reply(in_reply_to: Int, answer: Answer) -> Reply { Reply { flight: id, in_reply_to, answer } }
-
-fn Agent.answer(edit self, in_reply_to: Int, answer: Answer) { @hear(reply(in_reply_to, answer)) }
+import ./samples { delay, id, message, reply, sample_flight, sent, slot, times }
 
 // The history, without its first `count` events. A flight is confirmed by the fourth.
 fn Agent.events_after(self, count: Int) -> List<Event> {
   history = @history(id) else panic("the flight was requested")
   copy history[count..]
-}
-
-fn message(number: Int, kind: MessageKind, minute: Int) -> Message {
-  Message { number, flight: id, kind, slot: slot(minute) }
-}
-
-fn sent(number: Int, kind: MessageKind, minute: Int) -> Event {
-  :sent(message(number, kind, minute))
 }
 
 test "a cancelled flight gives its slot back, and can be requested again" {
@@ -82,9 +26,9 @@ test "a cancelled flight gives its slot back, and can be requested again" {
   expect agent.move_slot(id, delay()) fails :not_confirmed
   expect agent.save() == save
 
-  agent.answer(2, :confirmation(slot(0)))
+  agent.hear(reply(2, :confirmation(slot(0))))
   expect agent.state(id) == :cancelled
-  agent.request(sample_flight(id))
+  agent.request(sample_flight())
   _ = agent.tick()
   expect agent.events_after(4) == [
     :cancelled,
@@ -114,7 +58,7 @@ test "a cancel withholds the open request, and its answer is ignored" {
   _ = agent.tick()
   agent.cancel(id)
   answer = each(Answer.offer(slot(0)), Answer.decline)
-  agent.answer(1, answer)
+  agent.hear(reply(1, answer))
   _ = tasks.sleep(1h)
   expect agent.tick() == Backlog { flights: 0, messages: 0 } and agent.unsent().is_empty()
   expect agent.events_after(1) == [:cancelled, :ignored(reply(1, answer))]
@@ -122,11 +66,11 @@ test "a cancel withholds the open request, and its answer is ignored" {
 
 test "a cancel withholds the open confirm, and releases its slot, even past the deadline" {
   var agent = confirming_agent()
-  _ = tasks.sleep(each(0s, 10s))
+  _ = tasks.sleep(each(0s, 30s))
   agent.cancel(id)
   expect agent.unsent() == [message(3, :release, 0)]
 
-  agent.answer(2, :confirmation(slot(0)))
+  agent.hear(reply(2, :confirmation(slot(0))))
   expect agent.state(id) == :cancelled
   expect agent.events_after(3)
     == [:cancelled, sent(3, :release, 0), :refused(slot(0)), sent(4, :release, 0)]
@@ -135,7 +79,7 @@ test "a cancel withholds the open confirm, and releases its slot, even past the 
 test "cancelling a flight that gave up changes nothing" {
   var agent = queued_agent()
   _ = agent.tick()
-  agent.answer(1, :decline)
+  agent.hear(reply(1, :decline))
   save = agent.save()
   agent.cancel(id)
   expect agent.state(id) == :gave_up(:declined) and agent.save() == save
@@ -159,7 +103,7 @@ test "a move fails for a bad window, or a flight that isn't confirmed, and chang
   save = agent.save()
   expect agent.move_slot(id, delay()) fails :not_confirmed
   expect agent.move_slot(id, bad) fails :bad_window
-  expect agent.request(sample_flight(id)) fails :already_negotiating
+  expect agent.request(sample_flight()) fails :already_negotiating
   expect agent.save() == save
 }
 
@@ -168,16 +112,16 @@ test "a moving flight holds its slot until it accepts another" {
   agent.move_slot(id, delay())
   expect agent.state(id) == :moving(slot(0)) and agent.unsent().is_empty()
   expect agent.move_slot(id, delay()) fails :not_confirmed
-  expect agent.request(sample_flight(id)) fails :already_negotiating
+  expect agent.request(sample_flight()) fails :already_negotiating
 
   expect agent.tick() == Backlog { flights: 1, messages: 1 }
-  agent.answer(3, :offer(slot(80)))
-  agent.answer(2, :confirmation(slot(0)))
+  agent.hear(reply(3, :offer(slot(80))))
+  agent.hear(reply(2, :confirmation(slot(0))))
   expect agent.state(id) == :moving(slot(0))
-  agent.answer(4, :offer(slot(70)))
+  agent.hear(reply(4, :offer(slot(70))))
   expect agent.state(id) == :awaiting_confirmation(slot(70))
-  agent.answer(6, :confirmation(slot(70)))
-  agent.answer(2, :confirmation(slot(0)))
+  agent.hear(reply(6, :confirmation(slot(70))))
+  agent.hear(reply(2, :confirmation(slot(0))))
   expect agent.state(id) == :confirmed(slot(70))
   expect agent.events_after(4) == [
     :move_started(delay()),
@@ -205,16 +149,16 @@ test "a move that finds nothing keeps the slot, and the flight can be moved agai
   var events: List<Event> = [:move_started(delay()), sent(3, :request, 60)]
   match each(0..3) {
     0 => {
-      for number in 3..=5 { agent.answer(number, :offer(slot(120))) }
+      for number in 3..=5 { agent.hear(reply(number, :offer(slot(120)))) }
       offer = Event.offered(slot(120))
       events.extend([offer, sent(4, :counter_offer, 70), offer, sent(5, :counter_offer, 50), offer])
     }
     1 => {
-      agent.answer(3, :decline)
+      agent.hear(reply(3, :decline))
       events.push(:declined)
     }
     else => {
-      for _ in 0..2 { agent.lapse() }
+      for _ in 0..2 { lapse(edit agent) }
       events.extend([:lapsed, sent(4, :request, 60), :lapsed])
     }
   }
@@ -226,15 +170,15 @@ test "a move that finds nothing keeps the slot, and the flight can be moved agai
   // It has all its retries again.
   agent.move_slot(id, delay())
   _ = agent.tick()
-  agent.lapse()
+  lapse(edit agent)
   expect restarted(agent).state(id) == :moving(slot(0))
 }
 
 test "a move can end with no slot, once it has accepted another" {
   var agent = moving_agent()
-  agent.answer(3, :offer(slot(60)))
-  agent.answer(5, :decline)
-  agent.answer(7, :decline)
+  agent.hear(reply(3, :offer(slot(60))))
+  agent.hear(reply(5, :decline))
+  agent.hear(reply(7, :decline))
   expect agent.state(id) == :gave_up(:declined)
   expect agent.events_after(6) == [
     :offered(slot(60)),
@@ -251,7 +195,7 @@ test "a move can end with no slot, once it has accepted another" {
 test "a held slot inside the new window is kept unless an offer is strictly nearer" {
   var agent = moving_agent(times(-20, -45, 15))
   minute = each(10, 0, -40, 60)
-  agent.answer(3, :offer(slot(minute)))
+  agent.hear(reply(3, :offer(slot(minute))))
   expect agent.state(id) == :confirmed(slot(0))
   expect agent.events_after(6) == [:offered(slot(minute)), :kept(slot(0))]
 }
@@ -259,17 +203,17 @@ test "a held slot inside the new window is kept unless an offer is strictly near
 test "a held slot inside the new window counts in a retry too" {
   var agent = moving_agent(times(-20, -45, 15))
   if each(false, true) { agent = restarted(agent) }
-  agent.lapse()
-  agent.answer(4, :offer(slot(10)))
+  lapse(edit agent)
+  agent.hear(reply(4, :offer(slot(10))))
   expect agent.events_after(6)
     == [:lapsed, sent(4, :request, -20), :offered(slot(10)), :kept(slot(0))]
 }
 
 test "a nearer offer replaces a held slot that's inside the new window" {
   var agent = moving_agent(times(-20, -45, 15))
-  agent.answer(3, :offer(slot(-10)))
+  agent.hear(reply(3, :offer(slot(-10))))
   expect agent.unsent() == [message(4, :counter_offer, -15)]
-  agent.answer(4, each(:offer(slot(-10)), :offer(slot(0)), :decline))
+  agent.hear(reply(4, each(:offer(slot(-10)), :offer(slot(0)), :decline)))
   expect agent.unsent() == [message(5, :release, 0), message(6, :confirm, -10)]
 }
 
@@ -302,7 +246,7 @@ test "a move that's restored with its request open still holds its slot, and use
 
 test "a move that's restored with its release and confirm unsent sends only the release" {
   var before = moving_agent()
-  before.answer(3, :offer(slot(60)))
+  before.hear(reply(3, :offer(slot(60))))
   var agent = restarted(before)
   expect agent.unsent() == [message(4, :release, 0)]
   _ = agent.tick()

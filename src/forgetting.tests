@@ -1,52 +1,14 @@
 // Forgets the flights that are over. Minute 0 is 10:00.
 
 import codec
-import sim
 import tasks
 import ./agent { Agent, Backlog, ForgottenFlight, UnknownFlight }
-import ./flight { Flight, Policy, Times }
-import ./negotiation { Event }
-import ./protocol { Answer, Message, MessageKind, Reply }
-import ./samples { at, restarted, sample_flight, sample_policy, slot }
-
-const id = "BA117"
-const noon = 120
-const day = 24 * 60
-
-fn new_agent() -> Agent {
-  sim.set_max_delay(0ms)
-  Agent(Policy { ..sample_policy(), round_time: 30s })
+import ./flight { Flight, Times }
+import ./sample_agents {
+  agree_to_all, confirmed_agent, moving_agent, queued_agent, restarted, send,
 }
-
-// Returns an agent whose flight holds minute 0, after request 1 and confirm 2.
-fn confirmed_agent() -> Agent {
-  var agent = new_agent()
-  agent.request(sample_flight(id)) catch e { panic("{e}") }
-  agent.agree_to_all()
-  agent
-}
-
-fn Agent.answer(edit self, in_reply_to: Int, answer: Answer, flight: Str = id) {
-  @hear(Reply { flight, in_reply_to, answer })
-}
-
-// Ticks, and then sends all that's waiting and returns it.
-fn Agent.send(edit self) -> List<Message> {
-  _ = @tick()
-  messages = @unsent()
-  if messages.last() is some(last) { @mark_sent(last.number) }
-  messages
-}
-
-// Gets each flight that's queued or moving its preferred slot.
-fn Agent.agree_to_all(edit self) {
-  for request in @send() {
-    @answer(request.number, :offer(request.slot), request.flight)
-  }
-
-  for sent in @send() {
-    if sent.kind is :confirm { @answer(sent.number, :confirmation(sent.slot), sent.flight) }
-  }
+import ./samples {
+  agreement, at, day, delay, id, message, noon, reply, sample_flight, sent, slot, times,
 }
 
 // Returns a flight as it should be handed over.
@@ -58,32 +20,8 @@ fn Agent.record_of(self, flight: Str) -> ForgottenFlight {
   }
 }
 
-fn times(preferred: Int, earliest: Int, latest: Int) -> Times {
-  Times { preferred: at(preferred), earliest: at(earliest), latest: at(latest) }
-}
-
 fn flight_on(day_number: Int, flight: Str = id) -> Flight {
-  ten = day_number * day
-  Flight {
-    ..sample_flight(flight),
-    preferred: at(ten),
-    earliest: at(ten - 15),
-    latest: at(ten + 30),
-  }
-}
-
-fn message(number: Int, kind: MessageKind, minute: Int) -> Message {
-  Message { number, flight: id, kind, slot: slot(minute) }
-}
-
-// The history of a flight that's given the slot it asks for, from its request and its confirm.
-fn agreement(request: Int, confirm: Int, minute: Int) -> List<Event> {
-  [
-    :sent(message(request, :request, minute)),
-    :offered(slot(minute)),
-    :sent(message(confirm, :confirm, minute)),
-    :confirmed(slot(minute)),
-  ]
+  sample_flight(flight, day_number * day)
 }
 
 fn first_flight() -> ForgottenFlight {
@@ -102,25 +40,24 @@ test "a flight that's over is handed back whole, and is then unknown" {
   expect agent.forget_before(time) == [first_flight()]
   expect agent.tick() == Backlog { flights: 0, messages: 0 } and agent.unsent().is_empty()
   expect agent.state(id) is none and agent.history(id) is none and agent.flight_ids().is_empty()
-  expect agent.move_slot(id, times(60, 50, 90)) fails :unknown_flight
+  expect agent.move_slot(id, delay()) fails :unknown_flight
   expect agent.cancel(id) fails UnknownFlight {}
   expect agent.forget_before(time).is_empty()
 }
 
 test "only settled flights are forgotten, and the others go on as they were" {
-  var agent = new_agent()
-  for flight in ["A", "B", "C", "D", "E", "F"] { agent.request(sample_flight(flight)) }
-  _ = agent.send()
-  agent.answer(1, :offer(slot(0)), "A")
-  agent.answer(3, :decline, "C")
-  agent.answer(4, :offer(slot(1)), "D")
+  var agent = queued_agent(["A", "B", "C", "D", "E", "F"])
+  _ = send(edit agent)
+  agent.hear(reply(1, :offer(slot(0)), "A"))
+  agent.hear(reply(3, :decline, "C"))
+  agent.hear(reply(4, :offer(slot(1)), "D"))
   agent.cancel("E")
-  agent.answer(6, :offer(slot(2)), "F")
-  _ = agent.send()
-  agent.answer(7, :confirmation(slot(0)), "A")
-  agent.answer(9, :confirmation(slot(2)), "F")
+  agent.hear(reply(6, :offer(slot(2)), "F"))
+  _ = send(edit agent)
+  agent.hear(reply(7, :confirmation(slot(0)), "A"))
+  agent.hear(reply(9, :confirmation(slot(2)), "F"))
   agent.move_slot("F", times(20, -15, 30))
-  if each(false, true) { _ = agent.send() }
+  if each(false, true) { _ = send(edit agent) }
   agent.request(sample_flight("G"))
   expect agent.flight_ids().filter_map(flight => agent.state(flight)) == [
     :confirmed(slot(0)),
@@ -138,23 +75,23 @@ test "only settled flights are forgotten, and the others go on as they were" {
   for flight in agent.flight_ids() { expect agent.record_of(flight) == before.record_of(flight) }
 
   _ = tasks.sleep(29s)
-  agent.answer(8, :confirmation(slot(1)), "D")
+  agent.hear(reply(8, :confirmation(slot(1)), "D"))
   expect agent.state("D") == :confirmed(slot(1))
   expect agent.forget_before(at(noon)).map(flight => flight.id) == ["D"]
 }
 
 test "a moved flight is over when its new window is" {
   var agent = confirmed_agent()
-  agent.move_slot(id, times(60, 50, 90))
-  agent.agree_to_all()
+  agent.move_slot(id, delay())
+  agree_to_all(edit agent)
   expect agent.forget_before(at(45)).is_empty()
 
   history = agreement(1, 2, 0) + [
-    :move_started(times(60, 50, 90)),
-    :sent(message(3, :request, 60)),
+    :move_started(delay()),
+    sent(3, :request, 60),
     :offered(slot(60)),
-    :sent(message(4, :release, 0)),
-    :sent(message(5, :confirm, 60)),
+    sent(4, :release, 0),
+    sent(5, :confirm, 60),
     :confirmed(slot(60)),
   ]
 
@@ -164,15 +101,14 @@ test "a moved flight is over when its new window is" {
 
 // Returns an agent that has kept minute 0, after a move that found nothing.
 fn kept_agent(to: Times) -> Agent {
-  var agent = confirmed_agent()
-  agent.move_slot(id, to) catch e { panic("{e}") }
-  _ = agent.send()
-  agent.answer(3, :decline)
+  var agent = moving_agent(to)
+  agent.mark_sent(3)
+  agent.hear(reply(3, :decline))
   if each(false, true) { restarted(agent) } else { agent }
 }
 
 test "a flight that kept a slot before its window stays until the window is over" {
-  var agent = kept_agent(times(60, 50, 90))
+  var agent = kept_agent(delay())
   expect agent.forget_before(at(90)).is_empty()
   expect agent.forget_before(at(91)).map(flight => flight.state) == [:confirmed(slot(0))]
 }
@@ -180,7 +116,7 @@ test "a flight that kept a slot before its window stays until the window is over
 test "a flight that kept a slot after its window stays until the slot is past" {
   var agent = kept_agent(times(-120, -130, -90))
   expect agent.forget_before(at(each(-89, 0))).is_empty()
-  expect agent.request(sample_flight(id)) fails :already_confirmed(_)
+  expect agent.request(sample_flight()) fails :already_confirmed(_)
   expect agent.forget_before(at(0) + 1us).map(flight => flight.state) == [:confirmed(slot(0))]
 }
 
@@ -189,15 +125,14 @@ test "a forgotten flight's release is still sent, before any message of its id's
   agent.cancel(id)
   expect agent.forget_before(at(each(-89, noon))).map(flight => flight.state) == [:cancelled]
   if each(false, true) { agent = restarted(agent) }
-  agent.request(sample_flight(id))
-  expect agent.send() == [message(4, :release, 0), message(5, :request, 0)]
+  agent.request(sample_flight())
+  expect send(edit agent) == [message(4, :release, 0), message(5, :request, 0)]
 }
 
 test "forgetting doesn't notice a deadline" {
-  var agent = new_agent()
-  agent.request(sample_flight(id))
+  var agent = queued_agent()
   for _ in 0..2 {
-    _ = agent.send()
+    _ = send(edit agent)
     _ = tasks.sleep(30s)
   }
 
@@ -209,9 +144,9 @@ test "forgetting doesn't notice a deadline" {
 test "a reply to a forgotten flight is one to an unknown flight" {
   var agent = confirmed_agent()
   _ = agent.forget_before(at(noon))
-  agent.answer(1, :offer(slot(0)))
-  agent.answer(2, :decline)
-  agent.answer(2, :confirmation(slot(0)))
+  agent.hear(reply(1, :offer(slot(0))))
+  agent.hear(reply(2, :decline))
+  agent.hear(reply(2, :confirmation(slot(0))))
   expect agent.unsent() == [message(3, :release, 0)] and agent.flight_ids().is_empty()
 }
 
@@ -220,16 +155,16 @@ test "a forgotten id starts a new flight, and message numbers go on" {
   _ = agent.forget_before(at(noon))
   agent.request(flight_on(1))
   expect agent.record_of(id) == ForgottenFlight { id, state: :queued, history: [] }
-  expect agent.send() == [message(3, :request, day)]
+  expect send(edit agent) == [message(3, :request, day)]
 
-  agent.answer(1, :offer(slot(0)))
+  agent.hear(reply(1, :offer(slot(0))))
   expect agent.state(id) == :awaiting_offer and agent.unsent().is_empty()
-  agent.answer(3, :offer(slot(day)))
-  expect agent.send() == [message(4, :confirm, day)]
-  agent.answer(4, :confirmation(slot(day)))
+  agent.hear(reply(3, :offer(slot(day))))
+  expect send(edit agent) == [message(4, :confirm, day)]
+  agent.hear(reply(4, :confirmation(slot(day))))
 
   var history = agreement(3, 4, day)
-  history.insert(1, :ignored(Reply { flight: id, in_reply_to: 1, answer: :offer(slot(0)) }))
+  history.insert(1, :ignored(reply(1, :offer(slot(0)))))
   expect agent.record_of(id) == ForgottenFlight { id, state: :confirmed(slot(day)), history }
 }
 
@@ -247,7 +182,7 @@ test "a save from after a flight was forgotten doesn't have it" {
   var agent = restarted(before)
   expect agent.state(id) is none and agent.flight_ids().is_empty()
   agent.request(flight_on(1))
-  expect agent.send() == [message(3, :request, day)]
+  expect send(edit agent) == [message(3, :request, day)]
 }
 
 // The build before `forget_before` saved `confirmed_agent` as this. Don't make it again.
@@ -295,7 +230,7 @@ fn daily_save_sizes(
 
 // The Rust tests do this with 1,000 flights a day.
 test "an agent that's cleared each day has saves of the same size all season" {
-  sizes = daily_save_sizes(new_agent(), 210, 20, (edit agent) => agent.agree_to_all())
+  sizes = daily_save_sizes(queued_agent([]), 210, 20, agree_to_all)
   expect sizes.all(size => (size - sizes[0]).abs() * 10 <= sizes[0])
 }
 
@@ -315,7 +250,7 @@ test "the other flights' unsent messages outlast a forgotten flight's, and a res
   agent.cancel(id)
   for flight in ["A", "B", "C"] { agent.request(sample_flight(flight)) }
   _ = agent.tick()
-  agent.answer(4, :offer(slot(5)), "A")
+  agent.hear(reply(4, :offer(slot(5)), "A"))
   agent.cancel("A")
   agent.cancel("C")
   unsent = agent.unsent()
@@ -325,7 +260,7 @@ test "the other flights' unsent messages outlast a forgotten flight's, and a res
   expect agent.flight_ids() == ["B"] and agent.unsent() == unsent
   var restored = restarted(agent)
   expect restored.unsent() == [unsent[0], unsent[2]]
-  expect restored.send().last()?.number == 9
+  expect send(edit restored).last()?.number == 9
 
   agent.mark_sent(4)
   expect agent.unsent() == unsent[1..]

@@ -7,7 +7,8 @@ import ./agent { Agent, Backlog, ForgottenFlight }
 import ./flight { Flight, Policy, Slot, Times }
 import ./negotiation { Event, MoveError, Reason, State }
 import ./protocol { Answer, Message, MessageKind, Reply }
-import ./samples { at, restarted }
+import ./sample_agents { restarted }
+import ./samples { at }
 
 // What the model knows of one flight.
 data Entry {

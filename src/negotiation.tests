@@ -1,5 +1,7 @@
 import ./protocol { Answer }
-import ./samples { at, sample_flight, sample_policy, slot }
+import ./samples { at, id, reply, sample_flight, sample_policy, sent, slot }
+
+const round_time = sample_policy().round_time
 
 // A negotiation with its outbox, and a clock that the test moves.
 type Bench { negotiation: Negotiation, outbox: Outbox, now: MonotonicTime }
@@ -22,17 +24,13 @@ fn Bench.wait(edit self, time: Duration) {
 }
 
 fn Bench.hear(edit self, in_reply_to: Int, answer: Answer) {
-  @negotiation.hear(Reply { flight: "BA1", in_reply_to, answer }, @now, edit @outbox)
+  @negotiation.hear(reply(in_reply_to, answer), @now, edit @outbox)
 }
 
 fn Bench.state(self) -> State { @negotiation.state() }
 
 fn Bench.sent(self) -> Text {
   @outbox.unsent.map(message => "{message.kind.name} {(message.slot.time - at(0)) / 1m}").join(", ")
-}
-
-fn sent(number: Int, kind: MessageKind, minute: Int) -> Event {
-  :sent(Message { number, flight: "BA1", kind, slot: slot(minute) })
 }
 
 test "a slot is held once it's offered, accepted and confirmed" {
@@ -65,7 +63,7 @@ test "the agent gives up when no offer is inside the window" {
 test "a retry asks for the middle of the window again" {
   var bench = Bench()
   bench.hear(1, :offer(slot(45)))
-  bench.wait(10s)
+  bench.wait(round_time)
   bench.hear(3, :offer(slot(45)))
   expect bench.sent() == "request 0, counter_offer 7, request 0, counter_offer 7"
 }
@@ -96,10 +94,10 @@ test "a declined confirm uses a retry" {
 test "a reply to another round is recorded, and changes nothing" {
   var bench = Bench()
   bench.hear(1, :offer(slot(20)))
-  reply = Reply { flight: "BA1", in_reply_to: each(1, 3), answer: each(:offer(slot(0)), :decline) }
-  bench.hear(reply.in_reply_to, reply.answer)
+  stray = reply(each(1, 3), each(:offer(slot(0)), :decline))
+  bench.hear(stray.in_reply_to, stray.answer)
   expect bench.state() == :awaiting_offer and bench.sent() == "request 0, counter_offer 10"
-  expect bench.negotiation.history.last() == :ignored(reply)
+  expect bench.negotiation.history.last() == :ignored(stray)
 }
 
 test "an old decline, or any offer, doesn't end the wait for a confirmation" {
@@ -114,7 +112,7 @@ test "an old decline, or any offer, doesn't end the wait for a confirmation" {
     (3, Answer.offer(slot(0))),
   )
   bench.hear(in_reply_to, answer)
-  expect bench.negotiation.history.last() == :ignored(Reply { flight: "BA1", in_reply_to, answer })
+  expect bench.negotiation.history.last() == :ignored(reply(in_reply_to, answer))
   expect bench.sent() == "request 0, counter_offer 10, confirm 10"
 
   bench.hear(3, :confirmation(slot(10)))
@@ -134,7 +132,7 @@ test "silence is retried as often as the policy says" {
   retries = each(0, 1, 3)
   var bench = Bench(sample_policy(max_retries: u32(retries)))
   for _ in 0..=retries {
-    bench.wait(10s - 1us)
+    bench.wait(round_time - 1us)
     expect bench.state() == :awaiting_offer
     bench.wait(1us)
   }
@@ -145,14 +143,14 @@ test "silence is retried as often as the policy says" {
 
 test "a flight that's requested again gets all its retries back" {
   var bench = Bench(sample_policy(max_retries: 2))
-  for _ in 0..3 { bench.wait(10s) }
+  for _ in 0..3 { bench.wait(round_time) }
   expect bench.state() == :gave_up(:no_answer)
 
   bench.negotiation.reopen(sample_flight())
   bench.wait(0s)
   for _ in 0..3 {
     expect bench.state() == :awaiting_offer
-    bench.wait(10s)
+    bench.wait(round_time)
   }
 
   expect bench.state() == :gave_up(:no_answer) and bench.outbox.unsent.size == 2 * 3
@@ -160,11 +158,11 @@ test "a flight that's requested again gets all its retries back" {
 
 test "each round has its own deadline" {
   var bench = Bench(sample_policy(max_retries: 0))
-  bench.wait(9s)
+  bench.wait(round_time - 1s)
   bench.hear(1, :offer(slot(20)))
-  bench.wait(9s)
+  bench.wait(round_time - 1s)
   bench.hear(2, :offer(slot(10)))
-  bench.wait(10s - 1us)
+  bench.wait(round_time - 1us)
   bench.hear(3, :confirmation(slot(10)))
   expect bench.state() == :confirmed(slot(10))
   bench.wait(24h)
@@ -174,7 +172,7 @@ test "each round has its own deadline" {
 test "an offer that has lapsed is no fallback" {
   var bench = Bench()
   bench.hear(1, :offer(slot(20)))
-  bench.wait(10s)
+  bench.wait(round_time)
   bench.hear(3, :decline)
   expect bench.state() == :gave_up(:declined)
   expect bench.sent() == "request 0, counter_offer 10, request 0"
@@ -183,7 +181,7 @@ test "an offer that has lapsed is no fallback" {
 test "a confirmation at the deadline is refused, even before a tick" {
   var bench = Bench(sample_policy(max_retries: 0))
   bench.hear(1, :offer(slot(0)))
-  bench.now += 10s
+  bench.now += round_time
   bench.hear(2, :confirmation(slot(0)))
   expect bench.state() == :gave_up(:no_answer)
   expect bench.negotiation.history[3..] == [
@@ -199,7 +197,7 @@ test "a late confirmation that crosses a new request is refused, whenever it com
   late_step = each(0..3)
   var bench = Bench()
   bench.hear(1, :offer(slot(0)))
-  bench.wait(10s)
+  bench.wait(round_time)
   expect bench.sent() == "request 0, confirm 0, release 0, request 0"
 
   if late_step == 0 { bench.hear(2, :confirmation(slot(0))) }
@@ -217,7 +215,7 @@ test "a late confirmation that crosses a new request is refused, whenever it com
 test "a late confirmation of a slot that's been accepted again neither holds nor releases it" {
   var bench = Bench()
   bench.hear(1, :offer(slot(0)))
-  bench.wait(10s)
+  bench.wait(round_time)
   bench.hear(4, :offer(slot(0)))
   bench.hear(2, :confirmation(slot(0)))
   expect bench.state() == :awaiting_confirmation(slot(0))
@@ -239,7 +237,7 @@ test "a confirmation of another slot is refused, and the round stays open" {
   bench.hear(1, :offer(slot(0)))
   bench.hear(2, :confirmation(other))
   expect bench.state() == :awaiting_confirmation(slot(0))
-  expect bench.outbox.unsent[2] == Message { number: 3, flight: "BA1", kind: :release, slot: other }
+  expect bench.outbox.unsent[2] == Message { number: 3, flight: id, kind: :release, slot: other }
 
   bench.hear(2, :confirmation(slot(0)))
   expect bench.state() == :confirmed(slot(0))
@@ -259,11 +257,11 @@ test "whatever the coordinator does, the rounds run out" (moves: [(Move, Bool)])
       :confirm_latest => bench.hear(round.number, :confirmation(round.slot))
       :confirm(minute) => bench.hear(round.number, :confirmation(slot(minute)))
       :decline => bench.hear(round.number, :decline)
-      :stall => bench.wait(6s)
+      :stall => bench.wait(round_time * 6 / 10)
     }
   }
 
-  for _ in 0..3 { bench.wait(10s) }
+  for _ in 0..3 { bench.wait(round_time) }
   expect bench.negotiation.is_settled()
 
   // Each of the three tries has at most a request, two counter-offers and a confirm.

@@ -2,12 +2,9 @@
 
 import codec
 import ./agent { Agent }
-import ./flight { Times }
-import ./negotiation { Event }
-import ./protocol { Message, MessageKind, Reply }
-import ./samples { at, slot }
+import ./samples { agreement, delay, id, message, reply, slot }
 
-// An agent with the sample policy wrote this. Don't make it again with a later build.
+// An agent with 10 s rounds and one retry wrote this. Don't make it again with a later build.
 const old_save_hex = """
   95d028c283bf34189de1f6847d333a5ed5801bea021b00a3e111011a8096988223097f10a2048902e437503b766b454c
   48393033830e2b27bad8c6c06faf434c48521e004b7d26a26806c048be08454c48393033830e2b27bad8c6c06faf434c
@@ -36,44 +33,33 @@ fn old_agent() -> Agent {
   Agent.restore(save) catch e { panic("{e}") }
 }
 
-fn message(number: Int, flight: Str, kind: MessageKind, minute: Int) -> Message {
-  Message { number, flight, kind, slot: slot(minute) }
-}
-
 test "an old save is restored, with a flight in each state and an unsent release" {
   var agent = old_agent()
-  expect agent.flight_ids() == ["BA117", "AF1081", "LH903", "IB3163", "KL1008"]
-  expect agent.state("BA117") == :confirmed(slot(0))
+  expect agent.flight_ids() == [id, "AF1081", "LH903", "IB3163", "KL1008"]
+  expect agent.state(id) == :confirmed(slot(0))
   expect agent.state("AF1081") == :awaiting_confirmation(slot(5))
   expect agent.state("LH903") == :awaiting_offer
   expect agent.state("IB3163") == :gave_up(:declined)
   expect agent.state("KL1008") == :queued
-  expect agent.history("BA117") is some(history)
-    and history == [
-      Event.sent(message(1, "BA117", :request, 0)),
-      :offered(slot(0)),
-      :sent(message(5, "BA117", :confirm, 0)),
-      :confirmed(slot(0)),
-    ]
-  expect agent.unsent() == [message(8, "LH903", :release, 5)]
+  expect agent.history(id) == agreement(1, 5, 0)
+  expect agent.unsent() == [message(8, :release, 5, "LH903")]
 
   // LH903 had used its retry.
   _ = agent.tick()
   expect agent.state("LH903") == :gave_up(:no_answer)
   expect agent.unsent() == [
-    message(8, "LH903", :release, 5),
-    message(10, "AF1081", :release, 5),
-    message(11, "AF1081", :request, 0),
-    message(12, "KL1008", :request, 0),
+    message(8, :release, 5, "LH903"),
+    message(10, :release, 5, "AF1081"),
+    message(11, :request, 0, "AF1081"),
+    message(12, :request, 0, "KL1008"),
   ]
 }
 
 test "an old save's confirmed flight can be moved" {
   var agent = old_agent()
-  agent.move_slot("BA117", Times { preferred: at(60), earliest: at(50), latest: at(90) })
+  agent.move_slot(id, delay())
   _ = agent.tick()
-  expect agent.state("BA117") == :moving(slot(0))
-  agent.hear(Reply { flight: "BA117", in_reply_to: 10, answer: :offer(slot(60)) })
-  expect agent.unsent().last_items(2)
-    == [message(14, "BA117", :release, 0), message(15, "BA117", :confirm, 60)]
+  expect agent.state(id) == :moving(slot(0))
+  agent.hear(reply(10, :offer(slot(60))))
+  expect agent.unsent().last_items(2) == [message(14, :release, 0), message(15, :confirm, 60)]
 }
