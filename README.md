@@ -244,7 +244,7 @@ Where the proofs stop:
 ## What's only tested
 - The rest of `negotiate`: that it ticks and looks for replies about every 10 ms, gives up on a send that hangs, tries a broken link again, gets a backlog through a slow one however long the agent's own work takes, and returns when every flight is settled and not before. So the limit on rounds is proved, but that they run out in real time is tested.
 - That the messages which reach the coordinator, over many sends that fail partway or overlap, are in order with no release skipped. Simulations lose, delay, repeat and reorder traffic, break the link, cancel the call and run two calls at once. They check at every step that neither side has two slots for a flight. [Others](crashes.tests) crash the agent and restore it too, with a save before each send, while flights are moved, cancelled, forgotten and requested again. They end by checking that the coordinator's bookings are exactly the agent's confirmed slots, apart from any that are past.
-- That a save from before moves and cancels is restored, by [the bytes of one](src/old_save.tests), and likewise [one from before `forget_before`](src/forgetting.tests).
+- That a save from before moves and cancels is restored, by [the bytes of one](src/old_saves.tests), and likewise [one from before `forget_before`](src/old_saves.tests).
 - That the saves of an agent that's cleared each day don't grow, over 210 days, even with the link down. That its memory doesn't was measured by hand.
 - That a save which is empty, cut short or damaged is refused. It has a CRC-32, which guards against accidents and not against forgery.
 - Which time a counter-offer proposes, which offer is accepted (and, unless it replaces a held slot, that it was offered at all), why a flight gives up, when a move that has begun to bargain keeps its slot, and the history's exact entries. The agent is compared with a [plain model](src/model.tests) of the rules in NOTES.md, after each call of many random runs, some with moves, cancels, forgetting and restarts.

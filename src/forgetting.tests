@@ -1,6 +1,5 @@
 // Forgets the flights that are over. Minute 0 is 10:00.
 
-import codec
 import tasks
 import ./agent { Agent, Backlog, ForgottenFlight, UnknownFlight }
 import ./flight { Flight, Times }
@@ -185,20 +184,9 @@ test "a save from after a flight was forgotten doesn't have it" {
   expect send(edit agent) == [message(3, :request, day)]
 }
 
-// The build before `forget_before` saved `confirmed_agent` as this. Don't make it again.
-const old_save_hex = """
-  c5518cf383bf34189de1f6847d333a5ed5801bea021b00a3e111011b80c3c9018223097f106002a10689020c46c74a55
-  8ffdbfaecb8636030e2b8239d85de1a127ba1e007ae57fa26806c06faf1e00a89b14a268064542413131371e00bff6de
-  a16806434c485200c1ae57830e2b27bad8c6c06faf434c48521e00a89b14a2680600e064c11ecd848902e437503b766b
-  454241313137830e2b27bad8c6c06faf434c48521e00a89b14a26806c0183701c1c1f6830e2b27bad8c6c06faf434c48
-  521e00a89b14a26806c11ecd848902e437503b766b454241313137830e2b27bad8c6c06faf434c48521e00a89b14a268
-  06c0959e02c1ae57830e2b27bad8c6c06faf434c48521e00a89b14a26806
-  """
-
-test "a save from before a flight was forgotten brings it back, even an older build's" {
+test "a save from before a flight was forgotten brings it back" {
   var before = confirmed_agent()
-  old_save = codec.from_hex(old_save_hex.replace("\n", "")) else panic("the save is in hex")
-  save = each(before.save(), old_save)
+  save = before.save()
   _ = before.forget_before(at(noon))
 
   var agent = Agent.restore(save)

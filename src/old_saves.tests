@@ -1,11 +1,15 @@
-// Restores the bytes of a save that was made before there were moves and cancels.
+// Restores the bytes that earlier builds saved. Don't make any of them again with a later build.
 
 import codec
-import ./agent { Agent }
-import ./samples { agreement, delay, id, message, reply, slot }
+import ./agent { Agent, ForgottenFlight }
+import ./samples { agreement, at, delay, id, message, noon, reply, slot }
 
-// An agent with 10 s rounds and one retry wrote this. Don't make it again with a later build.
-const old_save_hex = """
+fn from_hex(lines: Str) -> List<u8> {
+  codec.from_hex(lines.replace("\n", "")) else panic("the save is in hex")
+}
+
+// The build before moves and cancels saved this, for an agent with 10 s rounds and one retry.
+const before_moves = """
   95d028c283bf34189de1f6847d333a5ed5801bea021b00a3e111011a8096988223097f10a2048902e437503b766b454c
   48393033830e2b27bad8c6c06faf434c48521e004b7d26a26806c048be08454c48393033830e2b27bad8c6c06faf434c
   48521e00a89b14a26806c018370909a50489020c46c74aaecb8636030e2b8239d85de1a127ba1e007ae57fa26806c06f
@@ -28,13 +32,8 @@ const old_save_hex = """
   27ba1e007ae57fa26806c06faf1e00a89b14a26806464b4c313030381e00bff6dea16806434c485200c0645a60
   """
 
-fn old_agent() -> Agent {
-  save = codec.from_hex(old_save_hex.replace("\n", "")) else panic("the save is in hex")
-  Agent.restore(save) catch e { panic("{e}") }
-}
-
 test "an old save is restored, with a flight in each state and an unsent release" {
-  var agent = old_agent()
+  var agent = Agent.restore(from_hex(before_moves))
   expect agent.flight_ids() == [id, "AF1081", "LH903", "IB3163", "KL1008"]
   expect agent.state(id) == :confirmed(slot(0))
   expect agent.state("AF1081") == :awaiting_confirmation(slot(5))
@@ -56,10 +55,28 @@ test "an old save is restored, with a flight in each state and an unsent release
 }
 
 test "an old save's confirmed flight can be moved" {
-  var agent = old_agent()
+  var agent = Agent.restore(from_hex(before_moves))
   agent.move_slot(id, delay())
   _ = agent.tick()
   expect agent.state(id) == :moving(slot(0))
   agent.hear(reply(10, :offer(slot(60))))
   expect agent.unsent().last_items(2) == [message(14, :release, 0), message(15, :confirm, 60)]
+}
+
+// The build before `forget_before` saved `confirmed_agent` as this.
+const before_forgetting = """
+  c5518cf383bf34189de1f6847d333a5ed5801bea021b00a3e111011b80c3c9018223097f106002a10689020c46c74a55
+  8ffdbfaecb8636030e2b8239d85de1a127ba1e007ae57fa26806c06faf1e00a89b14a268064542413131371e00bff6de
+  a16806434c485200c1ae57830e2b27bad8c6c06faf434c48521e00a89b14a2680600e064c11ecd848902e437503b766b
+  454241313137830e2b27bad8c6c06faf434c48521e00a89b14a26806c0183701c1c1f6830e2b27bad8c6c06faf434c48
+  521e00a89b14a26806c11ecd848902e437503b766b454241313137830e2b27bad8c6c06faf434c48521e00a89b14a268
+  06c0959e02c1ae57830e2b27bad8c6c06faf434c48521e00a89b14a26806
+  """
+
+test "an old save's flight can be forgotten" {
+  var agent = Agent.restore(from_hex(before_forgetting))
+  expect agent.state(id) == :confirmed(slot(0))
+  expect agent.forget_before(at(noon))
+    == [ForgottenFlight { id, state: :confirmed(slot(0)), history: agreement(1, 2, 0) }]
+  expect agent.flight_ids().is_empty()
 }
