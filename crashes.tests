@@ -7,12 +7,12 @@ import tasks
 import ./scripted { Airport, Booking, SharedAgent, Tower, send_to_tower, wait_for_tower }
 import ./slots { Coordinator, Desk, negotiate }
 import ./src/agent { Agent }
-import ./src/flight { Flight, Policy, Slot, Times }
+import ./src/flight { Flight, Slot, Times }
 import ./src/protocol { Message, Reply }
-import ./src/samples { at, sample_flight, sample_policy, slot }
+import ./src/samples { at, sample_flight, sample_policy, slot, times }
 
 const ids: List<Text> = ["A", "B", "C", "D", "E", "F"]
-const policy = Policy { ..sample_policy(2, 6), round_time: 100ms }
+const policy = sample_policy(max_retries: 6, round_time: 100ms)
 
 // What outlives a crash: the last save, and every slot that any save has had as confirmed.
 shared type Shelf { save: List<u8> = Agent(policy).save(), confirmed: List<Booking> = [] }
@@ -63,9 +63,13 @@ fn slots_are_single_and_kept() -> Bool {
     and held.all(booking => Tower.bookings.has(booking))
 }
 
+fn restore_last_save() {
+  Desk.agent = Agent.restore(Storage.save) catch e { panic("{e}") }
+}
+
 // The caller asks for every flight again, and leaves it to the agent to refuse those that it has.
 fn start_up() {
-  Desk.agent = Agent.restore(Storage.save) catch e { panic("{e}") }
+  restore_last_save()
   for id in ids {
     Desk.agent.request(sample_flight(id)) catch _ {}
   }
@@ -146,11 +150,27 @@ fn slots_are_single_through_changes() -> Bool {
   })
 }
 
+// Negotiates while the caller makes fewer than `limit` changes, and the link comes and goes. It
+// stops dead soon after the last change, as in a crash.
+fn negotiate_during_changes(edit rng: random.Rng, limit: Int, change: fn(edit random.Rng)) {
+  _ = tasks.race(
+    () => for _ in 0..rng.below(limit) {
+      Tower.is_broken = rng.below(8) == 0
+      change(edit rng)
+      _ = tasks.sleep(100us * rng.below(200))
+    },
+    () => while not tasks.is_canceled() {
+      negotiate(100ms) catch :canceled | :unsent(_) {}
+      _ = tasks.sleep(5ms)
+    },
+  )
+}
+
 // Moves, cancels or requests a flight, whatever state it's in.
 fn change_a_flight(edit rng: random.Rng) {
   id = ids[rng.below(ids.size)]
   preferred = at(rng.below(70) - 20)
-  times = Times {
+  to = Times {
     preferred,
     earliest: preferred - 1m * rng.below(30),
     latest: preferred + 1m * rng.below(30),
@@ -159,7 +179,7 @@ fn change_a_flight(edit rng: random.Rng) {
   match rng.below(6) {
     0 => Desk.agent.cancel(id) catch _ {}
     1 | 2 => Desk.agent.request(sample_flight(id)) catch _ {}
-    else => Desk.agent.move_slot(id, times) catch _ {}
+    else => Desk.agent.move_slot(id, to) catch _ {}
   }
 }
 
@@ -172,19 +192,7 @@ test "moves and cancels at any moment give no flight two slots, through crashes 
   always(slots_are_single_through_changes, () => {
     for _ in 0..4 {
       start_up()
-
-      // The agent crashes soon after the caller's last change.
-      _ = tasks.race(
-        () => for _ in 0..rng.below(25) {
-          Tower.is_broken = rng.below(8) == 0
-          change_a_flight(edit rng)
-          _ = tasks.sleep(100us * rng.below(200))
-        },
-        () => while not tasks.is_canceled() {
-          negotiate(100ms) catch :canceled | :unsent(_) {}
-          _ = tasks.sleep(5ms)
-        },
-      )
+      negotiate_during_changes(edit rng, 25, change_a_flight)
     }
 
     Tower.is_broken = false
@@ -201,16 +209,12 @@ test "a move and a cancel give no flight two slots, whatever fails" {
 
   always(slots_are_single_through_changes, () => {
     simulate(() => sim.with_crashes(() => {
-      Desk.agent = Agent.restore(Storage.save) catch e { panic("{e}") }
+      restore_last_save()
       _ = tasks.all(
         () => negotiate(100ms) catch :unsent(_) {},
         () => {
           for id in ids[..2] {
-            Desk.agent.move_slot(id, Times {
-              preferred: at(30),
-              earliest: at(15),
-              latest: at(45),
-            }) catch _ {}
+            Desk.agent.move_slot(id, times(30, 15, 45)) catch _ {}
           }
 
           _ = tasks.sleep(10ms * Sim.below(4))
@@ -278,24 +282,16 @@ test "forgetting at any moment gives no flight two slots, through crashes and br
     () => coming_slots_are_single(Today.now),
     () => {
       for _ in 0..3 {
-        Desk.agent = Agent.restore(Storage.save) catch e { panic("{e}") }
-        _ = tasks.race(
-          () => for _ in 0..rng.below(40) {
-            Tower.is_broken = rng.below(8) == 0
-            change_a_flight_near(edit rng, Today.now)
-            Today.pass(1m * rng.below(4))
-            _ = Desk.agent.forget_before(Today.now)
-            _ = tasks.sleep(100us * rng.below(200))
-          },
-          () => while not tasks.is_canceled() {
-            negotiate(100ms) catch :canceled | :unsent(_) {}
-            _ = tasks.sleep(5ms)
-          },
-        )
+        restore_last_save()
+        negotiate_during_changes(edit rng, 40, (edit choices) => {
+          change_a_flight_near(edit choices, Today.now)
+          Today.pass(1m * choices.below(4))
+          _ = Desk.agent.forget_before(Today.now)
+        })
       }
 
       Tower.is_broken = false
-      if rng.below(2) == 0 { Desk.agent = Agent.restore(Storage.save) }
+      if rng.below(2) == 0 { restore_last_save() }
       negotiate(1s)
       now = Today.now
       expect Tower.bookings.filter(each => each.slot.time >= now).sorted_by(each => each.flight)

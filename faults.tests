@@ -3,24 +3,14 @@
 
 import sim
 import tasks
-import ./scripted { Airport, Booking, Cue, Link, SharedAgent, Tower }
+import ./scripted { Airport, Booking, Cue, Link, Tower, desk_with }
 import ./slots { Coordinator, Desk, negotiate }
-import ./src/agent { Agent }
-import ./src/flight { Policy }
-import ./src/samples { at, sample_flight, sample_policy, slot }
+import ./src/samples { at, sample_flight, slot }
 
 const ids: List<Text> = ["A", "B", "C"]
 
-fn new_desk() -> SharedAgent {
-  var agent = Agent(Policy { ..sample_policy(2, 2), round_time: 100ms })
-  for id in ids {
-    agent.request(sample_flight(id)) catch e { panic("{e}") }
-  }
-
-  SharedAgent { agent }
-}
-
-with Desk = new_desk(), Tower = Airport { free_minutes: [-20, 0, 5, 20, 45] }, Coordinator = Link {}
+with Desk = desk_with(ids, max_retries: 2, round_time: 100ms)
+with Tower = Airport { free_minutes: [-20, 0, 5, 20, 45] }, Coordinator = Link {}
 
 // Neither side ever has two slots for a flight, and a slot that's held is booked.
 fn no_flight_holds_two() -> Bool {

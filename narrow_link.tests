@@ -6,7 +6,7 @@ import ./scripted { Airport, Booking, SharedAgent, Tower, wait_for_tower }
 import ./slots { Coordinator, Desk, negotiate }
 import ./src/agent { Agent, Backlog }
 import ./src/protocol { Message, Reply }
-import ./src/samples { sample_flight, sample_policy, slot }
+import ./src/samples { reply, sample_flight, sample_policy, slot }
 
 const send_timeout = 100ms
 
@@ -63,7 +63,7 @@ fn request_flights(count: Int) {
 fn owe_releases(count: Int) {
   for minute in 0..count {
     Tower.bookings.push(Booking { flight: "ZZ9", slot: slot(minute) })
-    Desk.hear(Reply { flight: "ZZ9", in_reply_to: 0, answer: :confirmation(slot(minute)) })
+    Desk.hear(reply(0, :confirmation(slot(minute)), "ZZ9"))
   }
 }
 

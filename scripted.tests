@@ -6,7 +6,8 @@ import ./slots { Coordinator, Desk }
 import ./src/agent { Agent, Backlog }
 import ./src/flight { Slot }
 import ./src/protocol { Answer, Message, MessageKind, Reply }
-import ./src/samples { slot }
+import ./src/sample_agents { agent_with }
+import ./src/samples { sample_policy, slot }
 
 pub shared type SharedAgent { pub agent: Agent }
 
@@ -15,6 +16,17 @@ pub SharedAgent is Desk {
   fn hear(edit self, reply: Reply) { @agent.hear(reply) }
   fn unsent(edit self) -> List<Message> { @agent.unsent() }
   fn mark_sent(edit self, last_sent: Int) { @agent.mark_sent(last_sent) }
+}
+
+// Returns a desk that has these flights queued, all wanting minute 0.
+pub fn desk_with(
+  flights: [Text],
+  max_retries: u32 = 1,
+  round_time: Duration = 200ms,
+) -> SharedAgent {
+  SharedAgent {
+    agent: agent_with(flights, sample_policy(max_retries: max_retries, round_time: round_time)),
+  }
 }
 
 // What the coordinator does with one reply.
@@ -139,7 +151,7 @@ pub fn send_to_tower(messages: [Message]) -> Coordinator.send {
 }
 
 pub fn wait_for_tower() -> Coordinator.wait_for_reply {
-  if sim.should_fail("receive") { return :broken }
+  if sim.should_fail("wait_for_reply") { return :broken }
   loop {
     if Tower.has_reply() { return :ready }
     if tasks.sleep(5ms) is not :woke { return :canceled }

@@ -1,19 +1,6 @@
-import ./scripted { Airport, Booking, Link, SharedAgent, Tower }
-import ./src/agent { Agent }
-import ./src/flight { Flight, Policy }
-import ./src/protocol { Reply }
-import ./src/samples { at, sample_flight, sample_policy, slot }
-
-const round_time = 200ms
-
-fn desk_with(ids: [Str], max_retries: u32 = 1) -> SharedAgent {
-  var agent = Agent(Policy { ..sample_policy(2, max_retries), round_time })
-  for id in ids {
-    agent.request(sample_flight(id)) catch e { panic("{e}") }
-  }
-
-  SharedAgent { agent }
-}
+import ./scripted { Airport, Booking, Link, Tower, desk_with }
+import ./src/flight { Flight }
+import ./src/samples { at, reply, sample_flight, slot }
 
 with Tower = Airport { free_minutes: [0, 5, 20, 45] }, Coordinator = Link {}
 
@@ -69,15 +56,13 @@ test "when the link breaks off, the release waits for the next call" with Desk =
 }
 
 test "a call that leaves releases unsent says how many" with Desk = desk_with([]) {
-  for minute in [0, 5] {
-    Desk.hear(Reply { flight: "A", in_reply_to: 0, answer: :confirmation(slot(minute)) })
-  }
+  for minute in [0, 5] { Desk.hear(reply(0, :confirmation(slot(minute)), "A")) }
 
   Tower.is_broken = true
   expect negotiate(1s) fails :unsent(2)
 }
 
-test "a send or a receive that fails is tried again" with Desk = desk_with(["A"], 0) {
+test "a send or a wait for a reply that fails is tried again" with Desk = desk_with(["A"], 0) {
   Coordinator.send.answer_next(each(:broken, :timed_out, :malformed))
   Coordinator.wait_for_reply.answer_next(each(:broken, :timed_out, :malformed))
   negotiate(1s)
@@ -97,10 +82,11 @@ test "the caller can ask and add flights while a round waits" with Desk = desk_w
   expect Desk.agent.state("B") == :confirmed(slot(5))
 }
 
-test "a canceled call can be resumed, but its deadlines go on" with Desk = desk_with(["A"], 0) {
+test "a canceled call can be resumed, but its deadlines go on"
+    with Desk = desk_with(["A"], 0, 200ms) {
   Tower.script = [:prompt, :after(150ms)]
   expect tasks.limit_waits(100ms, () => negotiate(1s)) fails :canceled
-  pause = each(0s, round_time)
+  pause = each(0s, 200ms)
   _ = tasks.sleep(pause)
   negotiate(1s)
   expect Desk.agent.state("A")

@@ -2,12 +2,10 @@
 
 import sim
 import tasks
-import ./scripted { Airport, Link, SharedAgent, Tower, send_to_tower }
+import ./scripted { Airport, Link, Tower, desk_with, send_to_tower }
 import ./slots { Coordinator, Desk, negotiate }
-import ./src/agent { Agent }
-import ./src/flight { Policy, Times }
 import ./src/protocol { Message, MessageKind, Reply }
-import ./src/samples { at, sample_flight, sample_policy, slot }
+import ./src/samples { message, reply, sample_flight, slot, times }
 
 const round_time = 200ms
 
@@ -17,7 +15,7 @@ const notice_time = 11ms
 // How long `negotiate(1s)` tries the last messages: two sends, and the pause between them.
 const closing_time = 2050ms
 
-with Desk = SharedAgent { agent: Agent(Policy { ..sample_policy(2, 0), round_time }) }
+with Desk = desk_with([], 0, round_time)
 with Tower = Airport { free_minutes: [0, 5] }, Coordinator = Link {}
 
 fn request(id: Str) {
@@ -63,14 +61,7 @@ test "a move and a cancel each reach the coordinator within about 10 ms" {
     () => negotiate(1s),
     () => {
       _ = tasks.sleep(50ms + 1ms * each(0..12))
-      Desk.agent.move_slot("A", Times {
-        preferred: at(5),
-        earliest: at(5),
-        latest: at(5),
-      }) catch e {
-        panic("{e}")
-      }
-
+      Desk.agent.move_slot("A", times(5, 5, 5)) catch e { panic("{e}") }
       _ = tasks.sleep(notice_time)
       expect Tower.last_number == 4 and Tower.bookings.size == 1
       Desk.agent.cancel("A") catch e { panic("{e}") }
@@ -125,7 +116,7 @@ test "the call returns as soon as its work is done" {
 
 test "the last release is tried for two send timeouts, with pauses, and no longer" {
   start = begin()
-  Desk.hear(Reply { flight: "A", in_reply_to: 7, answer: :confirmation(slot(5)) })
+  Desk.hear(reply(7, :confirmation(slot(5)), "A"))
   Tower.is_broken = true
   expect negotiate(1s) fails :unsent(1)
   end = start + round_time + closing_time
@@ -143,7 +134,7 @@ test "a confirm whose deadline passed between two calls is never sent" {
   earlier_sends = Coordinator.send.calls.size
   simulate(only: [], () => negotiate(1s))
   expect Coordinator.send.calls[earlier_sends..].map(call => call.args.messages)
-    == [[Message { number: 3, flight: "A", kind: :release, slot: slot(0) }]]
+    == [[message(3, :release, 0, "A")]]
 }
 
 test "an offer is answered at once, and not at the next tick" {
@@ -161,7 +152,7 @@ test "an offer is answered at once, and not at the next tick" {
   )
 }
 
-test "a link that can't receive isn't asked again and again" {
+test "a link whose wait for a reply is broken isn't asked again and again" {
   _ = begin()
   Tower.script = [:lost]
   for _ in 0..3 { Coordinator.wait_for_reply.answer_next(:broken) }

@@ -4,7 +4,7 @@ import ./sample_agents { lapse, queued_agent }
 import ./samples { at, delay, id, message, reply, sample_flight, sample_policy, sent, slot }
 
 // Returns an agent with no retries that has made a request for each flight, numbered from 1.
-fn asking_agent(flights: [Str]) -> Agent {
+fn asking_agent(flights: [Text]) -> Agent {
   var agent = queued_agent(flights, sample_policy(max_retries: 0))
   _ = agent.tick()
   agent

@@ -8,7 +8,7 @@ import ./protocol { Message }
 import ./samples { delay, id, reply, sample_flight, sample_policy, slot }
 
 // Returns an agent that has these flights queued, all wanting minute 0.
-pub fn agent_with(flights: [Str], policy: Policy = sample_policy()) -> Agent {
+pub fn agent_with(flights: [Text], policy: Policy = sample_policy()) -> Agent {
   var agent = Agent(policy)
   for flight in flights {
     agent.request(sample_flight(flight)) catch e { panic("{e}") }
@@ -18,7 +18,7 @@ pub fn agent_with(flights: [Str], policy: Policy = sample_policy()) -> Agent {
 }
 
 // Like `agent_with`, but a sleep in the test then lasts exactly as long as it's asked to.
-pub fn queued_agent(flights: [Str] = [id], policy: Policy = sample_policy()) -> Agent {
+pub fn queued_agent(flights: [Text] = [id], policy: Policy = sample_policy()) -> Agent {
   sim.set_max_delay(0ms)
   agent_with(flights, policy)
 }
