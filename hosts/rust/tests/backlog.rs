@@ -3,7 +3,7 @@
 mod common;
 
 use common::*;
-use flight_ops::{ScriptedCoordinator, SharedAgent};
+use flight_ops::SharedAgent;
 use std::future::{pending, poll_fn};
 use std::task::Poll;
 use std::time::{Duration, Instant};
@@ -42,10 +42,9 @@ impl Coordinator for SlowLink {
 }
 
 fn agent_that_owes(releases: usize) -> SharedAgent {
-    let agent = SharedAgent::new(Agent::new(&policy(30_000, 1)).unwrap());
-    let ids: Vec<String> = (0..releases).map(|n| format!("F{n}")).collect();
-    ids.iter().for_each(|id| agent.lock().request(&flight(id, at(10, 0))).unwrap());
-    block_on(negotiate(SEND_TIMEOUT, &ScriptedCoordinator::new(agree), &mut &agent)).unwrap();
+    let ids = numbered_ids(releases);
+    let agent = agent_with(&ids, policy(30_000, 1));
+    agree_to_all(&agent);
     ids.iter().for_each(|id| agent.lock().cancel(id).unwrap());
     assert_eq!(agent.lock().unsent().unwrap().len(), releases);
     agent

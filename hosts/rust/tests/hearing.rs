@@ -73,13 +73,18 @@ async fn pause(wake: impl FnOnce(Waker)) {
     .await
 }
 
+/// An agent with 2 s rounds and no retries, whose flights F0, F1 and so on want different minutes.
+fn agent_with_flights(count: u64) -> SharedAgent {
+    let mut agent = Agent::new(&policy(2_000, 0)).unwrap();
+    (0..count).for_each(|n| agent.request(&flight(&format!("F{n}"), at(10, n))).unwrap());
+    SharedAgent::new(agent)
+}
+
 /// An agent whose flight A is confirmed at 10:00, and is to be moved to 11:00.
 fn agent_with_move() -> SharedAgent {
-    let agent = agent_with_flights(0);
-    agent.lock().request(&flight("A", at(10, 0))).unwrap();
-    block_on(negotiate(SEND_TIMEOUT, &ScriptedCoordinator::new(agree), &mut &agent)).unwrap();
-    let times = Times { preferred: at(11, 0), earliest: at(10, 50), latest: at(11, 30) };
-    agent.lock().move_slot("A", &times).unwrap();
+    let agent = agent_with(&["A"], policy(2_000, 0));
+    agree_to_all(&agent);
+    agent.lock().move_slot("A", &delay()).unwrap();
     agent
 }
 
@@ -273,27 +278,11 @@ fn a_call_that_returns_while_replies_are_still_coming_loses_none() {
     }
 }
 
-/// A link that always has another reply. If it has no real one, that's for an unknown flight.
-struct Babbling<Link>(Link);
-
-impl<Link: Coordinator> Coordinator for Babbling<Link> {
-    async fn send(&self, messages: Vec<Message>) -> Result<CoordinatorSend, BoxError> {
-        self.0.send(messages).await
-    }
-
-    async fn wait_for_reply(&self) -> Result<CoordinatorWaitForReply, BoxError> {
-        Ok(CoordinatorWaitForReply::Ready)
-    }
-
-    fn take_reply(&self) -> Result<Option<Reply>, BoxError> {
-        let stray = Reply { flight: "ZZ9".into(), in_reply_to: 0, answer: Answer::Decline };
-        Ok(self.0.take_reply()?.or(Some(stray)))
-    }
-}
-
 #[test]
 fn sends_are_still_made_while_the_link_never_stops_talking() {
-    let (agent, link) = (agent_with_flights(3), Babbling(ScriptedCoordinator::new(agree)));
+    let agent = agent_with_flights(3);
+    let stray = Reply { flight: "ZZ9".into(), in_reply_to: 0, answer: Answer::Decline };
+    let link = Babbling { link: ScriptedCoordinator::new(agree), stray };
     block_on(negotiate(SEND_TIMEOUT, &link, &mut &agent)).unwrap();
     assert!(is_all_confirmed(&agent));
 }
@@ -301,9 +290,7 @@ fn sends_are_still_made_while_the_link_never_stops_talking() {
 #[test]
 fn a_call_goes_on_hearing_when_another_is_dropped() {
     let agent = agent_with_move();
-    let coordinator = ScriptedCoordinator::new(|message: &Message| {
-        agree(message).into_iter().map(|(_, reply)| (Duration::from_millis(200), reply)).collect()
-    });
+    let coordinator = ScriptedCoordinator::new(|message: &Message| agree_after(200, message));
     thread::scope(|scope| {
         scope.spawn(|| block_on(negotiate(SEND_TIMEOUT, &coordinator, &mut &agent)).unwrap());
         thread::sleep(Duration::from_millis(250));

@@ -1,7 +1,9 @@
-//! Tests the built crate, in real time. Rounds that should be answered have a long deadline, so a
-//! slow machine doesn't change the outcome.
+//! Tests the built crate, in real time.
 
-use flight_ops::{reply_to, SaveFile, SavingLink, ScriptedCoordinator, SharedAgent};
+mod common;
+
+use common::*;
+use flight_ops::{SaveFile, SavingLink, ScriptedCoordinator, SharedAgent};
 use std::future::{pending, poll_fn, Future};
 use std::path::{Path, PathBuf};
 use std::pin::pin;
@@ -9,69 +11,16 @@ use std::process::{self, Command};
 use std::sync::atomic::{AtomicBool, Ordering};
 use std::sync::mpsc;
 use std::task::Poll;
-use std::time::{Duration, Instant, UNIX_EPOCH};
+use std::time::{Duration, Instant};
 use std::{env, fs, thread};
 use stet_slots::stet::{block_on, BoxError, Error, ErrorKind, Micros};
 use stet_slots::*;
 
-const SHORT: Micros = Micros(100_000);
-const LONG: Micros = Micros(60_000_000);
-
-/// In minutes, as `slot` counts them.
-const DAY: u64 = 24 * 60;
-
-fn slot(minute: u64) -> Slot {
-    let time = UNIX_EPOCH + Duration::from_secs(1_803_895_200 + minute * 60);
-    Slot { airport: "LHR".into(), movement: Movement::Landing, time }
-}
-
-fn flight(id: &str) -> Flight {
-    flight_on(0, id)
-}
-
-fn flight_on(day: u64, id: &str) -> Flight {
-    let [earliest, preferred, latest] = [0, 10, 30].map(|minute| slot(day * DAY + minute).time);
-    let (id, airport) = (id.into(), "LHR".into());
-    Flight { id, airport, movement: Movement::Landing, preferred, earliest, latest }
-}
-
-fn delay() -> Times {
-    Times { preferred: slot(60).time, earliest: slot(50).time, latest: slot(90).time }
-}
-
-fn policy(round_time: Micros, max_retries: u32) -> Policy {
-    Policy { round_time, tolerance: Micros(300_000_000), max_counter_offers: 2, max_retries }
-}
-
-fn agent_with(ids: &[&str], policy: Policy) -> SharedAgent {
-    let mut agent = Agent::new(&policy).unwrap();
-    ids.iter().for_each(|id| agent.request(&flight(id)).unwrap());
-    SharedAgent::new(agent)
-}
-
-fn state(agent: &SharedAgent, id: &str) -> State {
-    agent.lock().state(id).unwrap().unwrap()
-}
-
-fn history(agent: &SharedAgent, id: &str) -> Vec<Event> {
-    agent.lock().history(id).unwrap().unwrap()
-}
-
-fn at_once(message: &Message, answer: Answer) -> Vec<(Duration, Reply)> {
-    vec![(Duration::ZERO, reply_to(message, answer))]
-}
-
-fn agree(message: &Message) -> Vec<(Duration, Reply)> {
-    match message.kind {
-        MessageKind::Confirm => at_once(message, Answer::Confirmation(message.slot.clone())),
-        MessageKind::Release => vec![],
-        _ => at_once(message, Answer::Offer(message.slot.clone())),
-    }
-}
+const SHORT_TIMEOUT: Micros = Micros(100_000);
 
 #[test]
 fn another_thread_can_ask_and_add_flights_while_a_round_waits() {
-    let agent = agent_with(&["A"], policy(LONG, 0));
+    let agent = agent_with(&["A"], policy(LONG_ROUND, 0));
     let (confirm_seen, wait_for_confirm) = mpsc::channel();
     // A's confirmation is kept back until B's, and comes after it.
     let mut kept_back = vec![];
@@ -86,23 +35,23 @@ fn another_thread_can_ask_and_add_flights_while_a_round_waits() {
     });
 
     let mut desk = &agent;
-    let call = negotiate(LONG, &coordinator, &mut desk);
+    let call = negotiate(SEND_TIMEOUT, &coordinator, &mut desk);
     thread::scope(|scope| {
         scope.spawn(|| block_on(call).unwrap());
         wait_for_confirm.recv().unwrap();
-        assert_eq!(state(&agent, "A"), State::AwaitingConfirmation(slot(10)));
-        assert_eq!(history(&agent, "A")[1], Event::Offered(slot(10)));
-        agent.lock().request(&flight("B")).unwrap();
+        assert_eq!(state(&agent, "A"), State::AwaitingConfirmation(slot(10, 0)));
+        assert_eq!(history(&agent, "A")[1], Event::Offered(slot(10, 0)));
+        agent.lock().request(&flight("B", at(10, 0))).unwrap();
     });
-    assert_eq!(state(&agent, "A"), State::Confirmed(slot(10)));
-    assert_eq!(state(&agent, "B"), State::Confirmed(slot(10)));
+    assert_eq!(state(&agent, "A"), State::Confirmed(slot(10, 0)));
+    assert_eq!(state(&agent, "B"), State::Confirmed(slot(10, 0)));
 }
 
 #[test]
 fn another_thread_can_move_and_cancel_flights_while_a_round_waits() {
-    let agent = agent_with(&["A"], policy(LONG, 0));
-    block_on(negotiate(LONG, &ScriptedCoordinator::new(agree), &mut &agent)).unwrap();
-    agent.lock().request(&flight("B")).unwrap();
+    let agent = agent_with(&["A"], policy(LONG_ROUND, 0));
+    agree_to_all(&agent);
+    agent.lock().request(&flight("B", at(10, 0))).unwrap();
 
     // B's confirm is never answered, so only the cancel can end its round.
     let (seen, received) = mpsc::channel();
@@ -113,34 +62,34 @@ fn another_thread_can_move_and_cancel_flights_while_a_round_waits() {
             _ => agree(message),
         }
     });
-    let expect_next = |id: &str, kind, minute| {
+    let expect_next = |id: &str, kind, slot| {
         let next = received.recv_timeout(Duration::from_secs(30)).unwrap();
-        assert_eq!(next, (id.into(), kind, slot(minute)));
+        assert_eq!(next, (id.into(), kind, slot));
     };
 
     let mut desk = &agent;
-    let call = negotiate(LONG, &coordinator, &mut desk);
+    let call = negotiate(SEND_TIMEOUT, &coordinator, &mut desk);
     thread::scope(|scope| {
         scope.spawn(|| block_on(call).unwrap());
-        expect_next("B", MessageKind::Request, 10);
-        expect_next("B", MessageKind::Confirm, 10);
+        expect_next("B", MessageKind::Request, slot(10, 0));
+        expect_next("B", MessageKind::Confirm, slot(10, 0));
         agent.lock().move_slot("A", &delay()).unwrap();
-        expect_next("A", MessageKind::Request, 60);
-        expect_next("A", MessageKind::Release, 10);
-        expect_next("A", MessageKind::Confirm, 60);
+        expect_next("A", MessageKind::Request, slot(11, 0));
+        expect_next("A", MessageKind::Release, slot(10, 0));
+        expect_next("A", MessageKind::Confirm, slot(11, 0));
         agent.lock().cancel("B").unwrap();
-        expect_next("B", MessageKind::Release, 10);
+        expect_next("B", MessageKind::Release, slot(10, 0));
     });
-    assert_eq!(state(&agent, "A"), State::Confirmed(slot(60)));
+    assert_eq!(state(&agent, "A"), State::Confirmed(slot(11, 0)));
     assert_eq!(state(&agent, "B"), State::Cancelled);
 }
 
 #[test]
 fn another_thread_can_forget_a_flight_and_reuse_its_id_while_a_round_waits() {
-    let agent = agent_with(&["A"], policy(LONG, 0));
-    block_on(negotiate(LONG, &ScriptedCoordinator::new(agree), &mut &agent)).unwrap();
+    let agent = agent_with(&["A"], policy(LONG_ROUND, 0));
+    agree_to_all(&agent);
     let (state_then, history_then) = (state(&agent, "A"), history(&agent, "A"));
-    agent.lock().request(&flight("B")).unwrap();
+    agent.lock().request(&flight("B", at(10, 0))).unwrap();
 
     // B's confirmation is kept back until the new A's.
     let (confirm_seen, wait_for_confirm) = mpsc::channel();
@@ -156,26 +105,26 @@ fn another_thread_can_forget_a_flight_and_reuse_its_id_while_a_round_waits() {
     });
 
     let mut desk = &agent;
-    let call = negotiate(LONG, &coordinator, &mut desk);
+    let call = negotiate(SEND_TIMEOUT, &coordinator, &mut desk);
     let forgotten = thread::scope(|scope| {
         scope.spawn(|| block_on(call).unwrap());
         wait_for_confirm.recv().unwrap();
-        let forgotten = agent.lock().forget_before(slot(120).time).unwrap();
-        agent.lock().request(&flight_on(1, "A")).unwrap();
+        let forgotten = agent.lock().forget_before(at(12, 0)).unwrap();
+        agent.lock().request(&flight("A", at(24 + 10, 0))).unwrap();
         forgotten
     });
     let first = ForgottenFlight { id: "A".into(), state: state_then, history: history_then };
     assert_eq!(forgotten, [first]);
     assert_eq!(agent.lock().flight_ids().unwrap(), ["B", "A"]);
-    assert_eq!(state(&agent, "A"), State::Confirmed(slot(DAY + 10)));
-    assert_eq!(state(&agent, "B"), State::Confirmed(slot(10)));
+    assert_eq!(state(&agent, "A"), State::Confirmed(slot(24 + 10, 0)));
+    assert_eq!(state(&agent, "B"), State::Confirmed(slot(10, 0)));
 }
 
 #[test]
 fn the_failures_of_a_move_and_a_cancel_can_be_told_apart() {
-    let agent = agent_with(&["A"], policy(LONG, 0));
+    let agent = agent_with(&["A"], policy(LONG_ROUND, 0));
     let mut agent = agent.lock();
-    let bad = Times { preferred: slot(91).time, ..delay() };
+    let bad = Times { preferred: at(11, 31), ..delay() };
     assert!(matches!(agent.cancel("B"), Err(Error::Failed(UnknownFlight {}))));
     for (id, times, expected) in [
         ("B", delay(), MoveError::UnknownFlight),
@@ -190,7 +139,7 @@ fn the_failures_of_a_move_and_a_cancel_can_be_told_apart() {
 
 #[test]
 fn a_late_confirmation_that_crosses_a_new_request_is_refused() {
-    let agent = agent_with(&["A"], policy(Micros(2_000_000), 1));
+    let agent = agent_with(&["A"], policy(2_000, 1));
     let mut late = vec![];
     let coordinator = ScriptedCoordinator::new(|message: &Message| match message.kind {
         MessageKind::Confirm if late.is_empty() => {
@@ -198,50 +147,49 @@ fn a_late_confirmation_that_crosses_a_new_request_is_refused() {
             vec![]
         }
         MessageKind::Request if !late.is_empty() => {
-            [late.clone(), at_once(message, Answer::Offer(slot(15)))].concat()
+            [late.clone(), at_once(message, Answer::Offer(slot(10, 5)))].concat()
         }
         _ => agree(message),
     });
-    block_on(negotiate(LONG, &coordinator, &mut &agent)).unwrap();
-    assert_eq!(state(&agent, "A"), State::Confirmed(slot(15)));
-    assert!(history(&agent, "A").contains(&Event::Refused(slot(10))));
+    block_on(negotiate(SEND_TIMEOUT, &coordinator, &mut &agent)).unwrap();
+    assert_eq!(state(&agent, "A"), State::Confirmed(slot(10, 5)));
+    assert!(history(&agent, "A").contains(&Event::Refused(slot(10, 0))));
 }
 
 #[test]
 fn a_coordinator_that_is_too_slow_confirms_nothing() {
-    let agent = agent_with(&["A"], policy(SHORT, 2));
-    let coordinator = ScriptedCoordinator::new(|message: &Message| {
-        agree(message).into_iter().map(|(_, reply)| (Duration::from_millis(150), reply)).collect()
-    });
-    block_on(negotiate(LONG, &coordinator, &mut &agent)).unwrap();
+    let agent = agent_with(&["A"], policy(100, 2));
+    let coordinator = ScriptedCoordinator::new(|message: &Message| agree_after(150, message));
+    block_on(negotiate(SEND_TIMEOUT, &coordinator, &mut &agent)).unwrap();
     assert_eq!(state(&agent, "A"), State::GaveUp(Reason::NoAnswer));
     assert_eq!(history(&agent, "A").iter().filter(|event| **event == Event::Lapsed).count(), 3);
 }
 
 #[test]
 fn what_a_broken_link_did_not_take_is_sent_by_the_next_call() {
-    let agent = agent_with(&["A"], policy(SHORT, 1));
-    let stray = Reply { flight: "A".into(), in_reply_to: 7, answer: Answer::Confirmation(slot(5)) };
+    let agent = agent_with(&["A"], policy(100, 1));
+    let stray =
+        Reply { flight: "A".into(), in_reply_to: 7, answer: Answer::Confirmation(slot(9, 55)) };
     agent.lock().hear(&stray).unwrap();
     let coordinator = ScriptedCoordinator::new(agree);
     coordinator.set_broken(true);
-    let result = block_on(negotiate(SHORT, &coordinator, &mut &agent));
+    let result = block_on(negotiate(SHORT_TIMEOUT, &coordinator, &mut &agent));
     assert!(matches!(result, Err(Error::Failed(Unfinished::Unsent(1)))));
     assert_eq!(result.unwrap_err().to_string(), "1 message didn't reach the coordinator");
 
     coordinator.set_broken(false);
-    block_on(negotiate(LONG, &coordinator, &mut &agent)).unwrap();
+    block_on(negotiate(SEND_TIMEOUT, &coordinator, &mut &agent)).unwrap();
     assert_eq!(state(&agent, "A"), State::GaveUp(Reason::NoAnswer));
     assert_eq!(agent.lock().unsent().unwrap(), []);
 }
 
 #[test]
 fn a_confirm_whose_deadline_passed_between_two_calls_is_never_sent() {
-    let agent = agent_with(&["A"], policy(Micros(1_000_000), 0));
-    let offer = Reply { flight: "A".into(), in_reply_to: 1, answer: Answer::Offer(slot(10)) };
+    let agent = agent_with(&["A"], policy(1_000, 0));
+    let offer = Reply { flight: "A".into(), in_reply_to: 1, answer: Answer::Offer(slot(10, 0)) };
     agent.lock().tick().unwrap();
     agent.lock().hear(&offer).unwrap();
-    assert_eq!(state(&agent, "A"), State::AwaitingConfirmation(slot(10)));
+    assert_eq!(state(&agent, "A"), State::AwaitingConfirmation(slot(10, 0)));
     thread::sleep(Duration::from_millis(1_100));
 
     let mut kinds = vec![];
@@ -249,7 +197,7 @@ fn a_confirm_whose_deadline_passed_between_two_calls_is_never_sent() {
         kinds.push(message.kind.clone());
         vec![]
     });
-    block_on(negotiate(LONG, &coordinator, &mut &agent)).unwrap();
+    block_on(negotiate(SEND_TIMEOUT, &coordinator, &mut &agent)).unwrap();
     assert_eq!(kinds, [MessageKind::Release]);
 }
 
@@ -257,7 +205,6 @@ fn a_confirm_whose_deadline_passed_between_two_calls_is_never_sent() {
 enum BadLink {
     Silent,
     Failing,
-    Babbling,
 }
 
 impl Coordinator for BadLink {
@@ -269,30 +216,30 @@ impl Coordinator for BadLink {
         match self {
             BadLink::Silent => pending().await,
             BadLink::Failing => Err("connection reset".into()),
-            BadLink::Babbling => Ok(CoordinatorWaitForReply::Ready),
         }
     }
 
     fn take_reply(&self) -> Result<Option<Reply>, BoxError> {
-        let answer = Answer::Confirmation(slot(10));
-        let reply = Reply { flight: "A".into(), in_reply_to: 1, answer };
-        Ok(matches!(self, BadLink::Babbling).then_some(reply))
+        Ok(None)
     }
 }
 
 #[test]
-fn deadlines_pass_even_if_the_link_hangs_or_never_stops_talking() {
-    for link in [BadLink::Silent, BadLink::Babbling] {
-        let agent = agent_with(&["A"], policy(SHORT, 0));
-        let result = block_on(negotiate(SHORT, &link, &mut &agent));
-        match link {
-            BadLink::Babbling => {
-                assert!(matches!(result, Err(Error::Failed(Unfinished::Unsent(_)))))
-            }
-            _ => result.unwrap(),
-        }
-        assert_eq!(state(&agent, "A"), State::GaveUp(Reason::NoAnswer));
-    }
+fn deadlines_pass_even_if_the_link_hangs() {
+    let agent = agent_with(&["A"], policy(100, 0));
+    block_on(negotiate(SHORT_TIMEOUT, &BadLink::Silent, &mut &agent)).unwrap();
+    assert_eq!(state(&agent, "A"), State::GaveUp(Reason::NoAnswer));
+}
+
+#[test]
+fn deadlines_pass_even_if_the_link_never_stops_talking() {
+    let agent = agent_with(&["A"], policy(100, 0));
+    let answer = Answer::Confirmation(slot(10, 0));
+    let stray = Reply { flight: "A".into(), in_reply_to: 1, answer };
+    let link = Babbling { link: BadLink::Silent, stray };
+    let result = block_on(negotiate(SHORT_TIMEOUT, &link, &mut &agent));
+    assert!(matches!(result, Err(Error::Failed(Unfinished::Unsent(_)))));
+    assert_eq!(state(&agent, "A"), State::GaveUp(Reason::NoAnswer));
 }
 
 /// A link whose first send never finishes.
@@ -320,109 +267,116 @@ impl<Link: Coordinator + Sync> Coordinator for HangsOnce<Link> {
 
 #[test]
 fn a_send_that_hangs_is_dropped_and_tried_again() {
-    let agent = agent_with(&["A"], policy(LONG, 0));
+    let agent = agent_with(&["A"], policy(LONG_ROUND, 0));
     let link = HangsOnce { link: ScriptedCoordinator::new(agree), has_hung: false.into() };
-    block_on(negotiate(SHORT, &link, &mut &agent)).unwrap();
-    assert_eq!(state(&agent, "A"), State::Confirmed(slot(10)));
+    block_on(negotiate(SHORT_TIMEOUT, &link, &mut &agent)).unwrap();
+    assert_eq!(state(&agent, "A"), State::Confirmed(slot(10, 0)));
 }
 
 #[test]
 fn time_limits_of_thousands_of_years_do_not_overflow() {
     let ages = Micros(1 << 59);
-    let agent = agent_with(&["A"], Policy { tolerance: ages, ..policy(ages, u32::MAX) });
+    let agent =
+        agent_with(&["A"], Policy { round_time: ages, tolerance: ages, ..policy(0, u32::MAX) });
     block_on(negotiate(ages, &ScriptedCoordinator::new(agree), &mut &agent)).unwrap();
-    assert_eq!(state(&agent, "A"), State::Confirmed(slot(10)));
+    assert_eq!(state(&agent, "A"), State::Confirmed(slot(10, 0)));
+}
+
+#[test]
+fn a_landing_gets_a_slot_to_land() {
+    let (agent, movement) = (empty_agent(policy(LONG_ROUND, 0)), Movement::Landing);
+    agent.lock().request(&Flight { movement: movement.clone(), ..flight("A", at(10, 0)) }).unwrap();
+    agree_to_all(&agent);
+    assert_eq!(state(&agent, "A"), State::Confirmed(Slot { movement, ..slot(10, 0) }));
 }
 
 #[test]
 fn times_are_cut_to_whole_microseconds() {
-    let agent = agent_with(&[], policy(LONG, 0));
-    let preferred = slot(10).time + Duration::from_nanos(999);
-    agent.lock().request(&Flight { preferred, ..flight("A") }).unwrap();
-    block_on(negotiate(LONG, &ScriptedCoordinator::new(agree), &mut &agent)).unwrap();
-    assert_eq!(state(&agent, "A"), State::Confirmed(slot(10)));
+    let agent = empty_agent(policy(LONG_ROUND, 0));
+    let preferred = at(10, 0) + Duration::from_nanos(999);
+    agent.lock().request(&Flight { preferred, ..flight("A", at(10, 0)) }).unwrap();
+    agree_to_all(&agent);
+    assert_eq!(state(&agent, "A"), State::Confirmed(slot(10, 0)));
 }
 
 #[test]
 fn the_agent_outlives_an_error_from_the_link_and_a_dropped_call() {
-    let agent = agent_with(&["A"], policy(LONG, 0));
-    let result = block_on(negotiate(LONG, &BadLink::Failing, &mut &agent));
+    let agent = agent_with(&["A"], policy(LONG_ROUND, 0));
+    let result = block_on(negotiate(SEND_TIMEOUT, &BadLink::Failing, &mut &agent));
     assert!(matches!(result, Err(Error::Call(error)) if error.cause.is_some()));
 
     block_on(async {
         let mut desk = &agent;
-        let mut call = pin!(negotiate(LONG, &BadLink::Silent, &mut desk));
+        let mut call = pin!(negotiate(SEND_TIMEOUT, &BadLink::Silent, &mut desk));
         poll_fn(|context| Poll::Ready(assert!(call.as_mut().poll(context).is_pending()))).await;
     });
 
-    block_on(negotiate(LONG, &ScriptedCoordinator::new(agree), &mut &agent)).unwrap();
-    assert_eq!(state(&agent, "A"), State::Confirmed(slot(10)));
+    agree_to_all(&agent);
+    assert_eq!(state(&agent, "A"), State::Confirmed(slot(10, 0)));
 }
 
 #[test]
 fn bad_arguments_are_refused() {
-    assert_eq!(Agent::new(&policy(Micros(0), 0)).unwrap_err().kind, ErrorKind::InvalidArgument);
+    assert_eq!(Agent::new(&policy(0, 0)).unwrap_err().kind, ErrorKind::InvalidArgument);
 
-    let agent = agent_with(&["A"], policy(LONG, 0));
-    let outside = agent.lock().request(&Flight { preferred: slot(31).time, ..flight("B") });
+    let agent = agent_with(&["A"], policy(LONG_ROUND, 0));
+    let outside = agent.lock().request(&Flight { preferred: at(10, 31), ..flight("B", at(10, 0)) });
     assert!(matches!(outside, Err(Error::Call(error)) if error.kind == ErrorKind::InvalidArgument));
-    let again = agent.lock().request(&flight("A")).unwrap_err();
+    let again = agent.lock().request(&flight("A", at(10, 0))).unwrap_err();
     assert_eq!(again.to_string(), "the flight is already being negotiated");
     assert_eq!(agent.lock().flight_ids().unwrap(), ["A"]);
 }
 
 #[test]
 fn fifty_thousand_flights_are_negotiated_at_once_and_survive_a_restart() {
-    let ids: Vec<String> = (0..50_000).map(|n| format!("F{n}")).collect();
-    let agent = agent_with(&ids.iter().map(String::as_str).collect::<Vec<_>>(), policy(LONG, 0));
+    let ids = numbered_ids(50_000);
+    let agent = agent_with(&ids, policy(LONG_ROUND, 0));
     let coordinator = ScriptedCoordinator::new(|message: &Message| match message.kind {
-        MessageKind::Request => at_once(message, Answer::Offer(slot(45))),
+        MessageKind::Request => at_once(message, Answer::Offer(slot(10, 45))),
         _ => agree(message),
     });
-    block_on(negotiate(LONG, &coordinator, &mut &agent)).unwrap();
-    assert!(ids.iter().all(|id| state(&agent, id) == State::Confirmed(slot(15))));
+    block_on(negotiate(SEND_TIMEOUT, &coordinator, &mut &agent)).unwrap();
+    assert!(ids.iter().all(|id| state(&agent, id) == State::Confirmed(slot(10, 7))));
 
     let start = Instant::now();
     let restored = SharedAgent::new(Agent::restore(&agent.lock().save().unwrap()).unwrap());
     assert!(start.elapsed() < Duration::from_secs(10));
     assert_eq!(restored.lock().flight_ids().unwrap(), ids);
-    assert!(ids.iter().all(|id| state(&restored, id) == State::Confirmed(slot(15))));
+    assert!(ids.iter().all(|id| state(&restored, id) == State::Confirmed(slot(10, 7))));
 }
 
 #[test]
 fn fifty_thousand_flights_are_moved_and_then_cancelled() {
-    let ids: Vec<String> = (0..50_000).map(|n| format!("F{n}")).collect();
-    let agent = agent_with(&ids.iter().map(String::as_str).collect::<Vec<_>>(), policy(LONG, 0));
-    let coordinator = ScriptedCoordinator::new(agree);
-    block_on(negotiate(LONG, &coordinator, &mut &agent)).unwrap();
+    let ids = numbered_ids(50_000);
+    let agent = agent_with(&ids, policy(LONG_ROUND, 0));
+    agree_to_all(&agent);
 
     ids.iter().for_each(|id| agent.lock().move_slot(id, &delay()).unwrap());
     let agent = SharedAgent::new(Agent::restore(&agent.lock().save().unwrap()).unwrap());
-    assert!(ids.iter().all(|id| state(&agent, id) == State::Moving(slot(10))));
-    block_on(negotiate(LONG, &coordinator, &mut &agent)).unwrap();
-    assert!(ids.iter().all(|id| state(&agent, id) == State::Confirmed(slot(60))));
+    assert!(ids.iter().all(|id| state(&agent, id) == State::Moving(slot(10, 0))));
+    agree_to_all(&agent);
+    assert!(ids.iter().all(|id| state(&agent, id) == State::Confirmed(slot(11, 0))));
 
     ids.iter().for_each(|id| agent.lock().cancel(id).unwrap());
     assert_eq!(agent.lock().unsent().unwrap().len(), ids.len());
-    block_on(negotiate(LONG, &coordinator, &mut &agent)).unwrap();
+    agree_to_all(&agent);
     assert!(ids.iter().all(|id| state(&agent, id) == State::Cancelled));
 }
 
 #[test]
 fn a_thousand_daily_flights_have_saves_of_the_same_size_all_season() {
-    let ids: Vec<String> = (0..1_000).map(|n| format!("F{n}")).collect();
-    let agent = agent_with(&[], policy(LONG, 0));
-    let coordinator = ScriptedCoordinator::new(agree);
+    let ids = numbered_ids(1_000);
+    let agent = empty_agent(policy(LONG_ROUND, 0));
     let mut sizes = vec![];
     for day in 0..210 {
-        ids.iter().for_each(|id| agent.lock().request(&flight_on(day, id)).unwrap());
-        block_on(negotiate(LONG, &coordinator, &mut &agent)).unwrap();
+        ids.iter().for_each(|id| agent.lock().request(&flight(id, at(day * 24 + 10, 0))).unwrap());
+        agree_to_all(&agent);
         sizes.push(agent.lock().save().unwrap().len());
 
-        let midnight = slot(day * DAY + 14 * 60).time;
+        let midnight = at(day * 24 + 24, 0);
         let forgotten = agent.lock().forget_before(midnight).unwrap();
         assert!(forgotten.iter().map(|flight| &flight.id).eq(&ids));
-        let confirmed = State::Confirmed(slot(day * DAY + 10));
+        let confirmed = State::Confirmed(slot(day * 24 + 10, 0));
         assert!(forgotten.iter().all(|flight| flight.state == confirmed));
     }
     assert!(sizes.iter().all(|size| size.abs_diff(sizes[0]) * 10 <= sizes[0]), "{sizes:?}");
@@ -430,15 +384,15 @@ fn a_thousand_daily_flights_have_saves_of_the_same_size_all_season() {
 
 #[test]
 fn one_call_forgets_a_hundred_thousand_flights_from_among_others() {
-    let ids: Vec<String> = (0..200_000).map(|n| format!("F{n}")).collect();
-    let agent = agent_with(&[], policy(LONG, 0));
+    let ids = numbered_ids(200_000);
+    let agent = empty_agent(policy(LONG_ROUND, 0));
     for (day, id) in [0, 1].into_iter().cycle().zip(&ids) {
-        agent.lock().request(&flight_on(day, id)).unwrap();
+        agent.lock().request(&flight(id, at(day * 24 + 10, 0))).unwrap();
     }
-    block_on(negotiate(LONG, &ScriptedCoordinator::new(agree), &mut &agent)).unwrap();
+    agree_to_all(&agent);
 
     let start = Instant::now();
-    let forgotten = agent.lock().forget_before(slot(120).time).unwrap();
+    let forgotten = agent.lock().forget_before(at(12, 0)).unwrap();
     assert!(start.elapsed() < Duration::from_secs(5));
     assert!(forgotten.iter().map(|flight| &flight.id).eq(ids.iter().step_by(2)));
     assert!(forgotten.iter().all(|flight| flight.history.len() == 4));
@@ -447,20 +401,19 @@ fn one_call_forgets_a_hundred_thousand_flights_from_among_others() {
 
 #[test]
 fn the_agent_outlives_a_caller_that_panics_while_it_has_the_lock() {
-    let agent = agent_with(&["A"], policy(LONG, 0));
-    let coordinator = ScriptedCoordinator::new(agree);
-    block_on(negotiate(LONG, &coordinator, &mut &agent)).unwrap();
+    let agent = agent_with(&["A"], policy(LONG_ROUND, 0));
+    agree_to_all(&agent);
 
     // A is confirmed, so this `unwrap` panics, and the guard lives until the statement ends.
     thread::scope(|scope| {
-        let caller = scope.spawn(|| agent.lock().request(&flight("A")).unwrap());
+        let caller = scope.spawn(|| agent.lock().request(&flight("A", at(10, 0))).unwrap());
         assert!(caller.join().is_err());
     });
 
-    assert_eq!(state(&agent, "A"), State::Confirmed(slot(10)));
-    agent.lock().request(&flight("B")).unwrap();
-    block_on(negotiate(LONG, &coordinator, &mut &agent)).unwrap();
-    assert_eq!(state(&agent, "B"), State::Confirmed(slot(10)));
+    assert_eq!(state(&agent, "A"), State::Confirmed(slot(10, 0)));
+    agent.lock().request(&flight("B", at(10, 0))).unwrap();
+    agree_to_all(&agent);
+    assert_eq!(state(&agent, "B"), State::Confirmed(slot(10, 0)));
 }
 
 /// Returns a path that has no file yet.
@@ -476,13 +429,14 @@ fn a_process_that_dies_as_its_confirm_is_booked_gives_that_slot_back() {
 
     // The test runs itself again, as the process that dies.
     if let Some(path) = env::var_os("CRASH_WITH_SAVE") {
-        let (agent, file) = (agent_with(&["A"], policy(LONG, 1)), SaveFile::new(path).unwrap());
+        let (agent, file) =
+            (agent_with(&["A"], policy(LONG_ROUND, 1)), SaveFile::new(path).unwrap());
         let coordinator = ScriptedCoordinator::new(|message: &Message| match message.kind {
             MessageKind::Confirm => process::exit(CRASHED),
             _ => agree(message),
         });
         let link = SavingLink { link: &coordinator, agent: &agent, file: &file };
-        return block_on(negotiate(LONG, &link, &mut &agent)).unwrap();
+        return block_on(negotiate(SEND_TIMEOUT, &link, &mut &agent)).unwrap();
     }
 
     let path = save_path("crash.save");
@@ -496,29 +450,30 @@ fn a_process_that_dies_as_its_confirm_is_booked_gives_that_slot_back() {
         received.push((message.number, message.kind.clone(), message.slot.clone()));
         match message.kind {
             MessageKind::Request => {
-                let answer = Answer::Confirmation(slot(10));
+                let answer = Answer::Confirmation(slot(10, 0));
                 let late = Reply { flight: "A".into(), in_reply_to: 2, answer };
-                [vec![(Duration::ZERO, late)], at_once(message, Answer::Offer(slot(15)))].concat()
+                [vec![(Duration::ZERO, late)], at_once(message, Answer::Offer(slot(10, 5)))]
+                    .concat()
             }
             _ => agree(message),
         }
     });
-    block_on(negotiate(LONG, &coordinator, &mut &agent)).unwrap();
-    assert_eq!(state(&agent, "A"), State::Confirmed(slot(15)));
+    block_on(negotiate(SEND_TIMEOUT, &coordinator, &mut &agent)).unwrap();
+    assert_eq!(state(&agent, "A"), State::Confirmed(slot(10, 5)));
     assert_eq!(
         received,
         [
-            (3, MessageKind::Release, slot(10)),
-            (4, MessageKind::Request, slot(10)),
-            (5, MessageKind::Release, slot(10)),
-            (6, MessageKind::Confirm, slot(15)),
+            (3, MessageKind::Release, slot(10, 0)),
+            (4, MessageKind::Request, slot(10, 0)),
+            (5, MessageKind::Release, slot(10, 0)),
+            (6, MessageKind::Confirm, slot(10, 5)),
         ]
     );
 }
 
 #[test]
 fn nothing_is_sent_if_the_save_cannot_be_stored() {
-    let agent = agent_with(&["A"], policy(LONG, 0));
+    let agent = agent_with(&["A"], policy(LONG_ROUND, 0));
     let folder = save_path("lost_folder");
     fs::create_dir_all(&folder).unwrap();
     let file = SaveFile::new(folder.join("agent.save")).unwrap();
@@ -527,7 +482,7 @@ fn nothing_is_sent_if_the_save_cannot_be_stored() {
 
     let coordinator = ScriptedCoordinator::new(|_: &Message| panic!("a message was sent"));
     let link = SavingLink { link: &coordinator, agent: &agent, file: &file };
-    let result = block_on(negotiate(LONG, &link, &mut &agent));
+    let result = block_on(negotiate(SEND_TIMEOUT, &link, &mut &agent));
     assert!(matches!(result, Err(Error::Call(error)) if error.cause.is_some()));
     assert_eq!(agent.lock().unsent().unwrap().len(), 1);
 }
@@ -538,7 +493,7 @@ fn a_file_that_is_empty_or_cut_short_is_an_error_and_not_a_fresh_start() {
     let file = SaveFile::new(&path).unwrap();
     assert!(file.load().unwrap().is_none());
 
-    let save = agent_with(&["A"], policy(LONG, 0)).lock().save().unwrap();
+    let save = agent_with(&["A"], policy(LONG_ROUND, 0)).lock().save().unwrap();
     for size in [0, save.len() - 1] {
         fs::write(&path, &save[..size]).unwrap();
         assert_eq!(file.load().unwrap_err().to_string(), "the save is empty, cut short or damaged");
@@ -547,7 +502,7 @@ fn a_file_that_is_empty_or_cut_short_is_an_error_and_not_a_fresh_start() {
 
 #[test]
 fn the_file_has_every_message_that_is_sent_while_other_threads_store_too() {
-    let agent = agent_with(&[], policy(LONG, 0));
+    let agent = empty_agent(policy(LONG_ROUND, 0));
     let file = SaveFile::new(save_path("shared.save")).unwrap();
     let coordinator = ScriptedCoordinator::new(|message: &Message| {
         let stored = file.load().unwrap().unwrap().history(&message.flight).unwrap().unwrap();
@@ -560,9 +515,9 @@ fn the_file_has_every_message_that_is_sent_while_other_threads_store_too() {
             scope.spawn(|| (0..20).for_each(|_| file.store(&agent).unwrap()));
         }
         for id in ["A", "B", "C", "D", "E"] {
-            agent.lock().request(&flight(id)).unwrap();
-            block_on(negotiate(LONG, &link, &mut &agent)).unwrap();
-            assert_eq!(state(&agent, id), State::Confirmed(slot(10)));
+            agent.lock().request(&flight(id, at(10, 0))).unwrap();
+            block_on(negotiate(SEND_TIMEOUT, &link, &mut &agent)).unwrap();
+            assert_eq!(state(&agent, id), State::Confirmed(slot(10, 0)));
         }
     });
 }

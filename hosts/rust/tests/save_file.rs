@@ -14,8 +14,6 @@ use std::{env, fs, thread};
 use stet_slots::stet::{block_on, BoxError};
 use stet_slots::*;
 
-type Replies = Vec<(Duration, Reply)>;
-
 /// Has a slot every 5 minutes from 10:00, offers the nearest free one, and skips old numbers. It
 /// fails the test if a flight is booked twice.
 #[derive(Default)]
@@ -317,6 +315,6 @@ fn a_run_keeps_its_save_when_the_link_is_pointed_elsewhere() {
     let file = SaveFile::new(&v1).unwrap();
     fs::remove_file(&v1).unwrap();
     symlink("../data/other.save", &v1).unwrap();
-    file.store(&SharedAgent::new(Agent::new(&policy(300, 3)).unwrap())).unwrap();
+    file.store(&empty_agent(policy(300, 3))).unwrap();
     assert!(data.exists() && !v1.exists());
 }
