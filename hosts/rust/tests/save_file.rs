@@ -1,4 +1,4 @@
-//! Runs README.md's restart example several times on one save file, against one coordinator.
+//! Tests `SaveFile` and `SavingLink` through crashes, damage, runs that overlap and symbolic links.
 
 mod common;
 
@@ -7,11 +7,11 @@ use flight_ops::{reply_to, SaveFile, SavingLink, ScriptedCoordinator, SharedAgen
 use std::io::{self, BufRead, BufReader, Read};
 use std::os::unix::fs::symlink;
 use std::path::{Path, PathBuf};
-use std::process::{Command, Stdio};
+use std::process::{self, Command, Stdio};
 use std::sync::Mutex;
 use std::time::Duration;
 use std::{env, fs, thread};
-use stet_slots::stet::{block_on, BoxError};
+use stet_slots::stet::{block_on, BoxError, Error};
 use stet_slots::*;
 
 /// Has a slot every 5 minutes from 10:00, offers the nearest free one, and skips old numbers. It
@@ -115,6 +115,104 @@ fn empty_folder(name: &str) -> PathBuf {
     let _ = fs::remove_dir_all(&folder);
     fs::create_dir(&folder).unwrap();
     folder
+}
+
+#[test]
+fn a_process_that_dies_as_its_confirm_is_booked_gives_that_slot_back() {
+    const CRASHED: i32 = 17;
+
+    // The test runs itself again, as the process that dies.
+    if let Some(path) = env::var_os("CRASH_WITH_SAVE") {
+        let (agent, file) =
+            (agent_with(&["A"], policy(LONG_ROUND, 1)), SaveFile::new(path).unwrap());
+        let coordinator = ScriptedCoordinator::new(|message: &Message| match message.kind {
+            MessageKind::Confirm => process::exit(CRASHED),
+            _ => agree(message),
+        });
+        let link = SavingLink { link: &coordinator, agent: &agent, file: &file };
+        return block_on(negotiate(SEND_TIMEOUT, &link, &mut &agent)).unwrap();
+    }
+
+    let path = empty_folder("crash").join("agent.save");
+    let mut child = Command::new(env::current_exe().unwrap());
+    child.arg("a_process_that_dies").env("CRASH_WITH_SAVE", &path);
+    assert_eq!(child.output().unwrap().status.code(), Some(CRASHED));
+
+    let agent = SharedAgent::new(SaveFile::new(path).unwrap().load().unwrap().unwrap());
+    let mut received = vec![];
+    let coordinator = ScriptedCoordinator::new(|message: &Message| {
+        received.push((message.number, message.kind.clone(), message.slot.clone()));
+        match message.kind {
+            MessageKind::Request => {
+                let answer = Answer::Confirmation(slot(10, 0));
+                let late = Reply { flight: "A".into(), in_reply_to: 2, answer };
+                [vec![(Duration::ZERO, late)], at_once(message, Answer::Offer(slot(10, 5)))]
+                    .concat()
+            }
+            _ => agree(message),
+        }
+    });
+    block_on(negotiate(SEND_TIMEOUT, &coordinator, &mut &agent)).unwrap();
+    assert_eq!(state(&agent, "A"), State::Confirmed(slot(10, 5)));
+    assert_eq!(
+        received,
+        [
+            (3, MessageKind::Release, slot(10, 0)),
+            (4, MessageKind::Request, slot(10, 0)),
+            (5, MessageKind::Release, slot(10, 0)),
+            (6, MessageKind::Confirm, slot(10, 5)),
+        ]
+    );
+}
+
+#[test]
+fn nothing_is_sent_if_the_save_cannot_be_stored() {
+    let agent = agent_with(&["A"], policy(LONG_ROUND, 0));
+    let folder = empty_folder("lost_folder");
+    let file = SaveFile::new(folder.join("agent.save")).unwrap();
+    fs::remove_dir_all(&folder).unwrap();
+    assert!(SaveFile::new(folder.join("agent.save")).is_err());
+
+    let coordinator = ScriptedCoordinator::new(nothing);
+    let link = SavingLink { link: &coordinator, agent: &agent, file: &file };
+    let result = block_on(negotiate(SEND_TIMEOUT, &link, &mut &agent));
+    assert!(matches!(result, Err(Error::Call(error)) if error.cause.is_some()));
+    assert_eq!(agent.lock().unsent().unwrap().len(), 1);
+}
+
+#[test]
+fn a_file_that_is_empty_or_cut_short_is_an_error_and_not_a_fresh_start() {
+    let path = empty_folder("damaged").join("agent.save");
+    let file = SaveFile::new(&path).unwrap();
+    assert!(file.load().unwrap().is_none());
+
+    let save = agent_with(&["A"], policy(LONG_ROUND, 0)).lock().save().unwrap();
+    for size in [0, save.len() - 1] {
+        fs::write(&path, &save[..size]).unwrap();
+        assert_eq!(file.load().unwrap_err().to_string(), "the save is empty, cut short or damaged");
+    }
+}
+
+#[test]
+fn the_file_has_every_message_that_is_sent_while_other_threads_store_too() {
+    let agent = empty_agent(policy(LONG_ROUND, 0));
+    let file = SaveFile::new(empty_folder("shared").join("agent.save")).unwrap();
+    let coordinator = ScriptedCoordinator::new(|message: &Message| {
+        let stored = file.load().unwrap().unwrap().history(&message.flight).unwrap().unwrap();
+        assert!(stored.contains(&Event::Sent(message.clone())));
+        agree(message)
+    });
+    let link = SavingLink { link: &coordinator, agent: &agent, file: &file };
+    thread::scope(|scope| {
+        for _ in 0..2 {
+            scope.spawn(|| (0..20).for_each(|_| file.store(&agent).unwrap()));
+        }
+        for id in ["A", "B", "C", "D", "E"] {
+            agent.lock().request(&flight(id, at(10, 0))).unwrap();
+            block_on(negotiate(SEND_TIMEOUT, &link, &mut &agent)).unwrap();
+            assert_eq!(state(&agent, id), State::Confirmed(slot(10, 0)));
+        }
+    });
 }
 
 #[test]
