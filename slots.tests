@@ -1,6 +1,6 @@
 import ./scripted { Airport, Booking, Link, Tower, desk_with }
 import ./src/flight { Flight }
-import ./src/samples { at, reply, sample_flight, slot }
+import ./src/samples { at, delay, reply, sample_flight, slot }
 
 with Tower = Airport { free_minutes: [0, 5, 20, 45] }, Coordinator = Link {}
 
@@ -100,4 +100,26 @@ test "a flight gets the free slot in the middle of its window" with Desk = desk_
   expect Desk.agent.state("BA117") == :confirmed(slot(20))
   expect Coordinator.send.calls.flat_map(call => call.args.messages.map(message => message.slot))
     == [slot(10), slot(17), slot(15), slot(20)]
+}
+
+test "two moves that want one slot can cost a flight its own, unless they're made one at a time"
+    with Desk = desk_with([], round_time: 30s) {
+  Tower.free_minutes = [0, 5, 60]
+  Desk.agent.request(sample_flight("A", 0))
+  Desk.agent.request(sample_flight("B", 5))
+  negotiate(1s)
+
+  is_one_at_a_time = each(false, true)
+  Desk.agent.move_slot("A", delay())
+  if is_one_at_a_time { negotiate(1s) }
+  Desk.agent.move_slot("B", delay())
+  negotiate(1s)
+
+  expect Desk.agent.state("A") == :confirmed(slot(60))
+  if is_one_at_a_time {
+    expect Desk.agent.state("B") == :confirmed(slot(5))
+  } else {
+    expect Desk.agent.state("B") == :gave_up(:no_acceptable_offer)
+    expect Tower.bookings == [Booking { flight: "A", slot: slot(60) }]
+  }
 }

@@ -3,6 +3,7 @@
 import tasks
 import ./agent { Agent, Backlog, ForgottenFlight, UnknownFlight }
 import ./flight { Flight, Times }
+import ./negotiation { RequestError }
 import ./sample_agents {
   agree_to_all, confirmed_agent, moving_agent, queued_agent, restarted, send,
 }
@@ -173,6 +174,23 @@ test "a forgotten id that's requested again is at the end of the list" {
   _ = agent.forget_before(at(noon))
   agent.request(flight_on(1))
   expect agent.flight_ids() == ["AF1081", id]
+}
+
+test "a window that crosses midnight keeps its id in use, so the next day's flight needs another" {
+  midnight = 14 * 60
+  (today, tomorrow) = (midnight - 10, midnight - 10 + day)
+  var agent = queued_agent([])
+  agent.request(sample_flight("BA9", today))
+  agree_to_all(edit agent)
+  expect agent.forget_before(at(midnight)).is_empty()
+  expect agent.request(sample_flight("BA9", tomorrow)) fails RequestError.already_confirmed(
+    slot(today)
+  )
+
+  agent.request(sample_flight("BA9/2027-03-02", tomorrow))
+  agree_to_all(edit agent)
+  expect agent.state("BA9/2027-03-02") == :confirmed(slot(tomorrow))
+  expect agent.forget_before(at(midnight + day)).map(flight => flight.id) == ["BA9"]
 }
 
 test "a save from after a flight was forgotten doesn't have it" {

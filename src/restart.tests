@@ -3,7 +3,7 @@
 import tasks
 import ./agent { Agent, BadSave }
 import ./negotiation { Event, RequestError }
-import ./sample_agents { confirmed_agent, confirming_agent, restarted }
+import ./sample_agents { agent_holding, confirmed_agent, confirming_agent, restarted }
 import ./samples { id, message, reply, sample_flight, sample_policy, sent, slot }
 
 test "a confirmed flight keeps its slot through a restart" {
@@ -72,6 +72,20 @@ test "a release is still owed after a restart, and a queued flight is still queu
   expect agent.state(id) == :gave_up(:declined) and agent.state("AF1081") == :queued
   _ = agent.tick()
   expect agent.unsent() == [message(3, :release, 0), message(4, :request, 0, "AF1081")]
+}
+
+test "ids that differ only in case or by a space are different flights, through a restart too" {
+  ids: List<Text> = ["BA117", "ba117", "BA117 "]
+  var before = agent_holding(ids)
+  expect ids.filter_map(flight => before.state(flight))
+    == [:confirmed(slot(0)), :confirmed(slot(5)), :confirmed(slot(10))]
+  before.cancel("ba117")
+
+  agent = restarted(before)
+  expect agent.flight_ids() == ids
+  expect ids.filter_map(flight => agent.state(flight))
+    == [:confirmed(slot(0)), :cancelled, :confirmed(slot(10))]
+  expect agent.unsent() == [message(7, :release, 5, "ba117")]
 }
 
 test "an agent with no flights is restored, and its first message is number 1" {

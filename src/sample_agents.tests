@@ -38,6 +38,17 @@ pub fn confirmed_agent() -> Agent {
   agent
 }
 
+// Returns an agent whose flights hold minutes 0, 5, 10 and so on, with all its messages sent.
+pub fn agent_holding(flights: [Text]) -> Agent {
+  var agent = queued_agent([])
+  for index, flight in flights {
+    agent.request(sample_flight(flight, 5 * index)) catch e { panic("{e}") }
+  }
+
+  agree_to_all(edit agent)
+  agent
+}
+
 // Returns an agent that holds minute 0, and has made a move's request as message 3.
 pub fn moving_agent(to: Times = delay()) -> Agent {
   var agent = confirmed_agent()

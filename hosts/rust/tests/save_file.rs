@@ -65,15 +65,16 @@ impl Airport {
 }
 
 /// README.md's restart example, for one flight. Returns the state that the flight ends in.
-fn run(
+fn run_with_policy(
     path: &Path,
+    policy: Policy,
     id: &str,
     script: impl Fn(&Message) -> Replies + Send,
 ) -> Result<State, BoxError> {
     let file = SaveFile::new(path)?;
     let agent = SharedAgent::new(match file.load()? {
         Some(restored) => restored,
-        None => Agent::new(&policy(300, 3))?,
+        None => Agent::new(&policy)?,
     });
     if agent.lock().state(id)?.is_none() {
         agent.lock().request(&flight(id, at(10, 0)))?;
@@ -84,6 +85,14 @@ fn run(
     file.store(&agent)?;
     outcome?;
     Ok(state(&agent, id))
+}
+
+fn run(
+    path: &Path,
+    id: &str,
+    script: impl Fn(&Message) -> Replies + Send,
+) -> Result<State, BoxError> {
+    run_with_policy(path, policy(300, 3), id, script)
 }
 
 /// The script for a run that mustn't send anything.
@@ -213,6 +222,24 @@ fn the_file_has_every_message_that_is_sent_while_other_threads_store_too() {
             assert_eq!(state(&agent, id), State::Confirmed(slot(10, 0)));
         }
     });
+}
+
+#[test]
+fn a_later_run_keeps_the_saved_policy_and_skips_a_flight_that_gave_up() {
+    let path = empty_folder("later_run").join("agent.save");
+    let first = run_with_policy(&path, policy(100, 0), "A", agree).unwrap();
+    assert_eq!(first, State::Confirmed(slot(10, 0)));
+
+    let received = Mutex::new(vec![]);
+    let silent = |message: &Message| {
+        received.lock().unwrap().push(message.kind.clone());
+        vec![]
+    };
+    let gave_up = State::GaveUp(Reason::NoAnswer);
+    assert_eq!(run_with_policy(&path, policy(100, 5), "B", silent).unwrap(), gave_up);
+    assert_eq!(received.into_inner().unwrap(), [MessageKind::Request]);
+
+    assert_eq!(run_with_policy(&path, policy(100, 5), "B", agree).unwrap(), gave_up);
 }
 
 #[test]

@@ -4,7 +4,7 @@ mod common;
 
 use common::*;
 use flight_ops::ScriptedCoordinator;
-use std::time::Duration;
+use std::time::{Duration, UNIX_EPOCH};
 use stet_slots::stet::{block_on, Error, ErrorKind, Micros};
 use stet_slots::*;
 
@@ -61,4 +61,53 @@ fn the_failures_of_a_move_and_a_cancel_can_be_told_apart() {
         assert!(matches!(result, Err(Error::Failed(error)) if error == expected));
     }
     assert_eq!(agent.state("A").unwrap(), Some(State::Queued));
+}
+
+#[test]
+fn each_failure_says_what_is_wrong() {
+    let agent = agent_with(&["A"], policy(30_000, 1));
+    agree_to_all(&agent);
+    let mut agent = agent.lock();
+    agent.request(&flight("B", at(10, 0))).unwrap();
+
+    let again = agent.request(&flight("A", at(10, 0))).unwrap_err();
+    assert_eq!(again.to_string(), "the flight already holds a slot at 2027-03-01T10:00:00.000Z");
+    let outside = agent.move_slot("A", &Times { preferred: at(11, 40), ..delay() }).unwrap_err();
+    assert_eq!(outside.to_string(), "the preferred time has to be inside the window");
+    let queued = agent.move_slot("B", &delay()).unwrap_err();
+    assert_eq!(queued.to_string(), "only a confirmed flight can be moved");
+
+    agent.forget_before(at(12, 0)).unwrap();
+    let unknown = "the flight was never requested";
+    assert_eq!(agent.move_slot("A", &delay()).unwrap_err().to_string(), unknown);
+    assert_eq!(agent.cancel("A").unwrap_err().to_string(), unknown);
+}
+
+#[test]
+fn a_reply_whose_time_is_out_of_range_ends_the_call_and_the_next_goes_on() {
+    let agent = agent_with(&["A"], policy(30_000, 1));
+    let far = Slot { time: UNIX_EPOCH + Duration::from_secs(9_000_000_000_000), ..slot(10, 0) };
+    let coordinator = ScriptedCoordinator::new(|message: &Message| match message.kind {
+        MessageKind::Request => {
+            [at_once(message, Answer::Offer(far.clone())), agree(message)].concat()
+        }
+        _ => agree(message),
+    });
+    let outcome = block_on(negotiate(SEND_TIMEOUT, &coordinator, &mut &agent));
+    assert!(matches!(outcome, Err(Error::Call(_))));
+    assert_eq!(state(&agent, "A"), State::AwaitingOffer);
+
+    block_on(negotiate(SEND_TIMEOUT, &coordinator, &mut &agent)).unwrap();
+    assert_eq!(state(&agent, "A"), State::Confirmed(slot(10, 0)));
+    let sent =
+        |number, kind| Event::Sent(Message { number, flight: "A".into(), kind, slot: slot(10, 0) });
+    assert_eq!(
+        history(&agent, "A"),
+        [
+            sent(1, MessageKind::Request),
+            Event::Offered(slot(10, 0)),
+            sent(2, MessageKind::Confirm),
+            Event::Confirmed(slot(10, 0)),
+        ]
+    );
 }
