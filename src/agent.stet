@@ -3,12 +3,11 @@
 
 import bytes { Bytes }
 import ./flight { Flight, Policy, Slot, Times }
-import ./negotiation {
-  Event, MoveError, Negotiation, RequestError, SavedNegotiation, State, gained_reply, suits,
-}
+import ./negotiation { Negotiation, SavedNegotiation, gained_reply, suits }
 import ./outbox { FlightStart, Outbox, SavedOutbox, is_delivery_of }
 import ./protocol { Message, Reply }
 import ./sealed { seal, unseal }
+import ./status { Event, MoveError, RequestError, State }
 
 // Keeps each flight's state and history. `negotiate` connects it to a coordinator.
 pub type Agent { policy: Policy, flights: Map<Text, Negotiation>, outbox: Outbox }

@@ -2,12 +2,12 @@
 
 import tasks
 import ./agent { Agent, Backlog, UnknownFlight }
-import ./negotiation { Event }
 import ./protocol { Answer }
 import ./sample_agents {
   confirmed_agent, confirming_agent, lapse, moving_agent, queued_agent, restarted,
 }
 import ./samples { delay, id, message, reply, sample_flight, sent, slot, times }
+import ./status { Event }
 
 // The history, without its first `count` events. A flight is confirmed by the fourth.
 fn Agent.events_after(self, count: Int) -> List<Event> {

@@ -3,13 +3,13 @@
 import tasks
 import ./agent { Agent, Backlog, ForgottenFlight, UnknownFlight }
 import ./flight { Flight, Times }
-import ./negotiation { RequestError }
 import ./sample_agents {
   agree_to_all, confirmed_agent, moving_agent, queued_agent, restarted, send,
 }
 import ./samples {
   agreement, at, day, delay, id, message, noon, reply, sample_flight, sent, slot, times,
 }
+import ./status { RequestError }
 
 // Returns a flight as it should be handed over.
 fn Agent.record_of(self, flight: Str) -> ForgottenFlight {

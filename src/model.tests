@@ -5,10 +5,10 @@ import sim
 import tasks
 import ./agent { Agent, Backlog, ForgottenFlight }
 import ./flight { Flight, Policy, Slot, Times }
-import ./negotiation { Event, MoveError, Reason, State }
 import ./protocol { Answer, Message, MessageKind, Reply }
 import ./sample_agents { restarted }
 import ./samples { at }
+import ./status { Event, MoveError, Reason, State }
 
 // What the model knows of one flight.
 data Entry {

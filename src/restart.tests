@@ -2,9 +2,9 @@
 
 import tasks
 import ./agent { Agent, BadSave }
-import ./negotiation { Event, RequestError }
 import ./sample_agents { agent_holding, confirmed_agent, confirming_agent, restarted }
 import ./samples { id, message, reply, sample_flight, sample_policy, sent, slot }
+import ./status { Event, RequestError }
 
 test "a confirmed flight keeps its slot through a restart" {
   before = confirmed_agent()

@@ -1,8 +1,8 @@
 // Values that the tests share. Times are minutes after 10:00 on 1 March 2027.
 
 import ./flight { Flight, Policy, Slot, Times }
-import ./negotiation { Event }
 import ./protocol { Answer, Message, MessageKind, Reply }
+import ./status { Event }
 
 // The flight that a helper means, unless its last argument names another.
 pub const id = "BA117"
