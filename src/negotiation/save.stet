@@ -1,0 +1,103 @@
+// How a negotiation is saved, and which saves are taken back.
+
+part of negotiation
+
+// An open round isn't saved. Its deadline would mean nothing to another process's clock.
+pub data SavedNegotiation {
+  flight: Flight,
+  state: State,
+  history: List<Event>,
+  retries: u32,
+  // This is none if they're the flight's own times.
+  accepted_in: Times? = none,
+  // Whether the flight is moving and has a round open, which its state doesn't say.
+  has_move_round: Bool = false,
+}
+
+pub fn Negotiation.saved(self) -> SavedNegotiation {
+  SavedNegotiation {
+    flight: @flight,
+    state: @state(),
+    history: @history,
+    retries: @retries,
+    accepted_in: if @accepted_in == @flight.times() { none } else { @accepted_in },
+    has_move_round: @moving_from is not none and @phase is :bargaining(_, _),
+  }
+}
+
+// Returns none if the result would break a negotiation's rules.
+pub fn Negotiation.from_saved(saved: SavedNegotiation, policy: Policy) -> Negotiation? {
+  // Whatever a negotiation saves is taken back.
+  claim every before: Negotiation {
+    if before.saved() == saved and before.policy == policy {
+      result is some(restored) and restored.resumes(before)
+    }
+  }
+
+  if not saved.is_possible(policy) { return none }
+
+  // A round that was open can only lapse, so its number and its bargaining no longer matter.
+  overdue = Round { number: 0, deadline: MonotonicTime.distant_past() }
+  moving_from: Moment? = if saved.state is :moving(slot) { slot.time } else { none }
+  spent = Bargaining {
+    ..Bargaining.opening(saved.flight, moving_from),
+    counter_offers: policy.max_counter_offers,
+  }
+
+  phase: Phase = match saved.state {
+    :queued => :queued
+    :awaiting_offer => :bargaining(overdue, spent)
+    :awaiting_confirmation(slot) => :confirming(overdue, slot)
+    :confirmed(slot) => :confirmed(slot)
+    :gave_up(reason) => :gave_up(reason)
+    :cancelled => :cancelled
+    :moving(_) => if saved.has_move_round { :bargaining(overdue, spent) } else { :queued }
+  }
+
+  Negotiation {
+    flight: saved.flight,
+    history: saved.history,
+    policy,
+    phase,
+    moving_from,
+    accepted_in: saved.accepted_in else saved.flight.times(),
+    retries: saved.retries,
+    earlier_rounds: proof_only(proposals_in(saved.history).size),
+  }
+}
+
+fn SavedNegotiation.is_possible(self, policy: Policy) -> Bool {
+  if @retries > policy.max_retries { return false }
+  if @accepted_in is not none
+      and (@state is :awaiting_confirmation(_)
+        or not @history.any(event => event is :move_started(_))) {
+    return false
+  }
+
+  window = @accepted_in else @flight.times()
+  if @state is :awaiting_confirmation(slot) | :confirmed(slot) | :moving(slot)
+      and not (slot == @flight.slot_at(slot.time)
+        and window.earliest <= slot.time <= window.latest) {
+    return false
+  }
+
+  confirmations = @history.count(event => event is :confirmed(_))
+  changes = @history.count(event => event is :cancelled | :move_started(_))
+  held = unreleased_slots(@history)
+  (if @state is :confirmed(slot) | :moving(slot) { held == [slot] } else { held.is_empty() })
+    and confirmations - changes <= if @state is :confirmed(_) { 1 } else { 0 }
+}
+
+fn unreleased_slots(history: [Event]) -> List<Slot> {
+  claim result == slots_held(history)
+
+  var slots = List<Slot>()
+  for event in history {
+    if event is :confirmed(slot) { slots.push(slot) }
+    if event is :sent(message) and message.kind is :release {
+      slots.retain(slot => slot != message.slot)
+    }
+  }
+
+  slots
+}
