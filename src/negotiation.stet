@@ -15,6 +15,10 @@ import ./status { Event, MoveError, Reason, RequestError, State }
 // A message that's waiting for its answer.
 data Round { number: Int, deadline: MonotonicTime }
 
+fn Round.new(message: Message, now: MonotonicTime, policy: Policy) -> Round {
+  Round { number: message.number, deadline: now + policy.round_time }
+}
+
 type Phase =
   | queued
   | bargaining(Round, Bargaining)
@@ -129,10 +133,7 @@ pub fn Negotiation.cancel(edit self, edit outbox: Outbox) {
 
   accepted = @accepted_slot()
   @history.push(:cancelled)
-  if accepted is some(slot) {
-    @history.push(:sent(outbox.post(@flight.id, :release, slot)))
-  }
-
+  if accepted is some(slot) { release(@flight, slot, edit @history, edit outbox) }
   @moving_from = none
   @phase = :cancelled
 }
@@ -281,7 +282,7 @@ fn Negotiation.act_on(edit self, reply: Reply, now: MonotonicTime, edit outbox: 
     // or is waiting for is never refused.
     (_, :confirmation(slot)) if @accepted_slot() != slot => {
       @history.push(:refused(slot))
-      @history.push(:sent(outbox.post(@flight.id, :release, slot)))
+      release(@flight, slot, edit @history, edit outbox)
     }
     else => @history.push(:ignored(reply))
   }
@@ -318,7 +319,7 @@ fn Negotiation.open_round(self) -> Round? {
 fn Negotiation.awaits_answer_to(self, number: Int) -> Bool { @open_round()?.number == number }
 
 fn Negotiation.request(edit self, now: MonotonicTime, edit outbox: Outbox) {
-  proved require @phase is :queued | :bargaining(_, _)
+  proved require not @is_settled()
 
   @propose(:request, Bargaining.opening(@flight, @moving_from), now, edit outbox)
 }
@@ -331,7 +332,7 @@ fn Negotiation.propose(
   edit outbox: Outbox,
 ) {
   proved require kind is :request | :counter_offer
-  proved require @phase is :queued | :bargaining(_, _) and bargaining.fits(@flight)
+  proved require not @is_settled() and bargaining.fits(@flight)
   proved require bargaining.counter_offers <= @policy.max_counter_offers
   proved require @may_fall_back_on(bargaining.best)
   proved require if kind is :request { bargaining.best is none or bargaining.best == @moving_from }
@@ -340,7 +341,7 @@ fn Negotiation.propose(
   claim if (old self).has_recorded(old outbox) { @has_recorded(outbox) }
 
   message = outbox.post(@flight.id, kind, @flight.slot_at(bargaining.asked))
-  @phase = :bargaining(@round_for(message, now), bargaining)
+  @phase = :bargaining(Round(message, now, @policy), bargaining)
   @history.push(:sent(message))
 }
 
@@ -354,30 +355,23 @@ fn Negotiation.accept(edit self, time: Moment, now: MonotonicTime, edit outbox: 
   claim @is_running_down_from(old self)
   claim @keeps_or_trades_slot_of(old self)
 
-  if @moving_from is some(held) {
-    if held == time { return @keep(held) }
-    @history.push(:sent(outbox.post(@flight.id, :release, @flight.slot_at(held))))
-    @moving_from = none
-    @phase = :queued
+  // Unless the flight keeps its slot, the confirm opens one more round.
+  claim if (old self).held()?.time != time {
+    outbox.unsent.last() is some(sent)
+      and @awaits_answer_to(sent.number)
+      and @rounds_used() == (old self).rounds_used() + 1
   }
 
-  @confirm(time, now, edit outbox)
-}
-
-fn Negotiation.confirm(edit self, time: Moment, now: MonotonicTime, edit outbox: Outbox) {
-  proved require @accepted_slot() is none and @agrees_with(outbox) and can_accept(@flight, time)
-  claim outbox.unsent.last() is some(sent) and @awaits_answer_to(sent.number)
-  claim @rounds_used() == (old self).rounds_used() + 1
-  claim if (old self).has_recorded(old outbox) { @has_recorded(outbox) }
+  if @moving_from is some(held) {
+    if held == time { return @keep(held) }
+    release(@flight, @flight.slot_at(held), edit @history, edit outbox)
+    @moving_from = none
+  }
 
   message = outbox.post(@flight.id, :confirm, @flight.slot_at(time))
   @history.push(:sent(message))
   @accepted_in = @flight.times()
-  @phase = :confirming(@round_for(message, now), message.slot)
-}
-
-fn Negotiation.round_for(self, message: Message, now: MonotonicTime) -> Round {
-  Round { number: message.number, deadline: now + @policy.round_time }
+  @phase = :confirming(Round(message, now, @policy), message.slot)
 }
 
 fn Negotiation.lapse_if_due(edit self, now: MonotonicTime, edit outbox: Outbox) {
@@ -409,10 +403,7 @@ fn Negotiation.retry_or_give_up(
 
   // The coordinator may have booked the slot all the same, so it's given back before any other is
   // asked for.
-  if @phase is :confirming(_, slot) {
-    @history.push(:sent(outbox.post(@flight.id, :release, slot)))
-    @phase = :queued
-  }
+  if @phase is :confirming(_, slot) { release(@flight, slot, edit @history, edit outbox) }
 
   if @retries < @policy.max_retries {
     @retries += 1
@@ -424,7 +415,7 @@ fn Negotiation.retry_or_give_up(
 
 // Ends the search. A moving flight still has its slot.
 fn Negotiation.give_up(edit self, reason: Reason) {
-  proved require @phase is :queued | :bargaining(_, _)
+  proved require not @is_settled()
   claim @is_settled() and @held() == (old self).held()
   claim proposals_in(@history) == proposals_in(old @history)
 
@@ -441,4 +432,10 @@ fn Negotiation.keep(edit self, held: Moment) {
   @history.push(:kept(slot))
   @moving_from = none
   @phase = :confirmed(slot)
+}
+
+// Gives a slot back, and records that. It takes the history and not the negotiation, since one that
+// has released its slot breaks its claims until its phase has changed too.
+fn release(flight: Flight, slot: Slot, edit history: List<Event>, edit outbox: Outbox) {
+  history.push(:sent(outbox.post(flight.id, :release, slot)))
 }
