@@ -20,10 +20,15 @@ fn Round.new(message: Message, now: MonotonicTime, policy: Policy) -> Round {
 }
 
 type Phase =
+  // The next tick makes the request.
   | queued
   | bargaining(Round, Bargaining)
   | confirming(Round, Slot)
   | confirmed(Slot)
+  // These are like `queued` and `bargaining`, but the flight holds a slot at this time. A move has
+  // no phase of its own for confirming, since it has given that slot back by then.
+  | move_queued(Moment)
+  | move_bargaining(Round, Bargaining, Moment)
   | gave_up(Reason)
   | cancelled
 
@@ -32,8 +37,6 @@ pub type Negotiation {
   pub readonly history: List<Event> = [],
   pub readonly policy: Policy,
   phase: Phase = :queued,
-  // The time of the slot that the flight holds while it's moving.
-  moving_from: Moment? = none,
   // The flight's times when it accepted its slot. A move may have given it others since.
   accepted_in: Times,
   retries: u32 = 0,
@@ -46,13 +49,12 @@ pub type Negotiation {
   claim @history.count(event => event is :confirmed(_))
     <= @history.count(event => event is :cancelled | :move_started(_))
       + if @phase is :confirmed(_) { 1 } else { 0 }
-  claim if @moving_from is not none { @phase is :queued | :bargaining(_, _) }
 
   // **Inside the window.**
   claim match @phase {
-    :bargaining(_, so_far) => so_far.fits(@flight)
+    :bargaining(_, so_far) | :move_bargaining(_, so_far, _) => so_far.fits(@flight)
     :confirming(_, slot) => suits(@flight, slot) and @accepted_in == @flight.times()
-    :queued | :confirmed(_) | :gave_up(_) | :cancelled => true
+    :queued | :confirmed(_) | :move_queued(_) | :gave_up(_) | :cancelled => true
   }
 
   // A held slot is inside the window in which it was accepted. Only a move can make that another
@@ -68,11 +70,15 @@ pub type Negotiation {
   }
 
   // **Only what was offered.**
-  claim if @phase is :bargaining(_, so_far) { @may_fall_back_on(so_far.best) }
+  claim if @phase is :bargaining(_, so_far) | :move_bargaining(_, so_far, _) {
+    @may_fall_back_on(so_far.best)
+  }
 
   // The policy's limits are never passed.
   claim @retries <= @policy.max_retries
-  claim if @phase is :bargaining(_, so_far) { so_far.counter_offers <= @policy.max_counter_offers }
+  claim if @phase is :bargaining(_, so_far) | :move_bargaining(_, so_far, _) {
+    so_far.counter_offers <= @policy.max_counter_offers
+  }
   claim every method { @policy == old @policy }
   claim every method except [reopen, move_slot] { @earlier_rounds == old @earlier_rounds }
 
@@ -96,7 +102,8 @@ pub fn Negotiation.reopen(edit self, flight: Flight) fails RequestError {
   }
 
   match @phase {
-    :queued | :bargaining(_, _) | :confirming(_, _) => fail :already_negotiating
+    :queued | :bargaining(_, _) | :confirming(_, _) | :move_queued(_) | :move_bargaining(_, _, _) =>
+      fail :already_negotiating
     :confirmed(slot) => fail :already_confirmed(slot)
     :gave_up(_) | :cancelled => {
       @flight = flight
@@ -115,10 +122,9 @@ pub fn Negotiation.move_slot(edit self, times: Times) fails MoveError {
 
   @history.push(:move_started(times))
   @flight = flight
-  @moving_from = held.time
   @retries = 0
   @earlier_rounds = proof_only(proposals_in(@history).size)
-  @phase = :queued
+  @phase = :move_queued(held.time)
   if is_near_enough(@flight, @policy, held.time) { @keep(held.time) }
 }
 
@@ -134,7 +140,6 @@ pub fn Negotiation.cancel(edit self, edit outbox: Outbox) {
   accepted = @accepted_slot()
   @history.push(:cancelled)
   if accepted is some(slot) { release(@flight, slot, edit @history, edit outbox) }
-  @moving_from = none
   @phase = :cancelled
 }
 
@@ -153,18 +158,18 @@ pub fn Negotiation.is_open_for(self, number: Int, now: MonotonicTime) -> Bool {
 }
 
 pub fn Negotiation.state(self) -> State {
-  if @moving_from is some(time) { return :moving(@flight.slot_at(time)) }
   match @phase {
     :queued => :queued
     :bargaining(_, _) => :awaiting_offer
     :confirming(_, slot) => :awaiting_confirmation(slot)
     :confirmed(slot) => :confirmed(slot)
+    :move_queued(held) | :move_bargaining(_, _, held) => :moving(@flight.slot_at(held))
     :gave_up(reason) => :gave_up(reason)
     :cancelled => :cancelled
   }
 }
 
-// Makes the request of a queued flight, or ends a round whose deadline has come.
+// Makes the request of a queued flight or move, or ends a round whose deadline has come.
 pub fn Negotiation.tick(edit self, now: MonotonicTime, edit outbox: Outbox) {
   proved require @agrees_with(outbox)
   claim @agrees_with(outbox) and speaks_only_for(@flight, old outbox, outbox)
@@ -181,13 +186,17 @@ pub fn Negotiation.tick(edit self, now: MonotonicTime, edit outbox: Outbox) {
     if now < round.deadline {
       identical(self, old self)
     } else if old @retries < @policy.max_retries {
-      @phase is :bargaining(_, _) and @retries == old @retries + 1
+      @phase is :bargaining(_, _) | :move_bargaining(_, _, _) and @retries == old @retries + 1
     } else {
       @state() == if @held() is some(slot) { :confirmed(slot) } else { :gave_up(:no_answer) }
     }
   }
 
-  if @phase is :queued { @request(now, edit outbox) } else { @lapse_if_due(now, edit outbox) }
+  if @phase is :queued | :move_queued(_) {
+    @request(now, edit outbox)
+  } else {
+    @lapse_if_due(now, edit outbox)
+  }
 }
 
 pub fn Negotiation.hear(edit self, reply: Reply, now: MonotonicTime, edit outbox: Outbox) {
@@ -257,7 +266,7 @@ fn Negotiation.act_on(edit self, reply: Reply, now: MonotonicTime, edit outbox: 
 
   answers_open_round = @awaits_answer_to(reply.in_reply_to)
   match (@phase, reply.answer) {
-    (:bargaining(_, so_far), :offer(slot))
+    (:bargaining(_, so_far) | :move_bargaining(_, so_far, _), :offer(slot))
         if answers_open_round and slot == @flight.slot_at(slot.time) => {
       @history.push(:offered(slot))
       match weigh(@flight, @policy, so_far, slot.time) {
@@ -266,7 +275,7 @@ fn Negotiation.act_on(edit self, reply: Reply, now: MonotonicTime, edit outbox: 
         :walk_away => @give_up(:no_acceptable_offer)
       }
     }
-    (:bargaining(_, so_far), :decline) if answers_open_round => {
+    (:bargaining(_, so_far) | :move_bargaining(_, so_far, _), :decline) if answers_open_round => {
       @history.push(:declined)
       if so_far.best is some(time) { @accept(time, now, edit outbox) } else { @give_up(:declined) }
     }
@@ -295,24 +304,29 @@ fn Negotiation.accepted_slot(self) -> Slot? {
     :queued | :awaiting_offer | :gave_up(_) | :cancelled => result is none
   }
 
-  if @moving_from is some(time) { return @flight.slot_at(time) }
   match @phase {
     :confirming(_, slot) | :confirmed(slot) => slot
+    :move_queued(held) | :move_bargaining(_, _, held) => @flight.slot_at(held)
     :queued | :bargaining(_, _) | :gave_up(_) | :cancelled => none
   }
+}
+
+// The time of the slot that the flight holds while it's moving.
+fn Negotiation.moving_from(self) -> Moment? {
+  if @phase is :move_queued(held) | :move_bargaining(_, _, held) { held } else { none }
 }
 
 fn Negotiation.open_round(self) -> Round? {
   // A moving flight has no round until its first tick.
   claim (result is not none) == match @state() {
     :awaiting_offer | :awaiting_confirmation(_) => true
-    :moving(_) => @phase is not :queued
+    :moving(_) => @phase is not :move_queued(_)
     :queued | :confirmed(_) | :gave_up(_) | :cancelled => false
   }
 
   match @phase {
-    :bargaining(round, _) | :confirming(round, _) => round
-    :queued | :confirmed(_) | :gave_up(_) | :cancelled => none
+    :bargaining(round, _) | :confirming(round, _) | :move_bargaining(round, _, _) => round
+    :queued | :confirmed(_) | :move_queued(_) | :gave_up(_) | :cancelled => none
   }
 }
 
@@ -321,7 +335,7 @@ fn Negotiation.awaits_answer_to(self, number: Int) -> Bool { @open_round()?.numb
 fn Negotiation.request(edit self, now: MonotonicTime, edit outbox: Outbox) {
   proved require not @is_settled()
 
-  @propose(:request, Bargaining.opening(@flight, @moving_from), now, edit outbox)
+  @propose(:request, Bargaining.opening(@flight, @moving_from()), now, edit outbox)
 }
 
 fn Negotiation.propose(
@@ -335,19 +349,28 @@ fn Negotiation.propose(
   proved require not @is_settled() and bargaining.fits(@flight)
   proved require bargaining.counter_offers <= @policy.max_counter_offers
   proved require @may_fall_back_on(bargaining.best)
-  proved require if kind is :request { bargaining.best is none or bargaining.best == @moving_from }
+  proved require if kind is :request {
+    bargaining.best is none or bargaining.best == @moving_from()
+  }
+
   claim outbox.unsent.last() is some(sent) and @awaits_answer_to(sent.number)
   claim @rounds_used() == (old self).rounds_used() + 1
   claim if (old self).has_recorded(old outbox) { @has_recorded(outbox) }
 
   message = outbox.post(@flight.id, kind, @flight.slot_at(bargaining.asked))
-  @phase = :bargaining(Round(message, now, @policy), bargaining)
+  round = Round(message, now, @policy)
+  @phase = match @moving_from() {
+    none => :bargaining(round, bargaining)
+    some(held) => :move_bargaining(round, bargaining, held)
+  }
+
   @history.push(:sent(message))
 }
 
 // Takes the best offer. A moving flight gives its slot back first, unless that's the best.
 fn Negotiation.accept(edit self, time: Moment, now: MonotonicTime, edit outbox: Outbox) {
-  proved require @phase is :bargaining(_, _) and @agrees_with(outbox) and can_accept(@flight, time)
+  proved require @phase is :bargaining(_, _) | :move_bargaining(_, _, _)
+  proved require @agrees_with(outbox) and can_accept(@flight, time)
   proved require @may_fall_back_on(time)
   claim @agrees_with(outbox) and speaks_only_for(@flight, old outbox, outbox)
   claim if (old self).has_recorded(old outbox) { @has_recorded(outbox) }
@@ -362,10 +385,9 @@ fn Negotiation.accept(edit self, time: Moment, now: MonotonicTime, edit outbox: 
       and @rounds_used() == (old self).rounds_used() + 1
   }
 
-  if @moving_from is some(held) {
+  if @moving_from() is some(held) {
     if held == time { return @keep(held) }
     release(@flight, @flight.slot_at(held), edit @history, edit outbox)
-    @moving_from = none
   }
 
   message = outbox.post(@flight.id, :confirm, @flight.slot_at(time))
@@ -419,18 +441,17 @@ fn Negotiation.give_up(edit self, reason: Reason) {
   claim @is_settled() and @held() == (old self).held()
   claim proposals_in(@history) == proposals_in(old @history)
 
-  if @moving_from is some(held) { return @keep(held) }
+  if @moving_from() is some(held) { return @keep(held) }
   @history.push(:gave_up(reason))
   @phase = :gave_up(reason)
 }
 
 // Ends a move. The coordinator still has the slot booked, so it needs no message.
 fn Negotiation.keep(edit self, held: Moment) {
-  proved require @moving_from == held
+  proved require @moving_from() == held
 
   slot = @flight.slot_at(held)
   @history.push(:kept(slot))
-  @moving_from = none
   @phase = :confirmed(slot)
 }
 

@@ -21,7 +21,7 @@ pub fn Negotiation.saved(self) -> SavedNegotiation {
     history: @history,
     retries: @retries,
     accepted_in: if @accepted_in == @flight.times() { none } else { @accepted_in },
-    has_move_round: @moving_from is not none and @phase is :bargaining(_, _),
+    has_move_round: @phase is :move_bargaining(_, _, _),
   }
 }
 
@@ -51,7 +51,8 @@ pub fn Negotiation.from_saved(saved: SavedNegotiation, policy: Policy) -> Negoti
     :confirmed(slot) => :confirmed(slot)
     :gave_up(reason) => :gave_up(reason)
     :cancelled => :cancelled
-    :moving(_) => if saved.has_move_round { :bargaining(overdue, spent) } else { :queued }
+    :moving(held) if saved.has_move_round => :move_bargaining(overdue, spent, held.time)
+    :moving(held) => :move_queued(held.time)
   }
 
   Negotiation {
@@ -59,7 +60,6 @@ pub fn Negotiation.from_saved(saved: SavedNegotiation, policy: Policy) -> Negoti
     history: saved.history,
     policy,
     phase,
-    moving_from,
     accepted_in: saved.accepted_in else saved.flight.times(),
     retries: saved.retries,
     earlier_rounds: proof_only(proposals_in(saved.history).size),

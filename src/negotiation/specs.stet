@@ -32,7 +32,9 @@ pub spec fn Negotiation.is_confirmed_by(self, reply: Reply, now: MonotonicTime) 
 
 // Whether a reply answers the open request or counter-offer, before that round's deadline.
 spec fn Negotiation.is_bargain_answered_by(self, reply: Reply, now: MonotonicTime) -> Bool {
-  @phase is :bargaining(round, _) and now < round.deadline and reply.in_reply_to == round.number
+  @phase is :bargaining(round, _) | :move_bargaining(round, _, _)
+    and now < round.deadline
+    and reply.in_reply_to == round.number
 }
 
 // Whether a round still has time to run, and a reply isn't to its message.
@@ -42,14 +44,14 @@ pub spec fn Negotiation.is_waiting_for_another(self, reply: Reply, now: Monotoni
 
 // Whether the open round, the bargaining so far and the retries are as they were.
 pub spec fn Negotiation.stands_as(self, before: Negotiation) -> Bool {
-  @phase == before.phase and @moving_from == before.moving_from and @retries == before.retries
+  @phase == before.phase and @retries == before.retries
 }
 
 // The deadline of the round that a message opened, or none if that round has been closed.
 pub spec fn Negotiation.deadline_of(self, message: Message) -> MonotonicTime? {
   match @phase {
-    :bargaining(round, _) | :confirming(round, _) if round.number == message.number =>
-      round.deadline
+    :bargaining(round, _) | :confirming(round, _) | :move_bargaining(round, _, _)
+      if round.number == message.number => round.deadline
     else => none
   }
 }
@@ -61,9 +63,10 @@ pub spec fn Negotiation.held(self) -> Slot? {
 // Whether a time could be the best of this try. It has to be the held slot's or an offer's, and a
 // held slot that's inside the window is only replaced by one that's strictly nearer.
 spec fn Negotiation.may_fall_back_on(self, best: Moment?) -> Bool {
-  if best is some(time) and @moving_from == time { return true }
+  moving_from: Moment? = if @state() is :moving(slot) { slot.time } else { none }
+  if best is some(time) and moving_from == time { return true }
   (if best is some(time) { is_on_offer(@history, @flight.slot_at(time)) })
-    and if @moving_from is some(held) and can_accept(@flight, held) {
+    and if moving_from is some(held) and can_accept(@flight, held) {
       best is some(time) and beats(@flight, time, held)
     }
 }
@@ -186,8 +189,9 @@ pub spec fn Negotiation.rounds_left(self) -> Int {
   counter_offers = Int(@policy.max_counter_offers)
   in_later_tries = (Int(@policy.max_retries) - @retries) * (counter_offers + 2)
   match @phase {
-    :queued => in_later_tries + counter_offers + 2
-    :bargaining(_, so_far) => in_later_tries + counter_offers - so_far.counter_offers + 1
+    :queued | :move_queued(_) => in_later_tries + counter_offers + 2
+    :bargaining(_, so_far) | :move_bargaining(_, so_far, _) =>
+      in_later_tries + counter_offers - so_far.counter_offers + 1
     :confirming(_, _) => in_later_tries
     :confirmed(_) | :gave_up(_) | :cancelled => 0
   }
@@ -197,8 +201,8 @@ pub spec fn Negotiation.rounds_left(self) -> Int {
 // just been opened always counts, since at the clock's very end its deadline can't be any later.
 pub spec fn Negotiation.is_up_to_date(self, now: MonotonicTime) -> Bool {
   match @phase {
-    :queued => false
-    :bargaining(round, _) | :confirming(round, _) => {
+    :queued | :move_queued(_) => false
+    :bargaining(round, _) | :confirming(round, _) | :move_bargaining(round, _, _) => {
       now < round.deadline or round.deadline == now + @policy.round_time
     }
     :confirmed(_) | :gave_up(_) | :cancelled => true
