@@ -66,26 +66,46 @@ pub fn Negotiation.from_saved(saved: SavedNegotiation, policy: Policy) -> Negoti
   }
 }
 
+// Whether a negotiation could have saved this. Each rule is one of the claims on Negotiation.
 fn SavedNegotiation.is_possible(self, policy: Policy) -> Bool {
-  if @retries > policy.max_retries { return false }
-  if @accepted_in is not none
-      and (@state is :awaiting_confirmation(_)
-        or not @history.any(event => event is :move_started(_))) {
-    return false
-  }
+  @retries <= policy.max_retries
+    and @has_other_times_only_from_move()
+    and @has_slot_that_fits()
+    and @has_released_every_other_slot()
+    and @has_change_for_each_earlier_confirmation()
+}
 
+// Only a move gives a flight other times than those in which it accepted its slot. A slot that's
+// still to be confirmed was accepted since any move.
+fn SavedNegotiation.has_other_times_only_from_move(self) -> Bool {
+  if @accepted_in is none { return true }
+  @state is not :awaiting_confirmation(_) and @history.any(event => event is :move_started(_))
+}
+
+// Any slot that's held or accepted is for the flight's airport and movement, and is inside the
+// window in which it was accepted.
+fn SavedNegotiation.has_slot_that_fits(self) -> Bool {
+  :awaiting_confirmation(slot) | :confirmed(slot) | :moving(slot) = @state else return true
   window = @accepted_in else @flight.times()
-  if @state is :awaiting_confirmation(slot) | :confirmed(slot) | :moving(slot)
-      and not (slot == @flight.slot_at(slot.time)
-        and window.earliest <= slot.time <= window.latest) {
-    return false
-  }
+  slot == @flight.slot_at(slot.time) and window.earliest <= slot.time <= window.latest
+}
 
+// The history has confirmed any slot that the flight holds, and has released all the others.
+fn SavedNegotiation.has_released_every_other_slot(self) -> Bool {
+  unreleased = unreleased_slots(@history)
+  if @state is :confirmed(slot) | :moving(slot) {
+    unreleased == [slot]
+  } else {
+    unreleased.is_empty()
+  }
+}
+
+// A flight stops being confirmed only by a cancel or a move.
+fn SavedNegotiation.has_change_for_each_earlier_confirmation(self) -> Bool {
   confirmations = @history.count(event => event is :confirmed(_))
   changes = @history.count(event => event is :cancelled | :move_started(_))
-  held = unreleased_slots(@history)
-  (if @state is :confirmed(slot) | :moving(slot) { held == [slot] } else { held.is_empty() })
-    and confirmations - changes <= if @state is :confirmed(_) { 1 } else { 0 }
+  earlier = if @state is :confirmed(_) { confirmations - 1 } else { confirmations }
+  earlier <= changes
 }
 
 fn unreleased_slots(history: [Event]) -> List<Slot> {
