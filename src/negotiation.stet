@@ -252,6 +252,7 @@ pub fn Negotiation.hear(edit self, reply: Reply, now: MonotonicTime, edit outbox
 // Acts on a reply, once any round that was due has lapsed.
 fn Negotiation.act_on(edit self, reply: Reply, now: MonotonicTime, edit outbox: Outbox) {
   proved require @agrees_with(outbox)
+  proved require if @phase is :confirming(round, _) { now < round.deadline }
   claim @agrees_with(outbox) and speaks_only_for(@flight, old outbox, outbox)
   claim if (old self).has_recorded(old outbox) { @has_recorded(outbox) }
   claim @has_fair_deadline(old self, now)
@@ -259,6 +260,8 @@ fn Negotiation.act_on(edit self, reply: Reply, now: MonotonicTime, edit outbox: 
   claim @keeps_or_trades_slot_of(old self)
   claim if (old self).is_confirmed_by(reply, now) {
     @state() is :confirmed(slot) and slot == (old self).accepted_slot()
+  } else {
+    @held() is none or @held() == (old self).held()
   }
 
   claim reply_count(@history) == reply_count(old @history) + 1
@@ -405,6 +408,10 @@ fn Negotiation.lapse_if_due(edit self, now: MonotonicTime, edit outbox: Outbox) 
   claim if (old self).open_round() is some(round) and now < round.deadline {
     identical(self, old self)
   }
+
+  // A lapse leaves any held slot as it was, and never opens a round to confirm one.
+  claim @held() == (old self).held()
+  claim if @phase is :confirming(round, _) { now < round.deadline and identical(self, old self) }
 
   if @open_round() is some(round) and now >= round.deadline {
     @history.push(:lapsed)
