@@ -2,8 +2,9 @@
 
 import tasks
 import ./src/agent { Backlog }
-import ./src/link_time { LinkTime, Tally, sleep_for_link }
+import ./src/link_clock { LinkClock, TickTotal, sleep_for_link }
 import ./src/protocol { Message, Reply }
+import ./src/stopping { StopRule, Stopping }
 
 // The link to the slot coordinator. One `send` and one `wait_for_reply` may be under way together,
 // and either may be dropped before it finishes.
@@ -73,10 +74,14 @@ export fn negotiate(send_timeout: SendTimeout) waits fails Unfinished {
   // It doesn't succeed while a release is unsent.
   claim if succeeds { last Desk.unsent returned messages and messages.is_empty() }
 
+  // This leaves time for a send to fail for being too large, and for a smaller one to follow it.
+  closing_time = send_timeout + retry_pause + send_timeout
+
+  // Unless the call is canceled, only the first task returns, and that ends the others.
   may_have_posted = tasks.Notify.new()
-  with LinkTime = Tally.new() {
+  with LinkClock = TickTotal.new(), Stopping = StopRule(closing_time) {
     _ = tasks.race(
-      () => keep_time(send_timeout, may_have_posted),
+      () => tick_until_done(may_have_posted),
       () => keep_sending(send_timeout, may_have_posted),
       () => keep_listening(may_have_posted),
       () => keep_looking(may_have_posted),
@@ -89,24 +94,13 @@ export fn negotiate(send_timeout: SendTimeout) waits fails Unfinished {
   if not unsent.is_empty() { fail :unsent(unsent.size) }
 }
 
-// Returns when every flight is settled, and the last messages have been sent or had their time.
-fn keep_time(send_timeout: Duration, may_have_posted: tasks.Notify) {
-  // This leaves time for a send to fail for being too large, and for a smaller one to follow it. A
-  // large backlog can use it all up between the sends, so the call waits for a fair one as well.
-  closing_time = send_timeout + retry_pause + send_timeout
-
-  var settled_at: MonotonicTime? = none
+fn tick_until_done(may_have_posted: tasks.Notify) {
   loop {
     start = Clock.monotonic()
     backlog = Desk.tick()
     now = Clock.monotonic()
-    LinkTime.add_tick(now - start)
-
-    settled_at = if backlog.flights > 0 { none } else { settled_at else now }
-    if settled_at is some(since) {
-      if backlog.messages == 0 { return }
-      if now >= since + closing_time and LinkTime.has_fair_send_since(since) { return }
-    }
+    LinkClock.add_tick(now - start)
+    if Stopping.may_stop(backlog, now) { return }
 
     may_have_posted.wake_all()
     if tasks.sleep(tick_interval) is not :woke { return }
@@ -138,7 +132,7 @@ fn keep_sending(send_timeout: Duration, may_have_posted: tasks.Notify) {
 
     outcome =
       tasks.cancel_when(() => Coordinator.send(messages), () => sleep_for_link(send_timeout))
-    if outcome is :sent or messages.size == 1 { LinkTime.add_fair_send(Clock.monotonic()) }
+    Stopping.record_send(messages.size, outcome is :sent, Clock.monotonic())
     match outcome {
       :sent => {
         Desk.mark_sent(last.number)
