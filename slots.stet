@@ -36,8 +36,8 @@ pub port Desk {
 // Only these functions use the link, so their claims cover all that passes over it.
 claim never uses Coordinator.send except [keep_sending]
 claim never uses Desk.mark_sent except [keep_sending]
-claim never uses Coordinator.take_reply except [pass_on_reply]
-claim never uses Desk.hear except [pass_on_reply]
+claim never uses Coordinator.take_reply except [pass_on_next_reply]
+claim never uses Desk.hear except [pass_on_next_reply]
 
 // Why `negotiate` stopped with work left. Call it again to go on.
 pub type Unfinished =
@@ -57,8 +57,9 @@ Unfinished is Shown {
 
 pub type SendTimeout = Duration where it > 0s
 
-// How soon a new flight or a passed deadline is noticed. The caller adds flights from outside this
-// call, so it has to look for them.
+// How often the agent is ticked, which is how soon a new flight or a passed deadline is noticed.
+// The caller adds flights from outside this call, so it has to look for them. It looks this often
+// for replies too, in case the link didn't wake it for one.
 const tick_interval = 10ms
 
 // How long to leave a broken link alone.
@@ -83,8 +84,8 @@ export fn negotiate(send_timeout: SendTimeout) waits fails Unfinished {
     _ = tasks.race(
       () => tick_until_done(may_have_posted),
       () => keep_sending(send_timeout, may_have_posted),
-      () => keep_listening(may_have_posted),
-      () => keep_looking(may_have_posted),
+      () => hear_when_woken(may_have_posted),
+      () => hear_on_timer(may_have_posted),
     )
   }
 
@@ -94,6 +95,7 @@ export fn negotiate(send_timeout: SendTimeout) waits fails Unfinished {
   if not unsent.is_empty() { fail :unsent(unsent.size) }
 }
 
+// Ticks the agent until `Stopping` says that the call may stop.
 fn tick_until_done(may_have_posted: tasks.Notify) {
   loop {
     start = Clock.monotonic()
@@ -146,27 +148,29 @@ fn keep_sending(send_timeout: Duration, may_have_posted: tasks.Notify) {
   }
 }
 
-fn keep_listening(may_have_posted: tasks.Notify) {
+// Hears each reply as soon as the link says that it has one.
+fn hear_when_woken(may_have_posted: tasks.Notify) {
   while tasks.yield_now() {
-    pass_on_replies(may_have_posted)
+    drain_link(may_have_posted)
     if Coordinator.wait_for_reply() is not :ready { _ = tasks.sleep(retry_pause) }
   }
 }
 
 // A link may wake just one of the calls that share it, and that one may have been dropped.
-fn keep_looking(may_have_posted: tasks.Notify) {
-  while tasks.sleep(tick_interval) is :woke { pass_on_replies(may_have_posted) }
+fn hear_on_timer(may_have_posted: tasks.Notify) {
+  while tasks.sleep(tick_interval) is :woke { drain_link(may_have_posted) }
 }
 
-fn pass_on_replies(may_have_posted: tasks.Notify) {
-  while tasks.yield_now() and pass_on_reply() { may_have_posted.wake_all() }
+// Passes on every reply that has arrived, and lets the other tasks run between them.
+fn drain_link(may_have_posted: tasks.Notify) {
+  while tasks.yield_now() and pass_on_next_reply() { may_have_posted.wake_all() }
 }
 
 // Returns false if the link has no reply to hand over.
 //
 // An error in another task can abort the call at any wait, even one that has just been answered.
 // So this uses nothing that waits, and a reply is always with either the link or the agent.
-fn pass_on_reply() -> Bool uses Coordinator.take_reply, Desk.hear {
+fn pass_on_next_reply() -> Bool uses Coordinator.take_reply, Desk.hear {
   // The agent hears every reply that the link hands over, and nothing else.
   claim after Coordinator.take_reply returned some(reply) { Desk.hear(reply) called }
   claim before Desk.hear(heard) {

@@ -177,7 +177,7 @@ pub fn Negotiation.tick(edit self, now: MonotonicTime, edit outbox: Outbox) {
 
   // **Deadlines.** Time alone never confirms a slot, or takes one away.
   claim @held() == (old self).held()
-  claim @has_fair_deadline(old self, now)
+  claim @gives_new_round_full_time(old self, now)
   claim @is_running_down_from(old self)
   claim @is_up_to_date(now)
 
@@ -214,7 +214,7 @@ pub fn Negotiation.hear(edit self, reply: Reply, now: MonotonicTime, edit outbox
 
   claim @keeps_or_trades_slot_of(old self)
 
-  claim @has_fair_deadline(old self, now)
+  claim @gives_new_round_full_time(old self, now)
   claim @is_running_down_from(old self)
 
   // **Stray replies.** A reply to any other message doesn't end the open round, or prolong it.
@@ -255,7 +255,7 @@ fn Negotiation.act_on(edit self, reply: Reply, now: MonotonicTime, edit outbox: 
   proved require if @phase is :confirming(round, _) { now < round.deadline }
   claim @agrees_with(outbox) and speaks_only_for(@flight, old outbox, outbox)
   claim if (old self).has_recorded(old outbox) { @has_recorded(outbox) }
-  claim @has_fair_deadline(old self, now)
+  claim @gives_new_round_full_time(old self, now)
   claim @is_running_down_from(old self)
   claim @keeps_or_trades_slot_of(old self)
   claim if (old self).is_confirmed_by(reply, now) {
@@ -377,7 +377,7 @@ fn Negotiation.accept(edit self, time: Moment, now: MonotonicTime, edit outbox: 
   proved require @may_fall_back_on(time)
   claim @agrees_with(outbox) and speaks_only_for(@flight, old outbox, outbox)
   claim if (old self).has_recorded(old outbox) { @has_recorded(outbox) }
-  claim @has_fair_deadline(old self, now)
+  claim @gives_new_round_full_time(old self, now)
   claim @is_running_down_from(old self)
   claim @keeps_or_trades_slot_of(old self)
 
@@ -403,7 +403,7 @@ fn Negotiation.lapse_if_due(edit self, now: MonotonicTime, edit outbox: Outbox) 
   proved require @agrees_with(outbox)
   claim @agrees_with(outbox) and speaks_only_for(@flight, old outbox, outbox)
   claim if (old self).has_recorded(old outbox) { @has_recorded(outbox) }
-  claim @has_fair_deadline(old self, now)
+  claim @gives_new_round_full_time(old self, now)
   claim @is_running_down_from(old self)
   claim if (old self).open_round() is some(round) and now < round.deadline {
     identical(self, old self)

@@ -173,7 +173,11 @@ pub spec fn speaks_only_for(flight: Flight, before: Outbox, after: Outbox) -> Bo
 }
 
 // Whether any round that's open now, and wasn't before, has the policy's time to run.
-spec fn Negotiation.has_fair_deadline(self, before: Negotiation, now: MonotonicTime) -> Bool {
+spec fn Negotiation.gives_new_round_full_time(
+  self,
+  before: Negotiation,
+  now: MonotonicTime,
+) -> Bool {
   if @open_round() is some(round) {
     before.open_round() == round or round.deadline == now + before.policy.round_time
   }
