@@ -167,7 +167,7 @@ spec fn Agent.resumes(self, before: Agent) -> Bool {
     })
     and @outbox.unsent == before.outbox.unsent
     and @outbox.posted.is_empty()
-    and @outbox.follows(before.outbox)
+    and @outbox.continues_with_all_bookings(before.outbox)
 }
 
 // Returns none if the result would break an agent's rules.
@@ -207,7 +207,7 @@ fn Agent.from_saved(saved: SavedAgent) -> Agent? {
     if saved.is_of(before) {
       flights.keys() == before.flights.keys()
         and (every id: Text { flights.has(id) == before.flights.has(id) })
-        and outbox.follows(before.outbox)
+        and outbox.continues_with_all_bookings(before.outbox)
     }
   }
 
@@ -375,7 +375,7 @@ export fn Agent.forget_before(edit self, time: Moment) -> List<ForgottenFlight> 
     if (old self).held(id) is some(slot) and slot.time >= time { @held(id) == slot }
   }
 
-  claim @outbox.follows_at(old @outbox, time)
+  claim @outbox.continues_with_bookings_to_come(old @outbox, time)
 
   // No message is made, and no release or other flight's message is dropped.
   claim @outbox.posted.is_empty()

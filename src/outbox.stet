@@ -8,7 +8,8 @@ import ./protocol { Message, MessageKind }
 pub type Outbox {
   pub readonly unsent: List<Message> = [],
   last_number: Int = 0,
-  // Where the messages stood at the last restore or `forget`. A new outbox starts from nothing.
+  // Where the messages stood when this period began, at the last restore or `forget`. A new outbox
+  // starts from nothing.
   pub readonly start: ProofOnly<Start> = proof_only(Start { last_number: 0, flights: SpecMap() }),
   // Every message since then, sent or not.
   pub readonly posted: ProofOnly<List<Message>> = proof_only([]),
@@ -85,8 +86,9 @@ pub spec fn is_delivery_of(received: [Message], messages: [Message]) -> Bool {
     and (every message in messages { message.kind != :release or received.has(message) })
 }
 
-// Whether an outbox started from the number and the bookings that another had reached.
-pub spec fn Outbox.follows(self, earlier: Outbox) -> Bool {
+// Whether an outbox started from the number and the bookings that another had reached, as a
+// restored one does.
+pub spec fn Outbox.continues_with_all_bookings(self, earlier: Outbox) -> Bool {
   @start.last_number == earlier.last_number
     and (every flight: Text { @start.booked(flight) == earlier.booked(flight) })
 }
@@ -96,8 +98,9 @@ pub spec fn still_to_come(slots: [Slot], now: Moment) -> [Slot] {
   slots.filter(slot => slot.time >= now)
 }
 
-// Like `follows`, except that a flight may have left behind a booking from before `now`.
-pub spec fn Outbox.follows_at(self, earlier: Outbox, now: Moment) -> Bool {
+// The same, except that a flight may have left behind a booking from before `now`, as a forgotten
+// one does.
+pub spec fn Outbox.continues_with_bookings_to_come(self, earlier: Outbox, now: Moment) -> Bool {
   @start.last_number == earlier.last_number
     and (every flight: Text {
       @start.booked(flight) == earlier.booked(flight)
@@ -106,18 +109,21 @@ pub spec fn Outbox.follows_at(self, earlier: Outbox, now: Moment) -> Bool {
     })
 }
 
-// Whether these are a new agent's outbox, as it was just before each save that was restored or each
-// call to forget flights, and then as it is. No such call was given a time after `now`.
-pub spec fn is_run_of_restarts(lives: [Outbox], now: Moment) -> Bool {
-  lives.first() is some(first)
+// Whether these are one agent's outbox at the end of each of its periods so far, from when it was
+// new. A period ends at a save that's restored, or at a call to forget flights, and the last one is
+// still going. No such call was given a time after `now`.
+pub spec fn is_run_of_periods(periods: [Outbox], now: Moment) -> Bool {
+  periods.first() is some(first)
     and first.start.last_number == 0
     and (every flight: Text { first.start.booked(flight).is_empty() })
-    and (every i in 1..lives.size { lives[i].follows_at(lives[i - 1], now) })
+    and (every i in 1..periods.size {
+      periods[i].continues_with_bookings_to_come(periods[i - 1], now)
+    })
 }
 
-pub spec fn posted_in(lives: [Outbox]) -> [Message] {
-  last = lives.last() else return []
-  posted_in(lives[..lives.size - 1]) + last.posted
+pub spec fn posted_in(periods: [Outbox]) -> [Message] {
+  last = periods.last() else return []
+  posted_in(periods[..periods.size - 1]) + last.posted
 }
 
 // **No double booking, with what the link gets,** across any number of restarts and calls to
@@ -126,23 +132,23 @@ pub spec fn posted_in(lives: [Outbox]) -> [Message] {
 // that can only be the slot that the agent accepted. If nothing was forgotten, `now` can be before
 // every slot.
 pub proof fn skipping_never_double_books(
-  lives: [Outbox],
+  periods: [Outbox],
   count: Int,
   received: [Message],
   flight: Text,
   now: Moment,
 ) {
-  require is_run_of_restarts(lives, now) and 0 <= count <= posted_in(lives).size
-  require is_delivery_of(received, posted_in(lives)[..count])
+  require is_run_of_periods(periods, now) and 0 <= count <= posted_in(periods).size
+  require is_delivery_of(received, posted_in(periods)[..count])
 
   spec counted = still_to_come(bookings([], received, flight), now)
   claim counted.size <= 1
-  claim if count == posted_in(lives).size {
-    every slot in counted { lives[lives.size - 1].booked(flight).has(slot) }
+  claim if count == posted_in(periods).size {
+    every slot in counted { periods[periods.size - 1].booked(flight).has(slot) }
   }
 
-  restarts_leave_no_seam(lives, flight, now)
-  skipping_books_no_more(posted_in(lives), count, received, flight, now)
+  periods_leave_no_seam(periods, flight, now)
+  skipping_books_no_more(posted_in(periods), count, received, flight, now)
 }
 
 pub fn Outbox.new() -> Outbox { Outbox {} }
@@ -210,7 +216,7 @@ pub fn Outbox.post(edit self, flight: Str, kind: MessageKind, slot: Slot) -> Mes
   message
 }
 
-// Forgets the messages up to and including this number.
+// Drops the messages up to and including this number, since the link has taken them.
 pub fn Outbox.mark_sent(edit self, last_sent: Int) {
   claim @posted == old @posted
   claim @unsent == (old @unsent).filter(message => message.number > last_sent)

@@ -96,7 +96,7 @@ pub spec fn Negotiation.agrees_with(self, outbox: Outbox) -> Bool {
   outbox.booked(@flight.id) == if @accepted_slot() is some(slot) { [slot] } else { [] }
 }
 
-// What a restored outbox has to start from, to agree with this flight.
+// What the outbox has to start from after a restore or a `forget`, to agree with this flight.
 pub spec fn Negotiation.start(self) -> FlightStart {
   FlightStart { booked: @accepted_slot(), proposals: proposals_in(@history) }
 }

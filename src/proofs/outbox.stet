@@ -60,25 +60,25 @@ proof fn release_ignores_time(slots: [Slot], released: Slot, now: Moment) {
   if not slots.is_empty() { release_ignores_time(slots[..slots.size - 1], released, now) }
 }
 
-// The messages of all of an agent's lives are like those of one that never stopped.
-proof fn restarts_leave_no_seam(lives: [Outbox], flight: Text, now: Moment) {
-  require is_run_of_restarts(lives, now)
-  decreases lives.size
+// The messages of all of an agent's periods are like those of one that never stopped.
+proof fn periods_leave_no_seam(periods: [Outbox], flight: Text, now: Moment) {
+  require is_run_of_periods(periods, now)
+  decreases periods.size
 
-  spec latest = lives[lives.size - 1]
-  claim is_sound(posted_in(lives), flight, now)
-  claim posted_in(lives).size == latest.last_number
-  claim still_to_come(bookings([], posted_in(lives), flight), now)
+  spec latest = periods[periods.size - 1]
+  claim is_sound(posted_in(periods), flight, now)
+  claim posted_in(periods).size == latest.last_number
+  claim still_to_come(bookings([], posted_in(periods), flight), now)
     == still_to_come(latest.booked(flight), now)
 
-  earlier = lives[..lives.size - 1]
-  if lives.size > 1 { restarts_leave_no_seam(earlier, flight, now) }
+  earlier = periods[..periods.size - 1]
+  if periods.size > 1 { periods_leave_no_seam(earlier, flight, now) }
   before = posted_in(earlier)
   had = latest.start.booked(flight)
   prove still_to_come(bookings([], before, flight), now) == still_to_come(had, now)
   past_slots_stay_apart(before, had, latest.posted, flight, now)
-  prove every count in 0..=posted_in(lives).size {
-    still_to_come(bookings([], posted_in(lives)[..count], flight), now).size <= 1
+  prove every count in 0..=posted_in(periods).size {
+    still_to_come(bookings([], posted_in(periods)[..count], flight), now).size <= 1
   } by {
     if count > before.size {
       past_slots_stay_apart(before, had, latest.posted[..count - before.size], flight, now)
