@@ -19,12 +19,13 @@ fn Round.new(message: Message, now: MonotonicTime, policy: Policy) -> Round {
   Round { number: message.number, deadline: now + policy.round_time }
 }
 
+// A phase keeps just the time of its slot, since the airport and the movement are the flight's.
 type Phase =
   // The next tick makes the request.
   | queued
   | bargaining(Round, Bargaining)
-  | confirming(Round, Slot)
-  | confirmed(Slot)
+  | confirming(Round, Moment)
+  | confirmed(Moment)
   // These are like `queued` and `bargaining`, but the flight holds a slot at this time. A move has
   // no phase of its own for confirming, since it has given that slot back by then.
   | move_queued(Moment)
@@ -53,7 +54,8 @@ pub type Negotiation {
   // **Inside the window.**
   claim match @phase {
     :bargaining(_, so_far) | :move_bargaining(_, so_far, _) => so_far.fits(@flight)
-    :confirming(_, slot) => suits(@flight, slot) and @accepted_in == @flight.times()
+    :confirming(_, time) =>
+      suits(@flight, @flight.slot_at(time)) and @accepted_in == @flight.times()
     :queued | :confirmed(_) | :move_queued(_) | :gave_up(_) | :cancelled => true
   }
 
@@ -104,7 +106,7 @@ pub fn Negotiation.reopen(edit self, flight: Flight) fails RequestError {
   match @phase {
     :queued | :bargaining(_, _) | :confirming(_, _) | :move_queued(_) | :move_bargaining(_, _, _) =>
       fail :already_negotiating
-    :confirmed(slot) => fail :already_confirmed(slot)
+    :confirmed(held) => fail :already_confirmed(@flight.slot_at(held))
     :gave_up(_) | :cancelled => {
       @flight = flight
       @accepted_in = flight.times()
@@ -118,14 +120,14 @@ pub fn Negotiation.reopen(edit self, flight: Flight) fails RequestError {
 // Looks for a slot at other times, and keeps the one that it holds meanwhile.
 pub fn Negotiation.move_slot(edit self, times: Times) fails MoveError {
   flight = @flight.with_times(times) else fail :bad_window
-  :confirmed(held) = copy @phase else fail :not_confirmed
+  :confirmed(held) = @phase else fail :not_confirmed
 
   @history.push(:move_started(times))
   @flight = flight
   @retries = 0
   @earlier_rounds = proof_only(proposals_in(@history).size)
-  @phase = :move_queued(held.time)
-  if is_near_enough(@flight, @policy, held.time) { @keep(held.time) }
+  @phase = :move_queued(held)
+  if is_near_enough(@flight, @policy, held) { @keep(held) }
 }
 
 // Ends any open round, and gives back the slot that the flight holds or has accepted.
@@ -148,7 +150,7 @@ pub fn Negotiation.is_settled(self) -> Bool { @phase is :confirmed(_) | :gave_up
 // Whether the flight is settled, and its window and any slot that it holds are before this time.
 pub fn Negotiation.is_over_at(self, time: Moment) -> Bool {
   // A move that fails can keep a slot that's after its window, and the coordinator still counts it.
-  if @phase is :confirmed(slot) and slot.time >= time { return false }
+  if @phase is :confirmed(held) and held >= time { return false }
   @is_settled() and @flight.latest < time
 }
 
@@ -161,8 +163,8 @@ pub fn Negotiation.state(self) -> State {
   match @phase {
     :queued => :queued
     :bargaining(_, _) => :awaiting_offer
-    :confirming(_, slot) => :awaiting_confirmation(slot)
-    :confirmed(slot) => :confirmed(slot)
+    :confirming(_, time) => :awaiting_confirmation(@flight.slot_at(time))
+    :confirmed(held) => :confirmed(@flight.slot_at(held))
     :move_queued(held) | :move_bargaining(_, _, held) => :moving(@flight.slot_at(held))
     :gave_up(reason) => :gave_up(reason)
     :cancelled => :cancelled
@@ -282,9 +284,10 @@ fn Negotiation.act_on(edit self, reply: Reply, now: MonotonicTime, edit outbox: 
       @history.push(:declined)
       if so_far.best is some(time) { @accept(time, now, edit outbox) } else { @give_up(:declined) }
     }
-    (:confirming(_, accepted), :confirmation(slot)) if answers_open_round and slot == accepted => {
+    (:confirming(_, time), :confirmation(slot))
+        if answers_open_round and slot == @flight.slot_at(time) => {
       @history.push(:confirmed(slot))
-      @phase = :confirmed(slot)
+      @phase = :confirmed(time)
     }
     (:confirming(_, _), :decline) if answers_open_round => {
       @history.push(:declined)
@@ -308,8 +311,8 @@ fn Negotiation.accepted_slot(self) -> Slot? {
   }
 
   match @phase {
-    :confirming(_, slot) | :confirmed(slot) => slot
-    :move_queued(held) | :move_bargaining(_, _, held) => @flight.slot_at(held)
+    :confirming(_, time) | :confirmed(time) | :move_queued(time) | :move_bargaining(_, _, time) =>
+      @flight.slot_at(time)
     :queued | :bargaining(_, _) | :gave_up(_) | :cancelled => none
   }
 }
@@ -396,7 +399,7 @@ fn Negotiation.accept(edit self, time: Moment, now: MonotonicTime, edit outbox: 
   message = outbox.post(@flight.id, :confirm, @flight.slot_at(time))
   @history.push(:sent(message))
   @accepted_in = @flight.times()
-  @phase = :confirming(Round(message, now, @policy), message.slot)
+  @phase = :confirming(Round(message, now, @policy), time)
 }
 
 fn Negotiation.lapse_if_due(edit self, now: MonotonicTime, edit outbox: Outbox) {
@@ -426,13 +429,16 @@ fn Negotiation.retry_or_give_up(
   now: MonotonicTime,
   edit outbox: Outbox,
 ) {
-  proved require @open_round() is not none
+  proved require @open_round() is not none and @agrees_with(outbox)
+  claim @agrees_with(outbox) and speaks_only_for(@flight, old outbox, outbox)
   claim @is_running_down_from(old self)
   claim if (old self).has_recorded(old outbox) { @has_recorded(outbox) }
 
   // The coordinator may have booked the slot all the same, so it's given back before any other is
   // asked for.
-  if @phase is :confirming(_, slot) { release(@flight, slot, edit @history, edit outbox) }
+  if @phase is :confirming(_, time) {
+    release(@flight, @flight.slot_at(time), edit @history, edit outbox)
+  }
 
   if @retries < @policy.max_retries {
     @retries += 1
@@ -457,9 +463,8 @@ fn Negotiation.give_up(edit self, reason: Reason) {
 fn Negotiation.keep(edit self, held: Moment) {
   proved require @moving_from() == held
 
-  slot = @flight.slot_at(held)
-  @history.push(:kept(slot))
-  @phase = :confirmed(slot)
+  @history.push(:kept(@flight.slot_at(held)))
+  @phase = :confirmed(held)
 }
 
 // Gives a slot back, and records that. It takes the history and not the negotiation, since one that

@@ -47,8 +47,8 @@ pub fn Negotiation.from_saved(saved: SavedNegotiation, policy: Policy) -> Negoti
   phase: Phase = match saved.state {
     :queued => :queued
     :awaiting_offer => :bargaining(overdue, spent)
-    :awaiting_confirmation(slot) => :confirming(overdue, slot)
-    :confirmed(slot) => :confirmed(slot)
+    :awaiting_confirmation(slot) => :confirming(overdue, slot.time)
+    :confirmed(held) => :confirmed(held.time)
     :gave_up(reason) => :gave_up(reason)
     :cancelled => :cancelled
     :moving(held) if saved.has_move_round => :move_bargaining(overdue, spent, held.time)

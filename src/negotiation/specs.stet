@@ -24,10 +24,10 @@ pub spec fn suits(flight: Flight, slot: Slot) -> Bool {
 
 // Whether a reply confirms the slot that the agent is waiting for, before that round's deadline.
 pub spec fn Negotiation.is_confirmed_by(self, reply: Reply, now: MonotonicTime) -> Bool {
-  @phase is :confirming(round, slot)
+  @phase is :confirming(round, time)
     and now < round.deadline
     and reply.in_reply_to == round.number
-    and reply.answer == :confirmation(slot)
+    and reply.answer == :confirmation(@flight.slot_at(time))
 }
 
 // Whether a reply answers the open request or counter-offer, before that round's deadline.
