@@ -64,7 +64,7 @@ impl Airport {
     }
 }
 
-/// README.md's restart example, for one flight. Returns the state that the flight ends in.
+/// README.md's main example, for any flight. Returns the state that the flight ends in.
 fn run_with_policy(
     path: &Path,
     policy: Policy,
