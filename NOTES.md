@@ -1,24 +1,19 @@
 # Notes
 
-## Open questions
-None.
-
 ## Rules that always hold
-1. A flight never holds two confirmed slots, even when a late confirmation crosses a new request.
+They hold through any moves, cancels, forgetting and restarts from safe saves.
+
+1. No flight has two slots, in the agent or at the coordinator, even when a late confirmation crosses a new request. That covers runs that share a save file, whether they overlap or reach it by different symbolic links. While one has it open, another fails at once, and sends and stores nothing.
 2. The agent never proposes or accepts a time outside the window that the flight has then. A held slot is inside the window in which it was accepted.
-3. A confirmation for a slot that the agent never accepted is refused, and is never recorded as held.
-4. A round whose deadline passes without an answer never confirms a slot that wasn't already held.
+3. A flight gains a slot only by a confirmation, in time, of the slot that the agent accepted. One for a slot that it never accepted is refused, and a deadline that passes confirms nothing new.
+4. A flight loses a slot only when it's cancelled, when its move accepts a different slot that was offered inside the new window, or when it's forgotten at a time after that slot. So a slot that's held in a save is still held after the restore.
 5. The agent releases each slot that a flight gives up, or accepted and didn't get, before it confirms another. It never releases a slot that the flight goes on holding. A forgotten flight's slot is past, so it needs no release, and the coordinator no longer counts it.
 6. Every negotiation and every move ends, with a slot or a reason, whatever the coordinator does. The first try and each retry have at most a request, the policy's counter-offers and a confirm.
-7. Messages go out in the order of their numbers, and a release is kept until it is sent. No backlog jams a link that can carry one message within the send timeout.
-8. A flight's history only grows, and has every offer and counter-offer, each cancel, each move with its new times, and each move that ends with the slot kept. It leaves the agent only by being handed to the caller, whole, when the flight is forgotten.
-9. Given whole-minute times and two counter-offers, a flight that holds no slot inside its window is offered one if one stays free there, and the coordinator answers in time and always offers the nearest free slot, or always the next at or after the time asked.
-10. Through any moves, cancels, forgetting and restarts from safe saves, no flight has two slots, in the agent or at the coordinator, and a slot that's held in the save is still held after the restore. A restored agent keeps every rule that a new one does.
-11. A flight loses a slot only when it's cancelled, when its move accepts a different slot that was offered inside the new window, or when it's forgotten at a time after that slot.
-12. Forgetting leaves every other flight as it was, with its state, history, open round and place in the list.
-13. An agent that's cleared each day doesn't grow from day to day, in memory or in its saves, apart from any releases that it still owes.
-14. Runs that keep their agent in one save file never book a flight twice, whether they overlap or reach it by different symbolic links. While one has the file open, another fails at once, and sends and stores nothing.
-15. A reply that the link hands over is always heard, however the call ends, unless its time is over 18,000 years away, which is an error. Dropping one call never stops another from hearing.
+7. Given whole-minute times and two counter-offers, a flight that holds no slot inside its window is offered one if one stays free there, and the coordinator answers in time and always offers the nearest free slot, or always the next at or after the time asked.
+8. Messages go out in the order of their numbers, and a release is kept until it is sent. No backlog jams a link that can carry one message within the send timeout.
+9. A reply that the link hands over is always heard, however the call ends, unless its time is over 18,000 years away. Dropping one call never stops another from hearing.
+10. A flight's history only grows, and has every offer and counter-offer, each cancel, each move with its new times, and each move that ends with the slot kept. It leaves the agent only by being handed to the caller, whole, when the flight is forgotten.
+11. Forgetting leaves every other flight as it was, with its state, history, open round and place in the list. An agent that's cleared each day doesn't grow, in memory or in its saves, apart from the releases that it still owes and any id that's always requested again before it can be forgotten.
 
 ## Other rules
 **Bargaining**
@@ -31,10 +26,9 @@ None.
 - An offer for another airport or movement is ignored, and so is any offer or decline that doesn't answer the open round. An offer doesn't answer a confirm.
 
 **Time**
-- A round's time runs from when its message is made, even if the link is down. A reply that's heard exactly at the deadline is late.
+- A reply that's heard exactly at the deadline is late.
 - A retry starts at once, and forgets the earlier offers.
-- A passed deadline, a new flight, a move or a cancel is noticed within about 10 ms while `negotiate` runs. When it isn't running, deadlines still pass, but a state doesn't show that until the next call. A flight that's requested or moved just as a call ends waits for the next.
-- Times are cut to whole microseconds before the agent sees them. So a window that starts 500 ns past a minute can get a slot on that minute.
+- A passed deadline, a new flight, a move or a cancel is noticed within about 10 ms while `negotiate` runs. So is a reply for which the link doesn't wake the call. When it isn't running, deadlines still pass, but a state doesn't show that until the next call.
 
 **Messages**
 - A confirm that lapses or is declined is followed by a release, without waiting for a late confirmation.
@@ -44,36 +38,38 @@ None.
 - A send has all the messages that are waiting. After one fails, the next has one message, and each after that has twice as many, until the link has caught up.
 - The time that the agent spends in ticks doesn't count toward a send's timeout. So with a million flights, a send that hangs lasts several times as long.
 - Once every flight is settled, `negotiate` tries the last releases for two send timeouts and 50 ms. If no send has succeeded in that time, and none with just one message has failed, it goes on until one has.
+- The call keeps its thread for as long as the link has another reply ready.
 - Replies are read only while `negotiate` runs, and it returns once every flight is settled. So a confirmation that comes after that, and that nobody asked for, isn't released until the next call.
 
 **Flights**
-- A flight is one movement at one airport. A journey that needs a takeoff and a landing is two flights with two ids, and nothing ties their times together.
-- A flight that gave up or was cancelled can be requested again, with any window or airport. It gets all its retries back, and its history goes on.
-- An agent keeps each flight and its whole history, including ignored replies, until it's forgotten. So a confirmed flight's id can't be used again unless it's cancelled or forgotten, and each tick looks at every flight, which takes about 1 ms for 200,000.
+- A flight is one movement at one airport. A journey that needs a takeoff and a landing is two flights with two ids, and nothing ties their times together. Ids are compared exactly, so case and spaces count.
+- A flight that gave up or was cancelled can be requested again, with any window or airport. It gets all its retries back, and its history goes on. Requesting any other fails and changes nothing, with `AlreadyConfirmed` if it's confirmed, and otherwise `AlreadyNegotiating`.
+- A history keeps ignored replies too. Each tick looks at every flight that isn't forgotten, which takes about 1 ms for 200,000.
 - An agent outlives a thread that panics while it has `SharedAgent`'s lock.
 
 **Cancels**
 - A cancel ends the open round at once, and records no lapse even if that round's deadline has passed. A message that the link already has isn't called back, but any release follows it.
 - A cancelled flight refuses and releases any confirmation, and ignores other replies.
-- Cancelling a flight that's already cancelled or has given up succeeds, and isn't recorded.
+- Cancelling a flight that's already cancelled or has given up succeeds, and isn't recorded. Cancelling an unknown one fails with `UnknownFlight`.
 
 **Moves**
-- From the next tick, a moving flight bargains as a new request does, inside the new window, with all its retries.
+- From the next tick, a moving flight bargains as a new request does, inside the new window, with all its retries. Its airport and movement stay the same.
 - A held slot that's inside the new window counts, in every try, as an offer already made. So only a strictly nearer offer can replace it, and a first offer that isn't nearer ends the move. If it's also within the tolerance, the move ends in the call itself, with no message.
 - When a move accepts another slot, the agent releases the old one and then confirms the new one. From then on it's an ordinary negotiation in the new window, with the retries that are left, and the old slot counts for nothing.
-- If, before that, the agent would give up or would accept the held slot, the flight is confirmed in that slot, even if it's outside the new window. No confirm or release is made, and the history doesn't say that it gave up.
-- A move that's wrong in several ways fails for the first of these: an unknown flight, a bad window, a flight that isn't confirmed.
+- If, before that, the agent would give up or would accept the held slot, the flight keeps that slot. No confirm or release is made, and the history says `Kept`, and not that it gave up.
+- A move fails with the first of `UnknownFlight`, `BadWindow` and `NotConfirmed` that applies.
 
 **Forgetting**
-- A flight is forgotten if it's confirmed, has given up or is cancelled, and both the window of its last request or move and any slot that it holds are before the time given. One that's exactly at that time isn't before it. So a flight stays while it holds a slot at or after the time, whatever its window.
+- The window that counts is that of the flight's last request or move. The forgotten flights are returned in the order of `flight_ids`, and no message is made. The call fails only for a time that's over 18,000 years away.
+- A forgotten flight is as if it had never been requested. Requesting its id starts a new flight, with an empty history, at the end of the list. Message numbers go on.
 - Forgetting reads no clock and notices no deadline. So a flight whose last round has run out stays until a tick or a reply has made it give up.
 - The time isn't remembered. A flight can still be requested for an earlier one, and a flight that settles later waits for the next call.
 - A release that a forgotten flight still owed is sent, even if its slot is past. Its other unsent messages are dropped, since their rounds are over.
 - A late reply to a forgotten flight is one for an unknown flight, so a confirmation is released. If the id has been requested again, it's a stray reply in the new flight's history.
 
 **Saves**
-- Symbolic links are followed once, in `SaveFile::new`, so a run keeps its save if one is pointed elsewhere. The draft and the lock file go beside the real file.
+- Symbolic links are followed once, in `SaveFile::new`, so a run keeps its save if one is pointed elsewhere. They stay links, and their file needn't exist yet. The draft and the lock file go beside the real file.
 - `SaveFile::new` fails if the save's folder is missing, or its lock file can't be opened for writing or locked.
-- A round that was open in a save still shows as open after the restore, until a tick or a reply for that flight makes it lapse. With no retry left, the flight then gives up, or keeps its slot if it's moving.
-- A save is refused if anything follows its end, or if its checksum is right but a flight in it has a confirmation that it neither holds nor released, a slot outside the window in which it was accepted, or more retries than the policy allows.
-- A save that was made before there were moves and cancels, or before flights could be forgotten, still restores.
+- A round that was open in a save still shows as open after the restore, until a tick or a reply for that flight makes it lapse. Its message isn't sent. With no retry left, the flight then gives up, or keeps its slot if it's moving.
+- A save has a CRC-32, which guards against accidents and not against forgery. It's refused if it's empty, cut short or followed by anything, or if its checksum is right but a flight in it has a confirmation that it neither holds nor released, a slot outside the window in which it was accepted, or more retries than the policy allows.
+- A build from before moves and cancels can't restore today's saves. One from before `forget_before` may refuse a save if flights were forgotten while messages were unsent.

@@ -1,4 +1,5 @@
-// Compares the agent with a plain model, which is written from NOTES.md and shares no code with it.
+// Compares the agent with a plain model, which is written from README.md and NOTES.md, and shares
+// no code with it.
 
 import random
 import sim
