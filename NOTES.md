@@ -28,7 +28,7 @@ They hold through any moves, cancels, forgetting and restarts from safe saves.
 **Time**
 - A reply that's heard exactly at the deadline is late.
 - A retry starts at once, and forgets the earlier offers.
-- A passed deadline, a new flight, a move or a cancel is noticed within about 10 ms while `negotiate` runs. So is a reply for which the link doesn't wake the call. When it isn't running, deadlines still pass, but a state doesn't show that until the next call.
+- A passed deadline, a new flight, a move or a cancel is noticed within about 10 ms while `negotiate` runs. So is a reply for which the link doesn't wake the call. Between calls, deadlines still pass, but a state doesn't show that until the next call.
 
 **Messages**
 - A confirm that lapses or is declined is followed by a release, without waiting for a late confirmation.
@@ -43,7 +43,7 @@ They hold through any moves, cancels, forgetting and restarts from safe saves.
 
 **Flights**
 - A flight is one movement at one airport. A journey that needs a takeoff and a landing is two flights with two ids, and nothing ties their times together. Ids are compared exactly, so case and spaces count.
-- A flight that gave up or was cancelled can be requested again, with any window or airport. It gets all its retries back, and its history goes on. Requesting any other fails and changes nothing, with `AlreadyConfirmed` if it's confirmed, and otherwise `AlreadyNegotiating`.
+- A flight that gave up or was cancelled can be requested again, with any window or airport. It gets all its retries back, and its history goes on. Requesting one that's confirmed fails with `AlreadyConfirmed`, and one that's under way or moving with `AlreadyNegotiating`. Neither changes anything.
 - A history keeps ignored replies too. Each tick looks at every flight that isn't forgotten, which takes about 1 ms for 200,000.
 - An agent outlives a thread that panics while it has `SharedAgent`'s lock.
 
